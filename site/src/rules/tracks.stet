@@ -1,0 +1,49 @@
+// The fibers that parcels travel on. A fiber is a row of sites that motors can grip. Its sites have
+// consecutive numbers, which rise toward its plus end, and a missing number is where it stops. So
+// removing a site cuts a fiber in two, and both pieces keep their direction.
+import ./points { Point }
+
+// Neighboring sites of a fiber are at most this many nanometers apart.
+pub const max_site_spacing = 120
+
+pub type Site = Int
+
+pub type Tracks { pub readonly sites: Map<Site, Point>, next_site: Site }
+  claim every site, _ in @sites { site < @next_site }
+  // A fiber has no gaps in it.
+  claim every site, at in @sites {
+    if @sites.get(site + 1) is some(next) { at.is_within(max_site_spacing, next) }
+  }
+
+pub fn Tracks.new() -> Tracks { Tracks { sites: Map(), next_site: 0 } }
+
+// Adds a site to the plus end of the newest fiber. It begins another fiber if it's asked to, or if
+// that end is too far away.
+pub fn Tracks.add(edit self, at: Point, begins_fiber: Bool) -> Site {
+  claim not (old @sites).has(result) and @sites.get(result) == at
+  claim every site: Site { site == result or @sites.get(site) == (old @sites).get(site) }
+  claim if begins_fiber { not @sites.has(result - 1) }
+
+  is_near_end = @sites.get(@next_site - 1) is some(end) and end.is_within(max_site_spacing, at)
+  site = if is_near_end and not begins_fiber { @next_site } else { @next_site + 1 }
+  @sites[site] = at
+  @next_site = site + 1
+  site
+}
+
+pub fn Tracks.remove(edit self, site: Site) {
+  claim not @sites.has(site)
+  claim every other: Site {
+    other == site or @sites.get(other) == (old @sites).get(other)
+  }
+
+  _ = @sites.swap_remove(site)
+}
+
+// The site that's `count` along from this one, or the fiber's end if that comes first. A negative
+// count goes toward the minus end.
+pub fn Tracks.along(self, site: Site, count: Int) -> Site {
+  var reached = site
+  while reached != site + count and @sites.has(reached + count.sign()) { reached += count.sign() }
+  reached
+}
