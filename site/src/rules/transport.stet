@@ -1,0 +1,102 @@
+// All the parcels, motors and fibers. Other modules propose what should happen to them, and these
+// methods refuse whatever would break a rule. Nothing else can change them.
+import ./motors { ByTeam, Crew, Team, seats }
+import ./parcels { Parcel, reach, spacing }
+import ./points { Point }
+import ./tracks { Site, Tracks }
+
+// What the cell began with.
+pub data Stock { parcels: Size, motors: ByTeam<Size> }
+
+// `pool` counts the motors that are on no parcel.
+pub type Transport {
+  pub readonly stock: Stock,
+  pub readonly parcels: List<Parcel>,
+  pub readonly pool: ByTeam<Size>,
+  pub readonly tracks: Tracks,
+}
+  // Parcels and motors are conserved.
+  claim @parcels.size == @stock.parcels
+  claim @pool.kinesin + @parcels.sum(p => p.crews.kinesin.carried) == @stock.motors.kinesin
+  claim @pool.dynein + @parcels.sum(p => p.crews.dynein.carried) == @stock.motors.dynein
+  // No two parcels touch.
+  claim every i in 0..@parcels.size {
+    every j in 0..@parcels.size {
+      i == j or not @parcels[i].at.is_within(spacing, @parcels[j].at)
+    }
+  }
+  // No parcel is out of reach of its foothold, and no motor grips a fiber that isn't there.
+  claim every parcel in @parcels { parcel.at.is_within(reach, parcel.foothold) }
+  claim every parcel in @parcels {
+    if parcel.is_attached() { @tracks.sites.get(parcel.site) == parcel.foothold }
+  }
+
+// Puts a free parcel on each of these sites that has room, until there are `most_parcels`.
+pub fn Transport.new(
+  take tracks: Tracks,
+  sites: [Site],
+  most_parcels: Size,
+  pool: ByTeam<Size>,
+) -> Transport {
+  var placed = List<Parcel>()
+  for site in sites {
+    if placed.size == most_parcels { break }
+    at = tracks.sites.get(site) else continue
+    if has_room(placed, placed.size, at) {
+      placed.push(Parcel {
+        at,
+        site,
+        foothold: at,
+        crews: ByTeam { kinesin: Crew {}, dynein: Crew {} },
+      })
+    }
+  }
+
+  Transport { stock: Stock { parcels: placed.size, motors: pool }, parcels: placed, pool, tracks }
+}
+
+// Whether parcel `id` could be at this place without touching any other.
+fn has_room(all: [Parcel], id: Int, at: Point) -> Bool {
+  claim result
+    == every other in 0..all.size { other == id or not at.is_within(spacing, all[other].at) }
+
+  for other, parcel in all {
+    if other != id and at.is_within(spacing, parcel.at) { return false }
+  }
+
+  true
+}
+
+// Whether the only differences are in this parcel, and so perhaps in the pool.
+spec fn Transport.differs_only_in(self, id: Int, before: Transport) -> Bool {
+  @stock == before.stock and identical(@tracks, before.tracks) and every other in 0..@parcels.size {
+    other == id or @parcels.get(other) == before.parcels.get(other)
+  }
+}
+
+// ## Swapping motors with the pool
+
+// Takes a motor from the pool, if there's one to take and a seat for it.
+pub fn Transport.recruit(edit self, id: Size, team: Team) {
+  require id < @parcels.size
+  spec before = old @parcels[id]
+  spec gain = if old @pool.of(team) > 0 and before.crews.of(team).carried < seats { 1 } else { 0 }
+  claim @parcels[id].crews.of(team).carried == before.crews.of(team).carried + gain
+  claim @parcels[id].is_in_place_of(before) and @differs_only_in(id, old self)
+
+  if @pool.of(team) == 0 or @parcels[id].crews.of(team).carried == seats { return }
+  @pool.of(team) -= 1
+  @parcels[id].crews.of(team).carried += 1
+}
+
+// Gives a dangling motor back to the pool, if the parcel has one.
+pub fn Transport.release(edit self, id: Size, team: Team) {
+  require id < @parcels.size
+  spec crew = old @parcels[id].crews.of(team)
+  claim @parcels[id].crews.of(team).carried == max(crew.carried - 1, crew.gripping)
+  claim @parcels[id].is_in_place_of(old @parcels[id]) and @differs_only_in(id, old self)
+
+  if @parcels[id].crews.of(team).dangling() == 0 { return }
+  @parcels[id].crews.of(team).carried -= 1
+  @pool.of(team) += 1
+}
