@@ -1,7 +1,7 @@
 // One parcel of cargo. Lengths are in nanometers.
-import ./motors { ByTeam, Crew }
+import ./motors { ByTeam, Crew, Team }
 import ./points { Point, squared_distance }
-import ./tracks { Site }
+import ./tracks { Site, Tracks }
 
 pub const radius = 380
 
@@ -22,12 +22,63 @@ pub fn Parcel.is_attached(self) -> Bool {
   @crews.kinesin.gripping > 0 or @crews.dynein.gripping > 0
 }
 
-// Whether a move goes at all in the direction of a stride.
-pub fn goes_along(from: Point, to: Point, stride_from: Point, stride_to: Point) -> Bool {
-  (to.x - from.x) * (stride_to.x - stride_from.x) + (to.y - from.y) * (stride_to.y - stride_from.y)
-    > 0
+// ## What a parcel may do, if no other is in its way
+
+pub fn Parcel.can_reach(self, site: Site, fibers: Tracks) -> Bool {
+  place = fibers.sites.get(site) else return false
+  @at.is_within(reach, place) and @foothold.is_within(reach, place)
 }
+
+// The site that the stronger team would walk to, which may be past the end of its fiber.
+pub fn Parcel.next_site(self) -> Site? { @site + (try motors.stronger(@crews)).heading }
+
+pub fn Parcel.can_step(self, to: Point, fibers: Tracks) -> Bool {
+  site = @next_site() else return false
+  next = fibers.sites.get(site) else return false
+  progress = (to.x - @at.x) * (next.x - @foothold.x) + (to.y - @at.y) * (next.y - @foothold.y)
+  progress > 0 and @at.is_within(max_move, to) and to.is_within(reach, next)
+}
+
+pub fn Parcel.can_drift(self, to: Point) -> Bool {
+  not @is_attached() and @at.is_within(max_move, to) and to.is_within(reach, @foothold)
+}
+
+// ## What the claims say of a change
 
 pub spec fn Parcel.is_in_place_of(self, before: Parcel) -> Bool {
   @at == before.at and @foothold == before.foothold
+}
+
+// It stayed where it was, and its motors crossed no gap that's wider than its reach.
+pub spec fn Parcel.has_only_reached(self, before: Parcel) -> Bool {
+  @at == before.at and squared_distance(@foothold, before.foothold) <= reach * reach
+}
+
+// Its motors walked to the neighboring site on the side of the team that pulled strictly harder,
+// and it moved a short way in the same direction.
+pub spec fn Parcel.has_stepped(self, before: Parcel) -> Bool {
+  toward_plus = before.crews.kinesin.gripping * Team.kinesin.force
+  toward_minus = before.crews.dynein.gripping * Team.dynein.force
+  follows_winner = (toward_plus > toward_minus and @site == before.site + 1)
+    or (toward_minus > toward_plus and @site == before.site - 1)
+  agreement = (@at.x - before.at.x) * (@foothold.x - before.foothold.x)
+    + (@at.y - before.at.y) * (@foothold.y - before.foothold.y)
+  follows_winner
+    and agreement > 0
+    and before.at.is_within(max_move, @at)
+    and before.foothold.is_within(tracks.max_site_spacing, @foothold)
+}
+
+// A move begins and ends clear of every other parcel, and is too short to cut through one. Here
+// (x, y) is where it begins, measured from the other parcel, and it goes by (dx, dy). After `part`
+// of the move's `whole`, the two centers are still more than two radii apart.
+pub proof fn never_passes_through(x: Int, y: Int, dx: Int, dy: Int, part: Int, whole: Int) {
+  require 0 <= part <= whole and whole > 0
+  require x * x + y * y > spacing * spacing
+  require (x + dx) * (x + dx) + (y + dy) * (y + dy) > spacing * spacing
+  require dx * dx + dy * dy <= max_move * max_move
+
+  spec across = x * whole + dx * part
+  spec down = y * whole + dy * part
+  claim across * across + down * down > 4 * radius * radius * whole * whole
 }

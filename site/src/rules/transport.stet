@@ -1,7 +1,7 @@
 // All the parcels, motors and fibers. Other modules propose what should happen to them, and these
 // methods refuse whatever would break a rule. Nothing else can change them.
 import ./motors { ByTeam, Crew, Team, seats }
-import ./parcels { Parcel, reach, spacing }
+import ./parcels { Parcel, max_move, reach, spacing }
 import ./points { Point }
 import ./tracks { Site, Tracks }
 
@@ -99,4 +99,105 @@ pub fn Transport.release(edit self, id: Size, team: Team) {
   if @parcels[id].crews.of(team).dangling() == 0 { return }
   @parcels[id].crews.of(team).carried -= 1
   @pool.of(team) += 1
+}
+
+// ## Holding on and letting go
+
+// Has a dangling motor grip a site that's within reach. Any others that are gripping go with it.
+pub fn Transport.grip(edit self, id: Size, team: Team, site: Site) {
+  require id < @parcels.size
+  spec before = old @parcels[id]
+  spec can_grip = before.crews.of(team).dangling() > 0 and before.can_reach(site, old @tracks)
+  claim @parcels[id].crews.of(team).gripping
+    == before.crews.of(team).gripping + (if can_grip { 1 } else { 0 })
+  claim @parcels[id].has_only_reached(before) and @differs_only_in(id, old self)
+
+  if @parcels[id].crews.of(team).dangling() > 0 and @hop(id, site) {
+    @parcels[id].crews.of(team).gripping += 1
+  }
+}
+
+// Moves a parcel's motors to a site that's within reach, and returns whether it could.
+pub fn Transport.hop(edit self, id: Size, site: Site) -> Bool {
+  require id < @parcels.size
+  claim result == (old @parcels[id]).can_reach(site, @tracks)
+  claim if result { @parcels[id].site == site } else { identical(self, old self) }
+  claim @parcels[id].has_only_reached(old @parcels[id]) and @differs_only_in(id, old self)
+
+  foothold = @tracks.sites.get(site) else return false
+  if not @parcels[id].can_reach(site, @tracks) { return false }
+  @parcels[id] = Parcel { ..@parcels[id], site, foothold }
+  true
+}
+
+pub fn Transport.let_go(edit self, id: Size, team: Team) {
+  require id < @parcels.size
+  claim @parcels[id].crews.of(team).gripping == max(old @parcels[id].crews.of(team).gripping - 1, 0)
+  claim @parcels[id].is_in_place_of(old @parcels[id]) and @differs_only_in(id, old self)
+
+  if @parcels[id].crews.of(team).gripping > 0 { @parcels[id].crews.of(team).gripping -= 1 }
+}
+
+// ## Moving
+
+// The stronger team walks to the next site of its fiber, and hauls the parcel to `to`. The caller
+// chooses that place so that it can swerve around other parcels. Returns whether it moved.
+pub fn Transport.step(edit self, id: Size, to: Point) -> Bool {
+  require id < @parcels.size
+  spec before = old @parcels[id]
+  claim result == (before.can_step(to, @tracks) and has_room(old @parcels, id, to))
+  claim if result {
+    @parcels[id].at == to and @parcels[id].has_stepped(before)
+  } else {
+    identical(self, old self)
+  }
+
+  claim @differs_only_in(id, old self)
+
+  site = @parcels[id].next_site() else return false
+  foothold = @tracks.sites.get(site) else return false
+  if not @parcels[id].can_step(to, @tracks) or not has_room(@parcels, id, to) { return false }
+  @parcels[id] = Parcel { ..@parcels[id], at: to, site, foothold }
+  true
+}
+
+// A free parcel is jostled to a place near its last foothold. Returns whether it moved.
+pub fn Transport.drift(edit self, id: Size, to: Point) -> Bool {
+  require id < @parcels.size
+  spec before = old @parcels[id]
+  claim result == (before.can_drift(to) and has_room(old @parcels, id, to))
+  claim if result { @parcels[id] == Parcel { ..before, at: to } } else { identical(self, old self) }
+  claim if result {
+    not before.is_attached() and before.at.is_within(max_move, to)
+  }
+
+  claim @differs_only_in(id, old self)
+
+  if not @parcels[id].can_drift(to) or not has_room(@parcels, id, to) { return false }
+  @parcels[id].at = to
+  true
+}
+
+// ## Laying and cutting fibers
+
+pub fn Transport.lay(edit self, at: Point, begins_fiber: Bool) -> Site {
+  claim @tracks.sites.get(result) == at
+  claim identical(self, Transport { ..old self, tracks: @tracks })
+
+  @tracks.add(at, begins_fiber)
+}
+
+// Removes a site. The motors that stood on it lose their grip, and stay with their parcels.
+pub fn Transport.cut(edit self, site: Site) {
+  claim not @tracks.sites.has(site) and @stock == old @stock and @pool == old @pool
+  claim every id in 0..@parcels.size { @parcels[id].is_in_place_of((old @parcels)[id]) }
+
+  for id in 0..@parcels.size {
+    if @parcels[id].site == site {
+      @parcels[id].crews.kinesin.gripping = 0
+      @parcels[id].crews.dynein.gripping = 0
+    }
+  }
+
+  @tracks.remove(site)
 }

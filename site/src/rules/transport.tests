@@ -34,3 +34,65 @@ test "parcels compete for a limited pool" {
   transport.recruit(1, :dynein)
   expect transport.parcels.map(parcel => Int(parcel.crews.dynein.carried)) == [4, 3]
 }
+
+fn hold_on(edit transport: Transport, id: Size, kinesin: Int, dynein: Int) {
+  for team in Team.all {
+    for _ in 0..ByTeam { kinesin, dynein }.of(team) {
+      transport.recruit(id, team)
+      transport.grip(id, team, transport.parcels[id].site)
+    }
+  }
+}
+
+// Proposes steps of this length until one is refused, and returns where the first parcel ends up.
+fn walk(edit transport: Transport, stride: Int) -> Int {
+  while transport.step(0, on_axis(transport.parcels[0].at.x + stride)) {}
+  transport.parcels[0].at.x
+}
+
+test "a parcel follows the stronger team, stalls in a tie, and reverses when that team lets go" {
+  var transport = line([(0, 3000)], [1000])
+  hold_on(edit transport, 0, kinesin: 5, dynein: 5)
+  expect walk(edit transport, -100) == 1000
+  expect walk(edit transport, 100) == 3000
+
+  transport.let_go(0, :kinesin)
+  expect walk(edit transport, -100) == 3000
+
+  transport.let_go(0, :kinesin)
+  expect walk(edit transport, -100) == 0
+}
+
+test "kinesin goes left on a fiber that points left" {
+  var transport = line([(3000, 0)], [1000])
+  hold_on(edit transport, 0, kinesin: 1, dynein: 0)
+  expect walk(edit transport, 100) == 1000
+  expect walk(edit transport, -100) == 0
+}
+
+test "a parcel stops behind another, and can't jump over it" {
+  var transport = line([(0, 5000)], [0, 2000])
+  hold_on(edit transport, 0, kinesin: 5, dynein: 0)
+  expect walk(edit transport, 100) == 1200
+  expect walk(edit transport, 1600) == 1200
+}
+
+test "a parcel hops a gap as wide as its reach, and none wider" {
+  gap = each(1000, 1001)
+  var transport = line([(0, 1000), (1000 + gap, 3000 + gap)], [1000])
+  hold_on(edit transport, 0, kinesin: 1, dynein: 0)
+  _ = transport.hop(0, site_at(transport.tracks, 1000 + gap))
+  expect walk(edit transport, 100) == (if gap == 1000 { 3000 } else { 1000 })
+}
+
+test "a cut frees a parcel, which keeps its motors and drifts no further than its reach" {
+  var transport = line([(0, 3000)], [1000])
+  hold_on(edit transport, 0, kinesin: 2, dynein: 1)
+  expect not transport.drift(0, on_axis(1100))
+
+  transport.cut(transport.parcels[0].site)
+  expect transport.parcels[0].crews
+    == ByTeam { kinesin: Crew { carried: 2 }, dynein: Crew { carried: 1 } }
+  while transport.drift(0, on_axis(transport.parcels[0].at.x + 100)) {}
+  expect transport.parcels[0].at.x == 2000
+}
