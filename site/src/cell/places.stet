@@ -1,0 +1,40 @@
+// Outside rules/, places are Vec2s in micrometers, with y running down.
+import shading { Vec2, vec2 }
+import ../rules/points { Point }
+
+// Everything happens on a microscope slide of this size.
+pub const slide: Vec2 = vec2(200, 100)
+
+pub fn to_point(at: Vec2) -> Point { Point { x: nanometers(at.x), y: nanometers(at.y) } }
+
+pub fn to_place(at: Point) -> Vec2 { vec2(micrometers(at.x), micrometers(at.y)) }
+
+pub fn nanometers(length: F32) -> Int {
+  (length * 1000).round().to_int_clamped(-1_000_000_000, 1_000_000_000)
+}
+
+pub fn micrometers(length: Int) -> F32 { F32(length) / 1000 }
+
+// The place that's `distance` from `from`, on the way to `goal`.
+pub fn toward(from: Vec2, goal: Vec2, distance: F32) -> Vec2 {
+  from + (goal - from).normalize_or_zero() * distance
+}
+
+// Places that follow a line from its start, each `spacing` from the last.
+pub fn evenly_spaced(line: [Vec2], spacing: F32) -> List<Vec2> {
+  var last = line.first() else return []
+  var spaced: List<Vec2> = [last]
+  for goal in line {
+    while (goal - last).length() >= spacing {
+      last = toward(last, goal, spacing)
+      spaced.push(last)
+    }
+  }
+
+  spaced
+}
+
+expect to_point(vec2(1.5, -0.25)) == Point { x: 1500, y: -250 }
+
+expect evenly_spaced([vec2(0, 0), vec2(1, 0), vec2(5, 0)], 2)
+  == [vec2(0, 0), vec2(2, 0), vec2(4, 0)]
