@@ -21,51 +21,51 @@ fn limb(take joints: List<(F32, F32, F32)>, take forks: List<Limb> = []) -> Limb
 
 fn axon() -> Limb {
   upper = limb(
-    [(146, 34, 2.4), (156, 24, 2.2)],
-    [limb([(158, 15, 1.8), (168, 9, 1.8)]), limb([(170, 25, 1.8), (180, 24, 1.8), (189, 19, 1.8)])],
+    [(146, 34, 2.8), (156, 24, 2.6)],
+    [limb([(158, 15, 2.2), (168, 9, 2.2)]), limb([(170, 25, 2.2), (180, 24, 2.2), (189, 19, 2.2)])],
   )
   middle = limb(
-    [(152, 47, 2.4), (164, 51, 2.2)],
+    [(152, 47, 2.8), (164, 51, 2.6)],
     [
-      limb([(174, 44, 1.8), (183, 41, 1.8), (192, 43, 1.8)]),
-      limb([(172, 60, 1.8), (185, 64, 1.8)]),
+      limb([(174, 44, 2.2), (183, 41, 2.2), (192, 43, 2.2)]),
+      limb([(172, 60, 2.2), (185, 64, 2.2)]),
     ],
   )
   lower = limb(
-    [(128, 64, 2.6), (136, 74, 2.2), (147, 78, 2.2)],
+    [(128, 64, 3.0), (136, 74, 2.6), (147, 78, 2.6)],
     [
-      limb([(158, 75, 1.8), (168, 78, 1.8), (177, 85, 1.8)]),
-      limb([(151, 85, 1.8), (151, 92, 1.8)]),
+      limb([(158, 75, 2.2), (168, 78, 2.2), (177, 85, 2.2)]),
+      limb([(151, 85, 2.2), (151, 92, 2.2)]),
     ],
   )
   limb(
     [
-      (58, 52, 6.5), (67, 56, 4.2), (80, 59, 3.9), (94, 59.5, 3.9), (107, 59.5, 3.9),
-      (119, 58, 3.8),
+      (58, 52, 6.5), (67, 56, 4.2), (80, 59, 4.3), (94, 59.5, 4.3), (107, 59.5, 4.3),
+      (119, 58, 4.2),
     ],
-    [limb([(130, 51, 3.3), (140, 45, 3.2)], [upper, middle]), lower],
+    [limb([(130, 51, 3.7), (140, 45, 3.6)], [upper, middle]), lower],
   )
 }
 
 fn dendrites() -> List<Limb> {
   [
     limb(
-      [(51, 39, 5.5), (55, 31, 2.7), (60, 24, 2.3)],
-      [limb([(70, 22, 1.8), (80, 23, 1.7), (91, 16, 1.5)]), limb([(59, 15, 1.7), (64, 6, 1.5)])],
+      [(51, 39, 5.5), (55, 31, 3.1), (60, 24, 2.7)],
+      [limb([(70, 22, 2.2), (80, 23, 2.1), (91, 16, 1.9)]), limb([(59, 15, 2.1), (64, 6, 1.9)])],
     ),
     limb(
-      [(38, 41, 5.5), (33, 34, 2.7), (29, 26, 2.3)],
-      [limb([(31, 17, 1.7), (27, 7, 1.5)]), limb([(20, 22, 1.8), (14, 22, 1.7), (7, 16, 1.5)])],
+      [(38, 41, 5.5), (33, 34, 3.1), (29, 26, 2.7)],
+      [limb([(31, 17, 2.1), (27, 7, 1.9)]), limb([(20, 22, 2.2), (14, 22, 2.1), (7, 16, 1.9)])],
     ),
     limb(
-      [(34, 53, 5.5), (26, 55, 2.7), (19, 55, 2.3)],
-      [limb([(13, 48, 1.7), (5, 45, 1.5)]), limb([(13, 61, 1.8), (11, 68, 1.7), (5, 74, 1.5)])],
+      [(34, 53, 5.5), (26, 55, 3.1), (19, 55, 2.7)],
+      [limb([(13, 48, 2.1), (5, 45, 1.9)]), limb([(13, 61, 2.2), (11, 68, 2.1), (5, 74, 1.9)])],
     ),
     limb(
-      [(44, 62, 5.5), (43, 70, 2.7), (44, 77, 2.3)],
+      [(44, 62, 5.5), (43, 70, 3.1), (44, 77, 2.7)],
       [
-        limb([(37, 84, 1.8), (30, 86, 1.7), (23, 93, 1.5)]),
-        limb([(50, 85, 1.8), (60, 87, 1.7), (69, 93, 1.5)]),
+        limb([(37, 84, 2.2), (30, 86, 2.1), (23, 93, 1.9)]),
+        limb([(50, 85, 2.2), (60, 87, 2.1), (69, 93, 1.9)]),
       ],
     ),
   ]

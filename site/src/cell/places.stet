@@ -1,9 +1,10 @@
 // Outside rules/, places are Vec2s in micrometers, with y running down.
 import shading { Vec2, vec2 }
 import ../rules/points { Point }
+import ./squares
 
 // Everything happens on a microscope slide of this size.
-pub const slide: Vec2 = vec2(200, 100)
+pub const slide: Vec2 = vec2(squares.columns, squares.rows)
 
 pub fn to_point(at: Vec2) -> Point { Point { x: nanometers(at.x), y: nanometers(at.y) } }
 

@@ -21,7 +21,8 @@ pub type Fiber = List<Vec2>
 pub fn grow(plan: [Branch], edit rng: Rng) -> List<Fiber> {
   var fibers = List<Fiber>()
   for branch in plan {
-    for _ in 0..2 { fibers.append(chopped(lane(branch, edit rng), edit rng)) }
+    lanes = if branch.is_axon { 3 } else { 2 }
+    for _ in 0..lanes { fibers.append(chopped(lane(branch, edit rng), edit rng)) }
 
     // All of an axon's fibers point away from the soma, but some of a dendrite's point back.
     if not branch.is_axon {
@@ -63,7 +64,7 @@ fn swirled(at: Vec2, twist: F32) -> Vec2 {
 
 // A lane around the nucleus, which lets parcels cross from any branch to any other.
 fn ring(radius: F32) -> List<Vec2> {
-  List.filled_by(100, k => soma.at + direction(radius * 9 + F32(k) * tau / 92) * radius)
+  List.filled_by(100, k => soma.at + direction(radius * 9 - F32(k) * tau / 92) * radius)
 }
 
 fn chopped(line: [Vec2], edit rng: Rng) -> List<Fiber> {

@@ -3,11 +3,11 @@ import ./motors { ByTeam, Crew, Team }
 import ./points { Point, squared_distance }
 import ./tracks { Site, Tracks }
 
-pub const radius = 380
+pub const radius = 250
 
 // Centers stay further apart than this. It's a little over two radii, so that parcels can't touch
 // partway through a move either.
-pub const spacing = 780
+pub const spacing = 510
 
 pub const max_move = 160
 

@@ -18,7 +18,7 @@ pub fn site_at(laid: Tracks, x: Int) -> Site {
 }
 
 test "no parcel is placed on top of another" {
-  expect line([(0, 3000)], [0, 700, 800]).parcels.map(parcel => parcel.at.x) == [0, 800]
+  expect line([(0, 3000)], [0, 500, 600]).parcels.map(parcel => parcel.at.x) == [0, 600]
 }
 
 test "parcels compete for a limited pool" {
@@ -73,8 +73,8 @@ test "kinesin goes left on a fiber that points left" {
 test "a parcel stops behind another, and can't jump over it" {
   var transport = line([(0, 5000)], [0, 2000])
   hold_on(edit transport, 0, kinesin: 5, dynein: 0)
-  expect walk(edit transport, 100) == 1200
-  expect walk(edit transport, 1600) == 1200
+  expect walk(edit transport, 100) == 1400
+  expect walk(edit transport, 1600) == 1400
 }
 
 test "a parcel hops a gap as wide as its reach, and none wider" {

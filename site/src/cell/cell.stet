@@ -1,0 +1,83 @@
+// A whole nerve cell. Its parcels are loaded beside the nucleus, deliver at the tips, and return.
+import random
+import shading { Vec2 }
+import ../rules/motors { Team }
+import ./branches { Disc, nucleus }
+import ./membrane { Membrane }
+import ./places { to_place }
+import ./skeleton
+import ./traffic { Traffic }
+
+pub const parcel_count = 420
+pub const motors_per_team = 1300
+
+const depot = Disc { at: nucleus.at, radius: nucleus.radius + 3.5 }
+
+pub table Errand | favored: Team {
+  delivering     | :kinesin
+  returning      | :dynein
+}
+
+// A parcel that gets nowhere for this long turns back, as cargo does at a real blockage.
+const patience_ticks = 4 * traffic.ticks_per_second
+
+// `checkpoint` is where the parcel was when its progress was last measured.
+pub data Journey { errand: Errand, checkpoint: Vec2 = Vec2.zero() }
+
+// `journeys` has one for each parcel, and `deliveries` has a count for each of the membrane's tips.
+pub type Cell {
+  pub readonly membrane: Membrane,
+  pub readonly traffic: Traffic,
+  pub readonly journeys: List<Journey>,
+  pub readonly deliveries: List<Int>,
+  pub readonly tick: Int = 0,
+}
+
+pub fn Cell.new(seed: Int) -> Cell {
+  var rng = random.new(seed)
+  plan = branches.all()
+  outline = Membrane(plan)
+  fibers = skeleton.grow(plan, edit rng)
+  moving = Traffic(fibers, parcel_count, motors_per_team, rng)
+  Cell {
+    journeys: List.filled_by(moving.transport.parcels.size, id => Journey {
+      errand: Errand.all[id % 2],
+    }),
+    deliveries: List.filled(outline.tips.size, 0),
+    membrane: outline,
+    traffic: moving,
+  }
+}
+
+pub fn Cell.step(edit self) {
+  @tick += 1
+  for id in 0..@journeys.size {
+    @traffic.advance(id, @journeys[id].errand.favored)
+
+    // Nothing gets far in ten ticks, so the parcels take turns.
+    if (@tick + id) % 10 == 0 { @check_arrival(id) }
+    if (@tick + id) % patience_ticks == 0 { @check_progress(id) }
+  }
+}
+
+pub fn Cell.place_of(self, id: Size) -> Vec2 { to_place(@traffic.transport.parcels[id].at) }
+
+fn Cell.check_arrival(edit self, id: Size) {
+  at = @place_of(id)
+  if @journeys[id].errand == :returning {
+    if depot.depth(at) > 0 { @journeys[id].errand = :delivering }
+  } else if @membrane.tips.find_where(tip => tip.depth(at) > 0) is some(tip) {
+    @deliveries[tip] += 1
+    @journeys[id].errand = :returning
+  }
+}
+
+fn Cell.check_progress(edit self, id: Size) {
+  at = @place_of(id)
+  edit journey = @journeys[id]
+  if (at - journey.checkpoint).length() < 0.8 {
+    journey.errand = if journey.errand == :delivering { :returning } else { :delivering }
+  }
+
+  journey.checkpoint = at
+}

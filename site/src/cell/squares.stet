@@ -1,0 +1,13 @@
+// The slide as a grid of squares that are a micrometer wide, numbered row by row.
+import shading { Vec2 }
+
+pub const columns = 200
+pub const rows = 100
+pub const count = columns * rows
+
+// A place that's off the slide gets the nearest square.
+pub fn containing(at: Vec2) -> Int { row(at.y) * columns + column(at.x) }
+
+fn column(x: F32) -> Int { x.to_int_clamped(0, columns - 1) }
+
+fn row(y: F32) -> Int { y.to_int_clamped(0, rows - 1) }

@@ -1,0 +1,109 @@
+// Rolls the dice for each parcel and its motors, and puts the results to the rules.
+import random { Rng }
+import shading { Vec2, vec2 }
+import ../rules/motors { ByTeam, Team }
+import ../rules/tracks { Site, Tracks }
+import ../rules/transport { Transport }
+import ./places { to_place, to_point }
+import ./site_index { SiteIndex }
+import ./skeleton { Fiber }
+import ./steering
+import ./tug
+
+pub const ticks_per_second = 60
+
+// The chance of a step in one tick, for a team with no opponent.
+const top_pace = 0.85
+
+// How often a parcel changes fibers when nothing makes it, per second.
+const hop_rate = 0.35
+
+// `is_blocked` says of each parcel whether its last try at a step got nowhere.
+pub type Traffic {
+  pub readonly transport: Transport,
+  pub readonly is_blocked: List<Bool>,
+  index: SiteIndex,
+  rng: Rng,
+}
+
+pub fn Traffic.new(
+  fibers: [Fiber],
+  parcels: Size,
+  motors_per_team: Size,
+  take rng: Rng,
+) -> Traffic {
+  var laid = Tracks(), index = SiteIndex()
+  for fiber in fibers {
+    for k, at in fiber { index.add(laid.add(to_point(at), begins_fiber: k == 0), at) }
+  }
+
+  // Some of these will be too near each other, so there are spares.
+  starts = rng.sample(laid.sites.keys(), parcels * 3)
+  pool = ByTeam { kinesin: motors_per_team, dynein: motors_per_team }
+  placed = Transport(laid, starts, parcels, pool)
+  Traffic { is_blocked: List.filled(placed.parcels.size, false), transport: placed, index, rng }
+}
+
+// Moves one parcel on by a tick.
+pub fn Traffic.advance(edit self, id: Size, favored: Team) {
+  for team in Team.all { @work_motors(id, team, team == favored) }
+
+  if not @transport.parcels[id].is_attached() {
+    @jostle(id)
+  } else if @rng.chance(top_pace * tug.pace(@transport.parcels[id].crews)) {
+    @travel(id)
+  }
+}
+
+// The rates share one roll, since a tick is too short for a team to do two things.
+fn Traffic.work_motors(edit self, id: Size, team: Team, is_favored: Bool) {
+  crews = @transport.parcels[id].crews
+  share_in_pool = F64(@transport.pool.of(team)) / F64(max(@transport.stock.motors.of(team), 1))
+  grips = tug.grip_rate(crews.of(team))
+  recruits = grips + tug.recruit_rate(crews.of(team), is_favored, share_in_pool)
+  releases = recruits + tug.release_rate(crews.of(team))
+  lets_go = releases + tug.let_go_rate(crews, team, @is_blocked[id])
+
+  roll = @rng.float() * ticks_per_second
+  if roll < grips {
+    if @site_to_grip(id) is some(site) { @transport.grip(id, team, site) }
+  } else if roll < recruits {
+    @transport.recruit(id, team)
+  } else if roll < releases {
+    @transport.release(id, team)
+  } else if roll < lets_go {
+    @transport.let_go(id, team)
+  }
+}
+
+fn Traffic.site_to_grip(edit self, id: Size) -> Site? {
+  site = @transport.parcels[id].site
+  if @transport.tracks.sites.has(site) { site } else { @site_on_other_fiber(id) }
+}
+
+fn Traffic.site_on_other_fiber(edit self, id: Size) -> Site? {
+  parcel = @transport.parcels[id]
+  for _ in 0..6 {
+    site = @index.grope(to_place(parcel.foothold), edit @rng) else continue
+    if not parcel.can_reach(site, @transport.tracks) { continue }
+    if @transport.tracks.along(parcel.site, (site - parcel.site).clamp(-15, 15)) != site {
+      return site
+    }
+  }
+
+  none
+}
+
+fn Traffic.travel(edit self, id: Size) {
+  is_blocked = not steering.haul(edit @transport, id)
+  @is_blocked[id] = is_blocked
+  if not @rng.chance(if is_blocked { 0.4 } else { hop_rate / ticks_per_second }) { return }
+  if @site_on_other_fiber(id) is some(site) { _ = @transport.hop(id, site) }
+}
+
+fn Traffic.jostle(edit self, id: Size) {
+  (across, down) = @rng.float32_pair()
+  to = to_place(@transport.parcels[id].at) + (vec2(across, down) - 0.5) * 0.09
+  _ = @transport.drift(id, to_point(to))
+  @is_blocked[id] = false
+}

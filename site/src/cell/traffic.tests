@@ -1,0 +1,39 @@
+// A straight fiber from one x to another.
+fn fiber(minus: F32, plus: F32, y: F32 = 50) -> Fiber {
+  places.evenly_spaced([vec2(minus, y), vec2(plus, y)], skeleton.site_spacing)
+}
+
+fn run(edit road: Traffic, seconds: Int, favored: Team) {
+  for _ in 0..seconds * ticks_per_second {
+    for id in 0..road.transport.parcels.size { road.advance(id, favored) }
+  }
+}
+
+fn count_beyond(road: Traffic, x: F32) -> Int {
+  road.transport.parcels.count(parcel => to_place(parcel.foothold).x > x)
+}
+
+test "parcels gather at the end that their favored team walks to, hopping gaps on the way" {
+  var road = Traffic([fiber(10, 30), fiber(30.5, 50, y: 50.3), fiber(48, 70)], 6, 40, random.new(1))
+  run(edit road, 60, :kinesin)
+  expect count_beyond(road, 50) == 6
+
+  run(edit road, 60, :dynein)
+  expect count_beyond(road, 30) == 0
+}
+
+test "no parcel crosses a wide gap, however long it tries" {
+  var road = Traffic([fiber(10, 20), fiber(21.1, 31)], 8, 40, random.new(1))
+  beyond = count_beyond(road, 20.5)
+  expect 0 < beyond < 8
+  run(edit road, 120, each(Team.kinesin, Team.dynein))
+  expect count_beyond(road, 20.5) == beyond
+}
+
+test "with no motors, parcels only jiggle where they are" {
+  var road = Traffic([fiber(10, 30)], 1, 0, random.new(1))
+  before = road.transport.parcels[0]
+  run(edit road, 20, :kinesin)
+  expect road.transport.parcels[0].at != before.at
+  expect road.transport.parcels[0].foothold == before.foothold
+}
