@@ -12,6 +12,11 @@ pub const nucleus = Disc { at: soma.at, radius: 5 }
 // The way from the middle of the soma to one tip, as a row of overlapping discs.
 pub data Branch { discs: List<Disc>, is_axon: Bool }
 
+// The way that it's going as it comes to one of its discs, other than the first.
+pub fn Branch.heading(self, k: Int) -> Vec2 {
+  (@discs[k].at - @discs[k - 1].at).normalize_or_zero()
+}
+
 // Each joint is an x, a y and a radius.
 type Limb { joints: List<(F32, F32, F32)>, forks: List<Limb> }
 
@@ -22,20 +27,23 @@ fn limb(take joints: List<(F32, F32, F32)>, take forks: List<Limb> = []) -> Limb
 fn axon() -> Limb {
   upper = limb(
     [(146, 34, 2.8), (156, 24, 2.6)],
-    [limb([(158, 15, 2.2), (168, 9, 2.2)]), limb([(170, 25, 2.2), (180, 24, 2.2), (189, 19, 2.2)])],
+    [
+      limb([(158, 15, 2.2), (165, 11, 2.2), (170, 10, 3.5)]),
+      limb([(170, 25, 2.2), (180, 24, 2.2), (185, 21, 2.2), (188, 18, 3.3)]),
+    ],
   )
   middle = limb(
     [(152, 47, 2.8), (164, 51, 2.6)],
     [
-      limb([(174, 44, 2.2), (183, 41, 2.2), (192, 43, 2.2)]),
-      limb([(172, 60, 2.2), (185, 64, 2.2)]),
+      limb([(174, 44, 2.2), (184, 41, 2), (190, 43, 3.6)]),
+      limb([(172, 60, 2.2), (180, 61, 2), (185, 64, 3.4)]),
     ],
   )
   lower = limb(
     [(128, 64, 3.0), (136, 74, 2.6), (147, 78, 2.6)],
     [
-      limb([(158, 75, 2.2), (168, 78, 2.2), (177, 85, 2.2)]),
-      limb([(151, 85, 2.2), (151, 92, 2.2)]),
+      limb([(158, 75, 2.2), (166, 76, 2.2), (172, 82, 2), (177, 85, 3.6)]),
+      limb([(149, 84, 2), (154, 90, 3.2)]),
     ],
   )
   limb(

@@ -1,8 +1,8 @@
-// A whole nerve cell. Its parcels are loaded beside the nucleus, deliver at the tips, and return.
+// A whole nerve cell. Its parcels are loaded in the soma, deliver at the tips, and return.
 import random
 import shading { Vec2 }
 import ../rules/motors { Team }
-import ./branches { Disc, nucleus }
+import ./branches { soma }
 import ./membrane { Membrane }
 import ./places { to_place }
 import ./skeleton
@@ -10,8 +10,6 @@ import ./traffic { Traffic }
 
 pub const parcel_count = 420
 pub const motors_per_team = 1300
-
-const depot = Disc { at: nucleus.at, radius: nucleus.radius + 3.5 }
 
 pub table Errand | favored: Team {
   delivering     | :kinesin
@@ -65,7 +63,7 @@ pub fn Cell.place_of(self, id: Size) -> Vec2 { to_place(@traffic.transport.parce
 fn Cell.check_arrival(edit self, id: Size) {
   at = @place_of(id)
   if @journeys[id].errand == :returning {
-    if depot.depth(at) > 0 { @journeys[id].errand = :delivering }
+    if soma.depth(at) > 0 { @journeys[id].errand = :delivering }
   } else if @membrane.tips.find_where(tip => tip.depth(at) > 0) is some(tip) {
     @deliveries[tip] += 1
     @journeys[id].errand = :returning

@@ -1,6 +1,6 @@
 // Outside rules/, places are Vec2s in micrometers, with y running down.
 import shading { Vec2, vec2 }
-import ../rules/points { Point }
+import ../rules/points { Coordinate, Point, farthest }
 import ./squares
 
 // Everything happens on a microscope slide of this size.
@@ -10,11 +10,11 @@ pub fn to_point(at: Vec2) -> Point { Point { x: nanometers(at.x), y: nanometers(
 
 pub fn to_place(at: Point) -> Vec2 { vec2(micrometers(at.x), micrometers(at.y)) }
 
-pub fn nanometers(length: F32) -> Int {
-  (length * 1000).round().to_int_clamped(-1_000_000_000, 1_000_000_000)
+pub fn nanometers(length: F32) -> Coordinate {
+  (length * 1000).round().to_int_clamped(-farthest, farthest)
 }
 
-pub fn micrometers(length: Int) -> F32 { F32(length) / 1000 }
+pub fn micrometers(length: Coordinate) -> F32 { F32(length) / 1000 }
 
 // The place that's `distance` from `from`, on the way to `goal`.
 pub fn toward(from: Vec2, goal: Vec2, distance: F32) -> Vec2 {

@@ -33,7 +33,7 @@ pub fn grow(plan: [Branch], edit rng: Rng) -> List<Fiber> {
   }
 
   for k in 0..2 {
-    fibers.append(chopped(ring(innermost + F32(k) * 0.7), edit rng))
+    fibers.append(chopped(ring(innermost + F32(k) * 3.6), edit rng))
   }
 
   fibers
@@ -41,15 +41,14 @@ pub fn grow(plan: [Branch], edit rng: Rng) -> List<Fiber> {
 
 // A line that wanders from side to side along a branch.
 fn lane(branch: Branch, edit rng: Rng) -> List<Vec2> {
-  (side, twist) = (F32(rng.float()) * 2 - 1, F32(rng.float()) * 3 - 1.5)
+  (side, twist) = (F32(rng.float()) * 2 - 1, F32(rng.float()) * 4 - 2)
   var line = List<Vec2>(), traveled: F32 = 0
   for k in 1..branch.discs.size {
     disc = branch.discs[k]
-    forward = disc.at - branch.discs[k - 1].at
-    traveled += forward.length()
+    traveled += (disc.at - branch.discs[k - 1].at).length()
     wander = noise(vec2(traveled * 0.05, side * 90)) - 0.5
     offset = (side * 1.2 + wander * 1.6).sin() * (disc.radius - clearance - lean - 0.05)
-    at = swirled(disc.at + forward.normalize_or_zero().perpendicular() * offset, twist)
+    at = swirled(disc.at + branch.heading(k).perpendicular() * offset, twist)
     if (at - soma.at).length() > innermost + 0.1 { line.push(at) }
   }
 

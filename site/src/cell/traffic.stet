@@ -18,6 +18,8 @@ const top_pace = 0.85
 // How often a parcel changes fibers when nothing makes it, per second.
 const hop_rate = 0.35
 
+pub type Activity = hauled(Team) | deadlocked | blocked | free
+
 // `is_blocked` says of each parcel whether its last try at a step got nowhere.
 pub type Traffic {
   pub readonly transport: Transport,
@@ -42,6 +44,14 @@ pub fn Traffic.new(
   pool = ByTeam { kinesin: motors_per_team, dynein: motors_per_team }
   placed = Transport(laid, starts, parcels, pool)
   Traffic { is_blocked: List.filled(placed.parcels.size, false), transport: placed, index, rng }
+}
+
+pub fn Traffic.activity(self, id: Size) -> Activity {
+  parcel = @transport.parcels[id]
+  if not parcel.is_attached() { return :free }
+  winner = motors.stronger(parcel.crews) else return :deadlocked
+  if tug.pace(parcel.crews) == 0.0 { return :deadlocked }
+  if @is_blocked[id] { :blocked } else { :hauled(winner) }
 }
 
 // Moves one parcel on by a tick.

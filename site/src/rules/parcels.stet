@@ -7,7 +7,7 @@ pub const radius = 250
 
 // Centers stay further apart than this. It's a little over two radii, so that parcels can't touch
 // partway through a move either.
-pub const spacing = 510
+pub const spacing = 520
 
 pub const max_move = 160
 
@@ -69,16 +69,28 @@ pub spec fn Parcel.has_stepped(self, before: Parcel) -> Bool {
     and before.foothold.is_within(tracks.max_site_spacing, @foothold)
 }
 
-// A move begins and ends clear of every other parcel, and is too short to cut through one. Here
-// (x, y) is where it begins, measured from the other parcel, and it goes by (dx, dy). After `part`
-// of the move's `whole`, the two centers are still more than two radii apart.
-pub proof fn never_passes_through(x: Int, y: Int, dx: Int, dy: Int, part: Int, whole: Int) {
+// A move begins and ends clear of every other parcel, and is too short to cut through one. So at
+// any `part` of the `whole` way, the two centers are still more than two radii apart.
+pub proof fn never_passes_through(from: Point, to: Point, other: Point, part: Int, whole: Int) {
   require 0 <= part <= whole and whole > 0
-  require x * x + y * y > spacing * spacing
-  require (x + dx) * (x + dx) + (y + dy) * (y + dy) > spacing * spacing
-  require dx * dx + dy * dy <= max_move * max_move
+  require not from.is_within(spacing, other) and not to.is_within(spacing, other)
+  require from.is_within(max_move, to)
 
-  spec across = x * whole + dx * part
-  spec down = y * whole + dy * part
+  spec rest = whole - part
+  spec across = (from.x - other.x) * rest + (to.x - other.x) * part
+  spec down = (from.y - other.y) * rest + (to.y - other.y) * part
   claim across * across + down * down > 4 * radius * radius * whole * whole
+
+  // Seen from the other parcel, both ends of the move lie in much the same direction.
+  spec alignment = (from.x - other.x) * (to.x - other.x) + (from.y - other.y) * (to.y - other.y)
+  prove alignment > 4 * radius * radius
+  blend_is_far(squared_distance(from, other), alignment, squared_distance(to, other), rest, part)
+}
+
+proof fn blend_is_far(first: Int, middle: Int, last: Int, a: Int, b: Int) {
+  require a >= 0 and b >= 0 and a + b > 0
+  require first > 4 * radius * radius
+    and middle > 4 * radius * radius
+    and last > 4 * radius * radius
+  claim first * a * a + 2 * middle * a * b + last * b * b > 4 * radius * radius * (a + b) * (a + b)
 }

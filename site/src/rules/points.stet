@@ -1,6 +1,11 @@
 // Places in whole nanometers, so that the rules have nothing to round.
 
-pub data Point { x: Int, y: Int }
+// This is ten millimeters, which is far beyond the slide. The limit spares the sums their guards.
+pub const farthest = 10_000_000
+
+pub type Coordinate = Int where -farthest <= it <= farthest
+
+pub data Point { x: Coordinate, y: Coordinate }
 
 pub fn Point.is_within(self, distance: Size, other: Point) -> Bool {
   claim result == (squared_distance(self, other) <= distance * distance)

@@ -1,0 +1,16 @@
+// What a shader needs to know about the picture that it's drawing.
+import shading { Camera2d, Vec2, exp, smoothstep }
+
+// `pixel` is the width of one of the page's pixels, in micrometers.
+pub data Lens { camera: Camera2d, pixel: F32 }
+
+// A lens that shows a window of this many pixels around a place.
+pub fn Lens.around(center: Vec2, window: Vec2, pixel: F32) -> Lens {
+  Lens { camera: Camera2d { top_left: center - window * pixel / 2, size: window * pixel }, pixel }
+}
+
+// This goes from 0 to 1 as the lens comes close enough to make out single molecules.
+pub fn Lens.detail(self) -> F32 { smoothstep(0.07, 0.025, @pixel) }
+
+// A bell curve, which is how a microscope blurs a point of light.
+pub fn blur(distance: F32, width: F32) -> F32 { exp(-distance * distance / (width * width)) }
