@@ -29,7 +29,7 @@ task play {
   run while @has_gpu == true and @screen is some(canvas)
 
   var world = World(1)
-  scope = Microscope(world.neuron)
+  var scope = Microscope(world.neuron)
   var last_frame = await Window.next_frame(), ticks_due = 0.25
   loop {
     now = await Window.next_frame()
@@ -42,13 +42,10 @@ task play {
       ticks_due -= 1.0
     }
 
+    scope.catch_up(world)
     graphics.resize_to_display(canvas)
     window = vec2(F32(canvas.client_width), F32(canvas.client_height))
-    scope.show(
-      canvas,
-      world.poses,
-      Lens.around(slide / 2, window, (slide / window).max_abs_component()),
-    )
+    scope.show(canvas, world, Lens.around(slide / 2, window, (slide / window).max_abs_component()))
   }
 }
 

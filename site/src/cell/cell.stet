@@ -36,11 +36,12 @@ pub fn Cell.new(seed: Int) -> Cell {
   plan = branches.all()
   outline = Membrane(plan)
   fibers = skeleton.grow(plan, edit rng)
-  moving = Traffic(fibers, parcel_count, motors_per_team, rng)
+  var moving = Traffic(fibers, parcel_count, motors_per_team, rng)
+  journeys =
+    List.filled_by(moving.transport.parcels.size, id => Journey { errand: Errand.all[id % 2] })
+  for id, journey in journeys { moving.equip(id, journey.errand.favored) }
   Cell {
-    journeys: List.filled_by(moving.transport.parcels.size, id => Journey {
-      errand: Errand.all[id % 2],
-    }),
+    journeys,
     deliveries: List.filled(outline.tips.size, 0),
     membrane: outline,
     traffic: moving,

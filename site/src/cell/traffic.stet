@@ -46,6 +46,11 @@ pub fn Traffic.new(
   Traffic { is_blocked: List.filled(placed.parcels.size, false), transport: placed, index, rng }
 }
 
+// Gives a new parcel about the motors that it would have gathered after a while.
+pub fn Traffic.equip(edit self, id: Size, favored: Team) {
+  for team in [favored, favored, favored, :kinesin, :dynein] { @transport.recruit(id, team) }
+}
+
 pub fn Traffic.activity(self, id: Size) -> Activity {
   parcel = @transport.parcels[id]
   if not parcel.is_attached() { return :free }

@@ -5,7 +5,7 @@ import shading { Quad, Rgba, Vec2, abs, cos, mix, smoothstep }
 import ../cell/places { to_place }
 import ../rules/tracks { Tracks }
 import ./dyes
-import ./lens { Lens, blur }
+import ./lens { Lens, blur, ribbon }
 
 const sites_per_piece = 6
 
@@ -33,22 +33,12 @@ pub fn draw(edit pass: RenderPass, all: gpu.Buffer<Piece>, optics: Lens) {
   pass.draw_quads(
     all,
     :add,
-    piece => piece.quad(optics),
+    piece => ribbon(piece.from, piece.to, half_width(optics)),
     (pixel, piece) => piece.light(pixel.uv, optics),
   )
 }
 
 fn half_width(optics: Lens) -> F32 { max(0.1, optics.pixel * 1.8) }
-
-// The ends are square, since round ones would overlap the next piece and make the joint brighter.
-fn Piece.quad(self, optics: Lens) -> Quad {
-  across = (@to - @from) / 2
-  Quad {
-    center: @from + across,
-    across,
-    down: across.normalize_or_zero().perpendicular() * half_width(optics),
-  }
-}
 
 fn Piece.light(self, uv: Vec2, optics: Lens) -> Rgba {
   to_end = (1 - uv.x) * (@to - @from).length()

@@ -9,27 +9,31 @@ import ./cytoplasm
 import ./fibers { Piece }
 import ./fringe
 import ./lens { Lens }
-import ./poses { Pose }
+import ./trails { Exposure }
+import ../world { World }
 
 const glow_samples = 14
 
 // Turning by this much each time spreads samples evenly around a point.
 const golden_angle: F32 = 2.4
 
-pub type Microscope { depths: Texture, pieces: gpu.Buffer<Piece> }
+pub type Microscope { depths: Texture, pieces: gpu.Buffer<Piece>, exposure: Exposure }
 
 pub fn Microscope.new(neuron: Cell) -> Microscope {
   Microscope {
     depths: cytoplasm.depth_map(neuron.membrane.discs + fringe.discs()),
     pieces: gpu.Buffer.of(fibers.pieces(neuron.traffic.transport.tracks)),
+    exposure: Exposure(),
   }
 }
 
-pub fn Microscope.show(self, canvas: HTMLCanvasElement, parcels: [Pose], optics: Lens) {
+pub fn Microscope.catch_up(edit self, seen: World) { @exposure.catch_up(seen.record) }
+
+pub fn Microscope.show(self, canvas: HTMLCanvasElement, seen: World, optics: Lens) {
   var frame = Frame.new(canvas)
   scene = frame.render_to_texture(frame.width, frame.height, transparent, (edit pass) => {
     pass.camera = optics.camera
-    @draw_specimen(edit pass, parcels, optics)
+    @draw_specimen(edit pass, seen, optics)
   })
 
   glow = blurred(edit frame, scene, optics)
@@ -41,14 +45,15 @@ pub fn Microscope.show(self, canvas: HTMLCanvasElement, parcels: [Pose], optics:
   }))
 }
 
-fn Microscope.draw_specimen(self, edit pass: RenderPass, parcels: [Pose], optics: Lens) {
+fn Microscope.draw_specimen(self, edit pass: RenderPass, seen: World, optics: Lens) {
   pass.fill(pixel => {
     at = pixel.position_2d()
-    cytoplasm.light(at, cytoplasm.depth_at(@depths, at), optics)
+    cytoplasm.light(at, cytoplasm.depth_at(@depths, at), optics) + @exposure.light(at, optics)
   })
 
   fibers.draw(edit pass, @pieces, optics)
-  cargo.draw(edit pass, parcels, optics)
+  trails.draw_tails(edit pass, seen.record, seen.poses, optics)
+  cargo.draw(edit pass, seen.poses, optics)
 }
 
 // The light that scatters out of focus. Blurring twice hides the pattern of the samples.
