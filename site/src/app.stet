@@ -1,22 +1,24 @@
 // The page: it steps the world 60 times a second, and draws it on each frame.
-import browser
 import gpu
 import graphics
-import shading { vec2 }
-import ./cell/places { slide }
 import ./cell/traffic { ticks_per_second }
-import ./picture/lens { Lens }
 import ./picture/microscope { Microscope }
+import ./ui/stage { Stage }
+import ./ui/toolbar { Toolbar }
 import ./world { World }
 
-var screen: HTMLCanvasElement? = none
 var has_gpu: Bool? = none
+
+// A hidden tab can lose one GPU and find another between two frames, so this is kept until it's
+// seen.
+var is_gpu_new = false
 
 // A browser may take its GPU away, as after a long sleep, and then have none for a while.
 task find_gpu {
   loop {
     @has_gpu = await gpu.start()
     if @has_gpu == true {
+      @is_gpu_new = true
       await gpu.lost()
       @has_gpu = none
     }
@@ -26,36 +28,41 @@ task find_gpu {
 }
 
 task play {
-  run while @has_gpu == true and @screen is some(canvas)
-
-  var world = World(1)
-  var scope = Microscope(world.neuron)
+  var specimen = World(1), scope: Microscope? = none
   var last_frame = await Window.next_frame(), ticks_due = 0.25
   loop {
     now = await Window.next_frame()
 
     // A hidden tab gets no frames, so the gap is limited.
-    ticks_due += min(now - last_frame, 100.0) / 1000.0 * ticks_per_second
+    seconds = if toolbar.is_paused { 0.0 } else { min(now - last_frame, 100.0) / 1000.0 }
     last_frame = now
+    if @has_gpu != true { continue }
+
+    ticks_due += seconds * toolbar.speed.factor * ticks_per_second
     while ticks_due >= 1.0 {
-      world.step()
+      specimen.step()
       ticks_due -= 1.0
     }
 
-    scope.catch_up(world)
+    if replace(edit @is_gpu_new, false) { scope = Microscope(specimen.neuron) }
+    if edit scope is some(ready) { draw(edit ready, specimen) }
+  }
+}
+
+fn draw(edit scope: Microscope, seen: World) {
+  scope.catch_up(seen)
+  stage.measure()
+  if stage.canvas is some(canvas) {
     graphics.resize_to_display(canvas)
-    window = vec2(F32(canvas.client_width), F32(canvas.client_height))
-    scope.show(canvas, world, Lens.around(slide / 2, window, (slide / window).max_abs_component()))
+    scope.show(canvas, seen, stage.window.lens(), toolbar.shows_trails)
   }
 }
 
 view Page() {
-  <main>
-    <canvas
-      role="img"
-      aria-label="A nerve cell, with parcels moving along its fibers."
-      on.mount={@screen = element}
-    ></canvas>
-    if @has_gpu == false { <p>"This page needs WebGPU."</p> }
+  <main class="dark">
+    <Toolbar/>
+    <Stage>
+      if @has_gpu == false { <p class="notice">"This page needs WebGPU."</p> }
+    </Stage>
   </main>
 }

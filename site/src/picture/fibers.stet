@@ -29,23 +29,23 @@ pub fn pieces(laid: Tracks) -> List<Piece> {
   all
 }
 
-pub fn draw(edit pass: RenderPass, all: gpu.Buffer<Piece>, optics: Lens) {
+pub fn draw(edit pass: RenderPass, all: gpu.Buffer<Piece>, optics: Lens, gain: F32) {
   pass.draw_quads(
     all,
     :add,
     piece => ribbon(piece.from, piece.to, half_width(optics)),
-    (pixel, piece) => piece.light(pixel.uv, optics),
+    (pixel, piece) => piece.light(pixel.uv, optics, gain),
   )
 }
 
 fn half_width(optics: Lens) -> F32 { max(0.1, optics.pixel * 1.8) }
 
-fn Piece.light(self, uv: Vec2, optics: Lens) -> Rgba {
+fn Piece.light(self, uv: Vec2, optics: Lens, gain: F32) -> Rgba {
   to_end = (1 - uv.x) * (@to - @from).length()
   aside = abs(uv.y * 2 - 1) * half_width(optics)
   beads = 1 + 0.3 * cos(to_end * 63) * optics.detail()
   tube = blur(aside, max(0.02, optics.pixel * 0.7)) * beads
   arrow = blur(to_end - 0.05 - aside * 1.4, 0.025) * smoothstep(0.09, 0.05, aside) * optics.detail()
   cap = if @is_plus_end { 1 + 7 * uv.x * uv.x } else { 1 }
-  dyes.tubulin.with_alpha(max(tube, arrow) * cap * mix(0.07, 0.16, optics.detail()))
+  dyes.tubulin.with_alpha(max(tube, arrow) * cap * mix(gain, 0.16, optics.detail()))
 }

@@ -29,30 +29,49 @@ pub fn Microscope.new(neuron: Cell) -> Microscope {
 
 pub fn Microscope.catch_up(edit self, seen: World) { @exposure.catch_up(seen.record) }
 
-pub fn Microscope.show(self, canvas: HTMLCanvasElement, seen: World, optics: Lens) {
+pub fn Microscope.show(
+  self,
+  canvas: HTMLCanvasElement,
+  seen: World,
+  optics: Lens,
+  shows_trails: Bool,
+) {
   var frame = Frame.new(canvas)
   scene = frame.render_to_texture(frame.width, frame.height, transparent, (edit pass) => {
     pass.camera = optics.camera
-    @draw_specimen(edit pass, seen, optics)
+    @draw_specimen(edit pass, seen, optics, shows_trails)
   })
 
   glow = blurred(edit frame, scene, optics)
   frame.render_to_screen(black, (edit pass) => pass.fill(pixel => {
     light = pixel.sample(scene, pixel.uv).rgb() + pixel.sample(glow, pixel.uv).rgb() * 0.3
 
-    // Bright light saturates gently, as it does on film.
-    light.map(amount => 1 - exp(-amount * 1.2))
+    // As on film, there's a little grain, and bright light saturates gently.
+    sensitivity = 1.08 + 0.24 * shading.random(pixel.row() *% 4099 +% pixel.column())
+    light.map(amount => 1 - exp(-amount * sensitivity))
   }))
 }
 
-fn Microscope.draw_specimen(self, edit pass: RenderPass, seen: World, optics: Lens) {
+fn Microscope.draw_specimen(
+  self,
+  edit pass: RenderPass,
+  seen: World,
+  optics: Lens,
+  shows_trails: Bool,
+) {
+  trail_gain: F32 = if shows_trails { 1 } else { 0 }
   pass.fill(pixel => {
     at = pixel.position_2d()
-    cytoplasm.light(at, cytoplasm.depth_at(@depths, at), optics) + @exposure.light(at, optics)
+    cytoplasm.light(at, cytoplasm.depth_at(@depths, at), optics)
+      + @exposure.light(at, optics) * trail_gain
   })
 
-  fibers.draw(edit pass, @pieces, optics)
-  trails.draw_tails(edit pass, seen.record, seen.poses, optics)
+  // Someone who turns the trails off wants to see the fibers.
+  fibers.draw(edit pass, @pieces, optics, if shows_trails { 0.08 } else { 0.24 })
+  if shows_trails {
+    trails.draw_tails(edit pass, seen.record, seen.poses, optics)
+  }
+
   cargo.draw(edit pass, seen.poses, optics)
 }
 
