@@ -42,3 +42,22 @@ canvas { position: absolute; inset: 0; width: 100%; height: 100%; }
   text-align: center;
   pointer-events: none;
 }
+
+.instruments {
+  display: grid;
+  grid-template-columns: 1.1fr 1.1fr 1fr;
+  gap: 0.75rem 1.5rem;
+  padding: 0.55rem 1rem;
+  background: var(--panel);
+  border-top: 1px solid var(--rule);
+  font-variant-numeric: tabular-nums;
+}
+.instrument { display: grid; grid-template: auto clamp(8.5rem, 19vh, 15rem) 1.2rem / minmax(0, 1fr); gap: 0.3rem; }
+.instrument h2 { margin: 0; font-size: 0.85rem; }
+.instrument h2 small { margin-left: 0.3rem; font-weight: normal; color: var(--muted-foreground); }
+.screen { position: relative; overflow: hidden; border-radius: 6px; outline: 1px solid var(--rule); }
+.caption { display: flex; justify-content: space-between; font-size: 0.75rem; white-space: nowrap; }
+.score span { flex: 1; }
+.score span:last-child { text-align: right; }
+.kinesin { color: var(--kinesin); }
+.dynein { color: var(--dynein); }

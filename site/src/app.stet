@@ -1,8 +1,9 @@
 // The page: it steps the world 60 times a second, and draws it on each frame.
 import gpu
-import graphics
 import ./cell/traffic { ticks_per_second }
-import ./picture/microscope { Microscope }
+import ./picture/microscope { Microscope, Options }
+import ./ui/close_up { CloseUp }
+import ./ui/orders
 import ./ui/stage { Stage }
 import ./ui/toolbar { Toolbar }
 import ./world { World }
@@ -36,6 +37,7 @@ task play {
     // A hidden tab gets no frames, so the gap is limited.
     seconds = if toolbar.is_paused { 0.0 } else { min(now - last_frame, 100.0) / 1000.0 }
     last_frame = now
+    for order in orders.collect() { specimen.obey(order) }
     if @has_gpu != true { continue }
 
     ticks_due += seconds * toolbar.speed.factor * ticks_per_second
@@ -52,9 +54,14 @@ task play {
 fn draw(edit scope: Microscope, seen: World) {
   scope.catch_up(seen)
   stage.measure()
+  close_up.update(seen)
   if stage.canvas is some(canvas) {
-    graphics.resize_to_display(canvas)
-    scope.show(canvas, seen, stage.window.lens(), toolbar.shows_trails)
+    options = Options { shows_trails: toolbar.shows_trails, rings: stage.rings(seen) }
+    scope.show(canvas, seen, stage.window.lens(), options)
+  }
+
+  if close_up.canvas is some(canvas) {
+    scope.show(canvas, seen, close_up.lens_for(canvas, seen), Options {})
   }
 }
 
@@ -64,5 +71,8 @@ view Page() {
     <Stage>
       if @has_gpu == false { <p class="notice">"This page needs WebGPU."</p> }
     </Stage>
+    <div class="instruments">
+      <CloseUp/>
+    </div>
   </main>
 }

@@ -2,6 +2,7 @@ import shading { Rgb, Vec2, vec2 }
 import test_tabs { BrowserTab, TestColor, css, open_blank_tab, open_tab, wait }
 import ./picture/dyes
 import ./picture/film
+import ./picture/poses { Pose }
 import ./cell/places
 import ./cell/branches { nucleus }
 
@@ -30,6 +31,17 @@ fn color_at(tab: BrowserTab, at: Vec2) -> TestColor {
   (x, y) = pixel_of(tab, at)
   tab.color_at(css("#cell"), x, y)
 }
+
+fn point_at(tab: BrowserTab, at: Vec2) {
+  (x, y) = pixel_of(tab, at)
+  tab.point_at(css("#cell"), x, y)
+}
+
+fn is_green(color: TestColor) -> Bool {
+  color.g > 140 and color.g > color.r + 30 and color.g > color.b
+}
+
+fn is_magenta(color: TestColor) -> Bool { color.r > 140 and color.r > color.g + 30 }
 
 test "the cell, its nucleus and its parcels are drawn where they are" {
   set_time_limit(180s)
@@ -82,6 +94,46 @@ test "dragging pans, the wheel zooms, and the scale bar follows" {
   wait(100ms)
   expect tab.texts(css(".scale-bar")) == ["1 µm"]
   expect tab.color_at(css("#cell"), x - 300.0, y).b > 70
+}
+
+test "a click puts a parcel in the close-up, with each team's motors on its own side, and the score" {
+  set_time_limit(180s)
+  tab = open_microscope()
+  seen = World(1)
+  id = contested_parcel(seen)
+  (pose, parcel) = (seen.poses[id], seen.neuron.traffic.transport.parcels[id])
+  point_at(tab, pose.at)
+  tab.pointer_down()
+  tab.pointer_up()
+  wait(100ms)
+  expect tab.texts(css(".score > *")) == [
+    "1 of {parcel.crews.dynein.carried} hold · 4 pN",
+    "Kinesin is winning",
+    "3 of {parcel.crews.kinesin.carried} hold · 15 pN",
+  ]
+
+  next = seen.neuron.traffic.transport.tracks.sites.get(parcel.site + 2) else panic("no fiber")
+  plusward = places.to_place(next) - places.to_place(parcel.foothold)
+  hips = places.toward(pose.foothold, pose.at, 0.1)
+  expect is_green(close_up_color(tab, pose, pose.at))
+  expect is_green(close_up_color(tab, pose, hips + plusward))
+  expect is_magenta(close_up_color(tab, pose, hips - plusward))
+}
+
+// A parcel with no close neighbors, on which three kinesins have been pulling against one dynein.
+fn contested_parcel(seen: World) -> Size {
+  seen.poses.find_where(
+    pose => pose.gripping.kinesin == 3
+      and pose.gripping.dynein == 1
+      and is_like(pose.color, dyes.kinesin)
+      and seen.poses.count(other => (other.at - pose.at).length() < 1.5) == 1
+  ) else panic("no contest")
+}
+
+fn close_up_color(tab: BrowserTab, pose: Pose, at: Vec2) -> TestColor {
+  box = tab.bounding_box(css("#close-up canvas"))
+  offset = (at - pose.middle()) * F32(box.height / 2.0)
+  tab.color_at(css("#close-up canvas"), box.width / 2.0 + offset.x, box.height / 2.0 + offset.y)
 }
 
 test "a browser with no GPU is told so" {

@@ -1,5 +1,5 @@
 // Outside rules/, places are Vec2s in micrometers, with y running down.
-import shading { Vec2, vec2 }
+import shading { Vec2, saturate, vec2 }
 import ../rules/points { Coordinate, Point, farthest }
 import ./squares
 
@@ -19,6 +19,11 @@ pub fn micrometers(length: Coordinate) -> F32 { F32(length) / 1000 }
 // The place that's `distance` from `from`, on the way to `goal`.
 pub fn toward(from: Vec2, goal: Vec2, distance: F32) -> Vec2 {
   from + (goal - from).normalize_or_zero() * distance
+}
+
+pub fn distance_to_line(at: Vec2, from: Vec2, to: Vec2) -> F32 {
+  share = saturate((at - from).dot(to - from) / max((to - from).length_squared(), 1e-9))
+  (at - from.mix(to, share)).length()
 }
 
 // Places that follow a line from its start, each `spacing` from the last.

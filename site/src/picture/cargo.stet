@@ -24,7 +24,7 @@ fn light(pose: Pose, offset: Vec2, detail: F32) -> Rgba {
   distance = offset.length()
   inside = smoothstep(1, 0.9, distance)
   vesicle = blur(distance - 0.9, 0.11) * 1.5 + inside * (0.1 + 0.7 * noise(offset * 3).powi(3))
-  halo = exp(-distance * 1.3) * smoothstep(3, 2, distance) * 0.3
+  halo = exp(-distance * 1.3) * smoothstep(3, 2, distance) * mix(0.3, 0.13, detail)
   core = white * (blur(distance, 0.7) * 0.45 * (1 - detail))
   (pose.color * (mix(blur(distance, 1) * 2.4, vesicle, detail) + halo) + core).with_alpha(
     inside * detail

@@ -1,4 +1,4 @@
-fn at(x: Int) -> List<Pose> { [Pose { at: shading.vec2(F32(x), 0), color: shading.white }] }
+fn at(x: Int) -> List<Pose> { [Pose(shading.vec2(F32(x), 0))] }
 
 test "streaks join end to end, and only the latest are kept" {
   var record = Film(at(0))

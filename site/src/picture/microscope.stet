@@ -9,7 +9,9 @@ import ./cytoplasm
 import ./fibers { Piece }
 import ./fringe
 import ./lens { Lens }
+import ./marks { Ring }
 import ./trails { Exposure }
+import ./walkers
 import ../world { World }
 
 const glow_samples = 14
@@ -29,17 +31,22 @@ pub fn Microscope.new(neuron: Cell) -> Microscope {
 
 pub fn Microscope.catch_up(edit self, seen: World) { @exposure.catch_up(seen.record) }
 
+// `rings` are drawn over the specimen.
+pub data Options { shows_trails: Bool = false, rings: List<Ring> = [] }
+
 pub fn Microscope.show(
   self,
   canvas: HTMLCanvasElement,
   seen: World,
   optics: Lens,
-  shows_trails: Bool,
+  options: Options,
 ) {
+  graphics.resize_to_display(canvas)
   var frame = Frame.new(canvas)
   scene = frame.render_to_texture(frame.width, frame.height, transparent, (edit pass) => {
     pass.camera = optics.camera
-    @draw_specimen(edit pass, seen, optics, shows_trails)
+    @draw_specimen(edit pass, seen, optics, options.shows_trails)
+    marks.draw(edit pass, options.rings, optics)
   })
 
   glow = blurred(edit frame, scene, optics)
@@ -72,6 +79,7 @@ fn Microscope.draw_specimen(
     trails.draw_tails(edit pass, seen.record, seen.poses, optics)
   }
 
+  walkers.draw(edit pass, seen, optics)
   cargo.draw(edit pass, seen.poses, optics)
 }
 

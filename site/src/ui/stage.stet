@@ -1,7 +1,11 @@
 // The main picture, and what the pointer does on it.
 import browser
+import shading { white }
 import extra/gestures { Motion, Pointers }
 import extra/zoomable/buttons { Buttons }
+import ../picture/marks { Ring }
+import ../world { World }
+import ./orders
 import ./viewport { Viewport }
 
 pub var canvas: HTMLCanvasElement? = none
@@ -14,6 +18,16 @@ pub fn measure() {
   (@window.width, @window.height) = (F64(element.client_width), F64(element.client_height))
 }
 
+pub fn rings(seen: World) -> List<Ring> {
+  [
+    Ring {
+      at: seen.poses[seen.followed].at,
+      radius: max(1.3, @window.lens().pixel * 9),
+      color: white * 1.5,
+    },
+  ]
+}
+
 pub view Stage(children: view()) {
   <section class="stage">
     <canvas
@@ -23,7 +37,11 @@ pub view Stage(children: view()) {
       on.mount={@canvas = element}
       on.pointerdown={@pointers.press(event)}
       on.pointermove={if @pointers.move(event) is some(motion) { @window.follow(motion) }}
-      on.pointerup={@pointers.lift(event)}
+      on.pointerup={
+        if @pointers.lift(event) {
+          orders.give(:follow_nearest(@window.place_under(event.x, event.y)))
+        }
+      }
       on.pointercancel={@pointers.cancel(event)}
       on.wheel.prevent={@window.follow(gestures.wheel(event, always_zooms: true))}
     ></canvas>
