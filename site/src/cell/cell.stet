@@ -2,8 +2,9 @@
 import random
 import shading { Vec2 }
 import ../rules/motors { Team }
-import ./branches { soma }
+import ./branches { Disc, soma }
 import ./membrane { Membrane }
+import ./pen { Pen }
 import ./places { to_place }
 import ./skeleton
 import ./traffic { Traffic }
@@ -22,13 +23,13 @@ const patience_ticks = 4 * traffic.ticks_per_second
 // `checkpoint` is where the parcel was when its progress was last measured.
 pub data Journey { errand: Errand, checkpoint: Vec2 = Vec2.zero() }
 
-// `journeys` has one for each parcel, and `deliveries` has a count for each of the membrane's tips.
+// `journeys` has one for each parcel, and there's a `pen` while a fiber is being laid.
 pub type Cell {
   pub readonly membrane: Membrane,
   pub readonly traffic: Traffic,
   pub readonly journeys: List<Journey>,
-  pub readonly deliveries: List<Int>,
   pub readonly tick: Int = 0,
+  pen: Pen? = none,
 }
 
 pub fn Cell.new(seed: Int) -> Cell {
@@ -40,12 +41,7 @@ pub fn Cell.new(seed: Int) -> Cell {
   journeys =
     List.filled_by(moving.transport.parcels.size, id => Journey { errand: Errand.all[id % 2] })
   for id, journey in journeys { moving.equip(id, journey.errand.favored) }
-  Cell {
-    journeys,
-    deliveries: List.filled(outline.tips.size, 0),
-    membrane: outline,
-    traffic: moving,
-  }
+  Cell { journeys, membrane: outline, traffic: moving }
 }
 
 pub fn Cell.step(edit self) {
@@ -65,8 +61,8 @@ fn Cell.check_arrival(edit self, id: Size) {
   at = @place_of(id)
   if @journeys[id].errand == :returning {
     if soma.depth(at) > 0 { @journeys[id].errand = :delivering }
-  } else if @membrane.tips.find_where(tip => tip.depth(at) > 0) is some(tip) {
-    @deliveries[tip] += 1
+  } else if @membrane.tips.find_where(tip => tip.disc.depth(at) > 0) is some(tip) {
+    @membrane.tips[tip].deliveries += 1
     @journeys[id].errand = :returning
   }
 }
@@ -79,4 +75,21 @@ fn Cell.check_progress(edit self, id: Size) {
   }
 
   journey.checkpoint = at
+}
+
+// ## What a person can do to it
+
+pub fn Cell.cut(edit self, disc: Disc) { @traffic.cut(disc) }
+
+// The first call of a stroke says where it begins.
+pub fn Cell.lay_toward(edit self, goal: Vec2) {
+  if edit @pen is some(held) {
+    held.drag(goal, edit @membrane, edit @traffic)
+  } else {
+    @pen = Pen(goal, @membrane)
+  }
+}
+
+pub fn Cell.stop_laying(edit self) {
+  if @pen.take() is some(held) { held.lift(edit @membrane, edit @traffic) }
 }

@@ -1,3 +1,5 @@
+import shading { vec2 }
+
 pub fn run(edit neuron: Cell, seconds: Int) {
   for _ in 0..seconds * traffic.ticks_per_second { neuron.step() }
 }
@@ -7,8 +9,73 @@ test "left alone, a cell goes on delivering to every tip, and doesn't jam" {
   var neuron = Cell(1)
   expect neuron.traffic.transport.parcels.size == parcel_count
   run(edit neuron, 60)
-  before = copy neuron.deliveries
+  before = copy neuron.membrane.tips
   run(edit neuron, 40)
-  for tip, count in neuron.deliveries { expect count > before[tip] }
+  for k, tip in neuron.membrane.tips { expect tip.deliveries > before[k].deliveries }
   expect neuron.traffic.is_blocked.count(is_blocked => is_blocked) < parcel_count / 5
+}
+
+fn lay(edit neuron: Cell, stroke: [Vec2]) {
+  for at in stroke { neuron.lay_toward(at) }
+  neuron.stop_laying()
+}
+
+// Says of each parcel whether it's in the far part of the axon.
+fn sides(neuron: Cell) -> List<Bool> {
+  neuron.traffic.transport.parcels.map(parcel => parcel.foothold.x > 100_000)
+}
+
+test "nothing crosses a cut through the axon, until a fiber is laid over it" {
+  set_time_limit(120s)
+  var neuron = Cell(1)
+  for y in 54..66 { neuron.cut(Disc { at: vec2(100, F32(y)), radius: 1.5 }) }
+  before = sides(neuron)
+  for _ in 0..20 {
+    run(edit neuron, 1)
+    expect sides(neuron) == before
+  }
+
+  lay(edit neuron, [vec2(95, 59.5), vec2(105, 59.5)])
+  run(edit neuron, 20)
+  expect sides(neuron) != before
+}
+
+test "a fiber that's drawn out of the cell grows a branch, and parcels deliver to its tip" {
+  set_time_limit(120s)
+  var neuron = Cell(1)
+  lay(edit neuron, [vec2(85, 59), vec2(100, 63), vec2(110, 80)])
+  expect neuron.membrane.tips.size == 15 and neuron.membrane.contains(vec2(106, 73))
+  run(edit neuron, 30)
+  expect neuron.membrane.tips[14].deliveries > 0
+}
+
+test "drawing on from a tip moves the tip" {
+  var neuron = Cell(1)
+  lay(edit neuron, [vec2(185, 64), vec2(500, 70)])
+  expect neuron.membrane.tips.size == 14
+  expect 196 < neuron.membrane.tips[13].disc.at.x < 198
+}
+
+test "no fiber begins outside the cell, or goes through the nucleus" {
+  var neuron = Cell(1)
+  before = neuron.traffic.transport.tracks.sites.size
+  lay(edit neuron, [vec2(100, 90), vec2(120, 90)])
+  expect neuron.traffic.transport.tracks.sites.size == before
+
+  lay(edit neuron, [soma.at - vec2(10, 0), soma.at + vec2(10, 0)])
+  sites = neuron.traffic.transport.tracks.sites
+  expect sites.size > before and sites.all((_, at) => branches.nucleus.depth(to_place(at)) < -1)
+  expect neuron.membrane.tips.size == 14
+}
+
+test "laying stops when the tubulin runs out, and cutting gives some back" {
+  set_time_limit(120s)
+  var neuron = Cell(1)
+  lay(edit neuron, List.filled_by(400, k => soma.at + vec2(F32(k % 2) * 14 - 7, 8)))
+  expect neuron.traffic.transport.tracks.sites.size == pen.most_sites
+
+  neuron.cut(Disc { at: vec2(100, 59), radius: 2 })
+  after_cut = neuron.traffic.transport.tracks.sites.size
+  lay(edit neuron, [vec2(95, 59), vec2(105, 59)])
+  expect neuron.traffic.transport.tracks.sites.size > after_cut
 }

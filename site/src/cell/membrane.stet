@@ -1,20 +1,45 @@
 // The outline of the cell, which is the union of many discs.
-import shading { Vec2 }
+import shading { Vec2, vec2 }
 import ../rules/parcels
-import ./places { micrometers }
+import ./places { micrometers, slide }
 import ./branches { Branch, Disc, nucleus, soma }
 
 // Fibers keep this far from the membrane and the nucleus, which leaves room for their parcels.
 pub const clearance: F32 = micrometers(parcels.reach + parcels.radius)
 
-// `tips` are where branches end, and parcels are delivered.
-pub type Membrane { pub readonly discs: List<Disc>, pub readonly tips: List<Disc> }
+// The end of a branch, where parcels are delivered.
+pub data Tip { disc: Disc, deliveries: Int = 0 }
+
+const new_tip_radius: F32 = 2.8
+
+// Discs are only ever added, at the end.
+pub type Membrane { pub readonly discs: List<Disc>, pub tips: List<Tip> }
 
 pub fn Membrane.new(plan: [Branch]) -> Membrane {
-  tips = plan.filter_map(branch => branch.discs.last())
+  tips = plan.filter_map(branch => Tip { disc: try branch.discs.last() })
   Membrane { discs: [soma] + plan.flat_map(branch => branch.discs), tips }
 }
 
+pub fn Membrane.contains(self, at: Vec2) -> Bool { @discs.any(disc => disc.depth(at) >= 0) }
+
 pub fn Membrane.has_room_for_fiber(self, at: Vec2) -> Bool {
-  nucleus.depth(at) <= -clearance and @discs.any(disc => disc.depth(at) >= clearance)
+  is_clear_of_nucleus(at) and @discs.any(disc => disc.depth(at) >= clearance)
+}
+
+pub fn is_clear_of_nucleus(at: Vec2) -> Bool { nucleus.depth(at) <= -clearance }
+
+// The nearest place that a branch could grow to without leaving the slide.
+pub fn on_slide(at: Vec2) -> Vec2 { at.max(vec2(new_tip_radius, new_tip_radius)).min(slide - new_tip_radius) }
+
+// Bulges out around a fiber if need be. A tip that a fiber has grown out through is a tip no longer.
+pub fn Membrane.make_room(edit self, at: Vec2) {
+  if @has_room_for_fiber(at) { return }
+  @discs.push(Disc { at, radius: clearance + 0.45 })
+  @tips.retain(tip => not (-0.6 < tip.disc.depth(at) < 0))
+}
+
+pub fn Membrane.add_tip(edit self, at: Vec2) {
+  disc = Disc { at, radius: new_tip_radius }
+  @discs.push(disc)
+  @tips.push(Tip { disc })
 }

@@ -1,5 +1,6 @@
 // The slide as a grid of squares that are a micrometer wide, numbered row by row.
-import shading { Vec2 }
+import shading { Vec2, vec2 }
+import ./branches { Disc }
 
 pub const columns = 200
 pub const rows = 100
@@ -7,6 +8,17 @@ pub const count = columns * rows
 
 // A place that's off the slide gets the nearest square.
 pub fn containing(at: Vec2) -> Int { row(at.y) * columns + column(at.x) }
+
+// Every square that the disc touches, and some in the corners that it doesn't.
+pub fn around(disc: Disc) -> List<Int> {
+  (low, high) = (disc.at - disc.radius, disc.at + disc.radius)
+  var found = List<Int>()
+  for y in row(low.y)..=row(high.y) {
+    for x in column(low.x)..=column(high.x) { found.push(y * columns + x) }
+  }
+
+  found
+}
 
 fn column(x: F32) -> Int { x.to_int_clamped(0, columns - 1) }
 

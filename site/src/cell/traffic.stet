@@ -4,6 +4,7 @@ import shading { Vec2, vec2 }
 import ../rules/motors { ByTeam, Team }
 import ../rules/tracks { Site, Tracks }
 import ../rules/transport { Transport }
+import ./branches { Disc }
 import ./places { to_place, to_point }
 import ./site_index { SiteIndex }
 import ./skeleton { Fiber }
@@ -20,10 +21,12 @@ const hop_rate = 0.35
 
 pub type Activity = hauled(Team) | deadlocked | blocked | free
 
-// `is_blocked` says of each parcel whether its last try at a step got nowhere.
+// `is_blocked` says of each parcel whether its last try at a step got nowhere. `fiber_edits`
+// rises whenever the fibers change, so that a picture of them knows when it's out of date.
 pub type Traffic {
   pub readonly transport: Transport,
   pub readonly is_blocked: List<Bool>,
+  pub readonly fiber_edits: Int = 0,
   index: SiteIndex,
   rng: Rng,
 }
@@ -36,7 +39,9 @@ pub fn Traffic.new(
 ) -> Traffic {
   var laid = Tracks(), index = SiteIndex()
   for fiber in fibers {
-    for k, at in fiber { index.add(laid.add(to_point(at), begins_fiber: k == 0), at) }
+    for k, at in fiber {
+      index.add(laid.add(to_point(at), begins_fiber: k == 0), to_point(at))
+    }
   }
 
   // Some of these will be too near each other, so there are spares.
@@ -57,6 +62,21 @@ pub fn Traffic.activity(self, id: Size) -> Activity {
   winner = motors.stronger(parcel.crews) else return :deadlocked
   if tug.pace(parcel.crews) == 0.0 { return :deadlocked }
   if @is_blocked[id] { :blocked } else { :hauled(winner) }
+}
+
+pub fn Traffic.lay(edit self, at: Vec2, begins_fiber: Bool) {
+  @index.add(@transport.lay(to_point(at), begins_fiber), to_point(at))
+  @fiber_edits += 1
+}
+
+pub fn Traffic.cut(edit self, disc: Disc) {
+  for site in @index.around(disc) {
+    at = @transport.tracks.sites.get(site) else panic("the index has a site that was cut")
+    if disc.depth(to_place(at)) < 0 { continue }
+    @transport.cut(site)
+    @index.remove(site, at)
+    @fiber_edits += 1
+  }
 }
 
 // Moves one parcel on by a tick.

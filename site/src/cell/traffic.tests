@@ -15,11 +15,19 @@ fn count_beyond(road: Traffic, x: F32) -> Int {
 
 test "parcels gather at the end that their favored team walks to, hopping gaps on the way" {
   var road = Traffic([fiber(10, 30), fiber(30.5, 50, y: 50.3), fiber(48, 70)], 6, 40, random.new(1))
-  run(edit road, 60, :kinesin)
-  expect count_beyond(road, 50) == 6
+  expect comes_to(edit road, :kinesin, 6, beyond: 60)
+  expect comes_to(edit road, :dynein, 0, beyond: 20)
+}
 
-  run(edit road, 60, :dynein)
-  expect count_beyond(road, 30) == 0
+// Whether there are this many parcels beyond a place at some time in the next minute. They needn't
+// stay there, since the other team sometimes gets a long run.
+fn comes_to(edit road: Traffic, favored: Team, count: Int, beyond: F32) -> Bool {
+  for _ in 0..60 {
+    run(edit road, 1, favored)
+    if count_beyond(road, beyond) == count { return true }
+  }
+
+  false
 }
 
 test "no parcel crosses a wide gap, however long it tries" {

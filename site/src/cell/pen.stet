@@ -1,0 +1,39 @@
+// Lays a fiber behind the pointer, with its plus end leading. A fiber has to begin inside the cell,
+// and if it then runs into the membrane, it pushes out a new branch.
+import shading { Vec2 }
+import ./membrane { Membrane }
+import ./places { toward }
+import ./skeleton { site_spacing }
+import ./traffic { Traffic }
+
+// The cell has only enough tubulin for this many sites, which is about twice what it begins with.
+pub const most_sites = 80_000
+
+// `first_new_disc` is the first of the membrane's discs that this stroke may have added.
+pub type Pen { at: Vec2, goal: Vec2, first_new_disc: Size, is_laying: Bool = false }
+
+pub fn Pen.new(at: Vec2, outline: Membrane) -> Pen { Pen { at: membrane.on_slide(at), goal: membrane.on_slide(at), first_new_disc: outline.discs.size } }
+
+// The pen trails a little behind its goal, which smooths out a shaky hand.
+pub fn Pen.drag(edit self, goal: Vec2, edit outline: Membrane, edit moving: Traffic) {
+  @goal = membrane.on_slide(goal)
+  while (@goal - @at).length() > 0.8 { @advance(edit outline, edit moving) }
+}
+
+pub fn Pen.lift(take self, edit outline: Membrane, edit moving: Traffic) {
+  while (@goal - @at).length() > site_spacing { @advance(edit outline, edit moving) }
+
+  is_on_new_ground = outline.discs[..@first_new_disc].all(disc => disc.depth(@at) < 0)
+  if @is_laying and is_on_new_ground { outline.add_tip(@at) }
+}
+
+fn Pen.advance(edit self, edit outline: Membrane, edit moving: Traffic) {
+  @at = toward(@at, @goal, site_spacing)
+  begins_fiber = not @is_laying
+  @is_laying = moving.transport.tracks.sites.size < most_sites and membrane.is_clear_of_nucleus(@at)
+    and (@is_laying or outline.contains(@at))
+  if @is_laying {
+    outline.make_room(@at)
+    moving.lay(@at, begins_fiber)
+  }
+}
