@@ -9,6 +9,8 @@ pub const count = columns * rows
 // A place that's off the slide gets the nearest square.
 pub fn containing(at: Vec2) -> Int { row(at.y) * columns + column(at.x) }
 
+pub fn center(square: Int) -> Vec2 { vec2(F32(square % columns), F32(square / columns)) + 0.5 }
+
 // Every square that the disc touches, and some in the corners that it doesn't.
 pub fn around(disc: Disc) -> List<Int> {
   (low, high) = (disc.at - disc.radius, disc.at + disc.radius)

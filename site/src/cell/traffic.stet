@@ -5,6 +5,7 @@ import ../rules/motors { ByTeam, Team }
 import ../rules/tracks { Site, Tracks }
 import ../rules/transport { Transport }
 import ./branches { Disc }
+import ./patches { Patches }
 import ./places { to_place, to_point }
 import ./site_index { SiteIndex }
 import ./skeleton { Fiber }
@@ -27,6 +28,7 @@ pub type Traffic {
   pub readonly transport: Transport,
   pub readonly is_blocked: List<Bool>,
   pub readonly fiber_edits: Int = 0,
+  pub paint: Patches = Patches(),
   index: SiteIndex,
   rng: Rng,
 }
@@ -81,7 +83,8 @@ pub fn Traffic.cut(edit self, disc: Disc) {
 
 // Moves one parcel on by a tick.
 pub fn Traffic.advance(edit self, id: Size, favored: Team) {
-  for team in Team.all { @work_motors(id, team, team == favored) }
+  looseness = @paint.at(to_place(@transport.parcels[id].foothold))
+  for team in Team.all { @work_motors(id, team, team == favored, looseness.of(team)) }
 
   if not @transport.parcels[id].is_attached() {
     @jostle(id)
@@ -91,13 +94,13 @@ pub fn Traffic.advance(edit self, id: Size, favored: Team) {
 }
 
 // The rates share one roll, since a tick is too short for a team to do two things.
-fn Traffic.work_motors(edit self, id: Size, team: Team, is_favored: Bool) {
+fn Traffic.work_motors(edit self, id: Size, team: Team, is_favored: Bool, looseness: F64) {
   crews = @transport.parcels[id].crews
   share_in_pool = F64(@transport.pool.of(team)) / F64(max(@transport.stock.motors.of(team), 1))
-  grips = tug.grip_rate(crews.of(team))
+  grips = tug.grip_rate(crews.of(team), looseness)
   recruits = grips + tug.recruit_rate(crews.of(team), is_favored, share_in_pool)
   releases = recruits + tug.release_rate(crews.of(team))
-  lets_go = releases + tug.let_go_rate(crews, team, @is_blocked[id])
+  lets_go = releases + tug.let_go_rate(crews, team, @is_blocked[id], looseness)
 
   roll = @rng.float() * ticks_per_second
   if roll < grips {

@@ -45,3 +45,19 @@ test "with no motors, parcels only jiggle where they are" {
   expect road.transport.parcels[0].at != before.at
   expect road.transport.parcels[0].foothold == before.foothold
 }
+
+test "a patch against the favored team hands the contest to the other" {
+  var road = Traffic([fiber(10, 70)], 1, 10, random.new(1))
+  loosened = each(Team.kinesin, Team.dynein)
+  for x in 10..=70 {
+    road.paint.paint(Disc { at: vec2(F32(x), 50), radius: 3 }, loosened)
+  }
+
+  var seconds_at_its_end = 0
+  for _ in 0..600 {
+    run(edit road, 1, loosened)
+    if (count_beyond(road, 40) == 1) == (loosened == :kinesin) { seconds_at_its_end += 1 }
+  }
+
+  expect seconds_at_its_end < 200
+}

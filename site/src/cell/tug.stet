@@ -2,11 +2,14 @@
 // and Lipowsky (2008). Rates are per second, and were chosen to be easy to watch.
 import ../rules/motors { ByTeam, Crew, Team, pull, seats }
 
-pub fn grip_rate(crew: Crew) -> F64 { 1.6 * F64(crew.dangling()) }
+// `looseness` is how thickly the place is painted against this team, from 0 to 1.
+pub fn grip_rate(crew: Crew, looseness: F64) -> F64 {
+  1.6 * F64(crew.dangling()) * (1.0 - 0.5 * looseness)
+}
 
 // The gripping motors share the strain, and each lets go sooner the more that it bears. So a team
 // that loses one motor tends to lose the rest, and the other team gets a run.
-pub fn let_go_rate(crews: ByTeam<Crew>, team: Team, is_blocked: Bool) -> F64 {
+pub fn let_go_rate(crews: ByTeam<Crew>, team: Team, is_blocked: Bool, looseness: F64 = 0.0) -> F64 {
   gripping = crews.of(team).gripping
   if gripping == 0 { return 0.0 }
   tension = if is_blocked {
@@ -16,7 +19,7 @@ pub fn let_go_rate(crews: ByTeam<Crew>, team: Team, is_blocked: Bool) -> F64 {
   }
 
   strain = F64(tension) / F64(pull(crews, team))
-  0.35 * F64(gripping) * (sensitivity(team) * strain).exp()
+  0.35 * F64(gripping) * (sensitivity(team) * strain).exp() * (1.0 + 14.0 * looseness)
 }
 
 // Dynein is the weaker motor, but it clings on better.
