@@ -31,7 +31,21 @@ canvas { position: absolute; inset: 0; width: 100%; height: 100%; }
 .toolbar h1 { margin: 0; font-size: 1.1rem; }
 
 .stage { position: relative; overflow: hidden; }
-.stage canvas { touch-action: none; }
+.stage canvas { touch-action: none; cursor: crosshair; }
+.stage canvas.looking { cursor: grab; }
+.hint {
+  position: absolute;
+  inset: auto 11rem 0.8rem;
+  width: fit-content;
+  margin: 0 auto;
+  padding: 0.15rem 0.7rem;
+  border-radius: 1rem;
+  background: #020309b0;
+  color: var(--muted-foreground);
+  font-size: 0.85rem;
+  text-align: center;
+  pointer-events: none;
+}
 .notice { position: absolute; inset: 45% 0 auto; text-align: center; }
 .scale-bar {
   position: absolute;
@@ -61,3 +75,6 @@ canvas { position: absolute; inset: 0; width: 100%; height: 100%; }
 .score span:last-child { text-align: right; }
 .kinesin { color: var(--kinesin); }
 .dynein { color: var(--dynein); }
+
+.tools .loosen_kinesin svg { color: var(--kinesin); }
+.tools .loosen_dynein svg { color: var(--dynein); }

@@ -56,7 +56,12 @@ fn draw(edit scope: Microscope, seen: World) {
   stage.measure()
   close_up.update(seen)
   if stage.canvas is some(canvas) {
-    options = Options { shows_trails: toolbar.shows_trails, rings: stage.rings(seen) }
+    options = Options {
+      shows_trails: toolbar.shows_trails,
+      stresses_fibers: toolbar.tool is :lay | :cut,
+      rings: stage.rings(seen),
+    }
+
     scope.show(canvas, seen, stage.window.lens(), options)
   }
 
@@ -66,7 +71,7 @@ fn draw(edit scope: Microscope, seen: World) {
 }
 
 view Page() {
-  <main class="dark">
+  <main class="dark" on.keydown={toolbar.press(event)}>
     <Toolbar/>
     <Stage>
       if @has_gpu == false { <p class="notice">"This page needs WebGPU."</p> }

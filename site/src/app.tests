@@ -37,6 +37,16 @@ fn point_at(tab: BrowserTab, at: Vec2) {
   tab.point_at(css("#cell"), x, y)
 }
 
+fn drag(tab: BrowserTab, tool: Str, stroke: [Vec2]) {
+  tab.click(tool)
+  point_at(tab, stroke[0])
+  tab.pointer_down()
+  for at in stroke[1..] { point_at(tab, at) }
+  tab.pointer_up()
+  tab.hover(tool)
+  wait(100ms)
+}
+
 fn is_green(color: TestColor) -> Bool {
   color.g > 140 and color.g > color.r + 30 and color.g > color.b
 }
@@ -134,6 +144,52 @@ fn close_up_color(tab: BrowserTab, pose: Pose, at: Vec2) -> TestColor {
   box = tab.bounding_box(css("#close-up canvas"))
   offset = (at - pose.middle()) * F32(box.height / 2.0)
   tab.color_at(css("#close-up canvas"), box.width / 2.0 + offset.x, box.height / 2.0 + offset.y)
+}
+
+// The brightest of each channel along a short row of pixels, which is sure to cross any thin line.
+fn brightest_near(tab: BrowserTab, at: Vec2) -> TestColor {
+  (x, y) = pixel_of(tab, at)
+  var most = TestColor {}
+  for k in -4..=4 {
+    color = tab.color_at(css("#cell"), x + F64(k), y)
+    most = TestColor { r: max(most.r, color.r), g: max(most.g, color.g), b: max(most.b, color.b) }
+  }
+
+  most
+}
+
+test "a laid fiber shows, with a new branch around it, and a cut removes just the fiber" {
+  set_time_limit(180s)
+  tab = open_microscope()
+  (middle, tip_edge) = (vec2(100, 72), vec2(102.9, 80))
+  expect brightest_near(tab, middle).b < 40 and brightest_near(tab, tip_edge).b < 40
+
+  drag(tab, "Lay", [vec2(100, 61), vec2(100, 70), vec2(100, 80)])
+  expect color_at(tab, middle).g > 65 and brightest_near(tab, tip_edge).b > 60
+
+  drag(tab, "Cut", [vec2(95, 72), vec2(105, 72)])
+  expect color_at(tab, middle).g < 45 and color_at(tab, vec2(100, 76)).g > 65
+}
+
+test "patches show in their team's color, until they're washed off" {
+  set_time_limit(180s)
+  tab = open_microscope()
+  drag(tab, "Loosen kinesin", [vec2(95, 35), vec2(105, 35)])
+  drag(tab, "Loosen dynein", [vec2(100, 80)])
+  (green, magenta) = (brightest_near(tab, vec2(100, 35)), brightest_near(tab, vec2(100, 80)))
+  expect green.g > green.r + 40 and magenta.r > magenta.g + 40
+
+  drag(tab, "Wash", [vec2(95, 35), vec2(105, 35)])
+  expect brightest_near(tab, vec2(100, 35)).g < 30
+}
+
+test "keys choose the tool and pause" {
+  tab = open_tab("/")
+  tab.press("3")
+  expect tab.attribute("Cut", "aria-pressed") == "true"
+  expect tab.has_text(css(".hint"), "Drag across fibers to cut them.")
+  tab.press("p")
+  expect tab.is_visible("Play")
 }
 
 test "a browser with no GPU is told so" {

@@ -1,7 +1,7 @@
 // The cell, with what's been seen of it. None of this is on the GPU, so it outlasts the loss of
 // one.
 import shading { Vec2, vec2 }
-import ./cell/cell { Cell }
+import ./cell/cell { Brush, Cell }
 import ./cell/traffic { ticks_per_second }
 import ./picture/film { Film }
 import ./picture/poses { Pose }
@@ -13,7 +13,11 @@ const warm_up_ticks = 3 * ticks_per_second
 const first_look = vec2(150, 46)
 
 // Something that a person can do to the world.
-pub type Order = follow_nearest(Vec2)
+pub type Order =
+  | follow_nearest(Vec2)
+  | lay(from: Vec2, to: Vec2)
+  | stop_laying
+  | brush(kind: Brush, from: Vec2, to: Vec2, radius: F32)
 
 // `followed` is the parcel in the close-up, and `gaze` is where the close-up is centered.
 pub type World {
@@ -48,6 +52,12 @@ pub fn World.step(edit self) {
 pub fn World.obey(edit self, order: Order) {
   match order {
     :follow_nearest(at) => @follow_nearest(at)
+    :lay(from, to) => {
+      @neuron.lay_toward(from)
+      @neuron.lay_toward(to)
+    }
+    :stop_laying => @neuron.stop_laying()
+    :brush(kind, from, to, radius) => @neuron.brush(kind, from, to, radius)
   }
 }
 

@@ -79,7 +79,18 @@ fn Cell.check_progress(edit self, id: Size) {
 
 // ## What a person can do to it
 
-pub fn Cell.cut(edit self, disc: Disc) { @traffic.cut(disc) }
+pub type Brush = cut | loosen(Team) | wash
+
+pub fn Cell.brush(edit self, brush: Brush, from: Vec2, to: Vec2, radius: F32) {
+  for at in places.evenly_spaced([from, to], radius / 3) + [to] {
+    dab = Disc { at, radius }
+    match brush {
+      :cut => @traffic.cut(dab)
+      :loosen(team) => @traffic.paint.paint(dab, team)
+      :wash => @traffic.paint.wash(dab)
+    }
+  }
+}
 
 // The first call of a stroke says where it begins.
 pub fn Cell.lay_toward(edit self, goal: Vec2) {

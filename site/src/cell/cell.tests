@@ -28,7 +28,7 @@ fn sides(neuron: Cell) -> List<Bool> {
 test "nothing crosses a cut through the axon, until a fiber is laid over it" {
   set_time_limit(120s)
   var neuron = Cell(1)
-  for y in 54..66 { neuron.cut(Disc { at: vec2(100, F32(y)), radius: 1.5 }) }
+  neuron.brush(:cut, vec2(100, 54), vec2(100, 66), 1.5)
   before = sides(neuron)
   for _ in 0..20 {
     run(edit neuron, 1)
@@ -74,7 +74,7 @@ test "laying stops when the tubulin runs out, and cutting gives some back" {
   lay(edit neuron, List.filled_by(400, k => soma.at + vec2(F32(k % 2) * 14 - 7, 8)))
   expect neuron.traffic.transport.tracks.sites.size == pen.most_sites
 
-  neuron.cut(Disc { at: vec2(100, 59), radius: 2 })
+  neuron.brush(:cut, vec2(100, 59), vec2(100, 59), 2)
   after_cut = neuron.traffic.transport.tracks.sites.size
   lay(edit neuron, [vec2(95, 59), vec2(105, 59)])
   expect neuron.traffic.transport.tracks.sites.size > after_cut

@@ -29,9 +29,12 @@ pub fn Membrane.has_room_for_fiber(self, at: Vec2) -> Bool {
 pub fn is_clear_of_nucleus(at: Vec2) -> Bool { nucleus.depth(at) <= -clearance }
 
 // The nearest place that a branch could grow to without leaving the slide.
-pub fn on_slide(at: Vec2) -> Vec2 { at.max(vec2(new_tip_radius, new_tip_radius)).min(slide - new_tip_radius) }
+pub fn on_slide(at: Vec2) -> Vec2 {
+  at.max(vec2(new_tip_radius, new_tip_radius)).min(slide - new_tip_radius)
+}
 
-// Bulges out around a fiber if need be. A tip that a fiber has grown out through is a tip no longer.
+// Bulges out around a fiber if need be. A tip that a fiber has grown out through is a tip no
+// longer.
 pub fn Membrane.make_room(edit self, at: Vec2) {
   if @has_room_for_fiber(at) { return }
   @discs.push(Disc { at, radius: clearance + 0.45 })

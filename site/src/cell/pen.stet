@@ -10,9 +10,11 @@ import ./traffic { Traffic }
 pub const most_sites = 80_000
 
 // `first_new_disc` is the first of the membrane's discs that this stroke may have added.
-pub type Pen { at: Vec2, goal: Vec2, first_new_disc: Size, is_laying: Bool = false }
+pub unique type Pen { at: Vec2, goal: Vec2, first_new_disc: Size, is_laying: Bool = false }
 
-pub fn Pen.new(at: Vec2, outline: Membrane) -> Pen { Pen { at: membrane.on_slide(at), goal: membrane.on_slide(at), first_new_disc: outline.discs.size } }
+pub fn Pen.new(at: Vec2, outline: Membrane) -> Pen {
+  Pen { at: membrane.on_slide(at), goal: membrane.on_slide(at), first_new_disc: outline.discs.size }
+}
 
 // The pen trails a little behind its goal, which smooths out a shaky hand.
 pub fn Pen.drag(edit self, goal: Vec2, edit outline: Membrane, edit moving: Traffic) {
@@ -30,7 +32,8 @@ pub fn Pen.lift(take self, edit outline: Membrane, edit moving: Traffic) {
 fn Pen.advance(edit self, edit outline: Membrane, edit moving: Traffic) {
   @at = toward(@at, @goal, site_spacing)
   begins_fiber = not @is_laying
-  @is_laying = moving.transport.tracks.sites.size < most_sites and membrane.is_clear_of_nucleus(@at)
+  @is_laying = moving.transport.tracks.sites.size < most_sites
+    and membrane.is_clear_of_nucleus(@at)
     and (@is_laying or outline.contains(@at))
   if @is_laying {
     outline.make_room(@at)

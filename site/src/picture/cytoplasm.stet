@@ -26,7 +26,7 @@ pub fn depth_map(discs: [Disc]) -> Texture {
   )
 }
 
-fn add_discs(edit pass: RenderPass, discs: [Disc]) {
+pub fn add_discs(edit pass: RenderPass, discs: [Disc]) {
   pass.camera = mapped
   pass.draw_quads(
     gpu.Buffer.of(discs),

@@ -2,7 +2,7 @@
 import browser
 import gpu
 import graphics { Frame, RenderPass, Texture }
-import shading { black, direction, exp, sqrt, transparent, vec2 }
+import shading { black, direction, exp, mix, sqrt, transparent, vec2 }
 import ../cell/cell { Cell }
 import ./cargo
 import ./cytoplasm
@@ -10,6 +10,7 @@ import ./fibers { Piece }
 import ./fringe
 import ./lens { Lens }
 import ./marks { Ring }
+import ./stains
 import ./trails { Exposure }
 import ./walkers
 import ../world { World }
@@ -19,20 +20,56 @@ const glow_samples = 14
 // Turning by this much each time spreads samples evenly around a point.
 const golden_angle: F32 = 2.4
 
-pub type Microscope { depths: Texture, pieces: gpu.Buffer<Piece>, exposure: Exposure }
+// The three counts say how much of the cell's changes the GPU has been told of.
+pub type Microscope {
+  depths: Texture,
+  pieces: gpu.Buffer<Piece>,
+  paint: Texture,
+  exposure: Exposure,
+  disc_count: Size,
+  fiber_edits: Int,
+  paint_edits: Int,
+}
 
 pub fn Microscope.new(neuron: Cell) -> Microscope {
   Microscope {
     depths: cytoplasm.depth_map(neuron.membrane.discs + fringe.discs()),
     pieces: gpu.Buffer.of(fibers.pieces(neuron.traffic.transport.tracks)),
+    paint: stains.texture(neuron.traffic.paint),
     exposure: Exposure(),
+    disc_count: neuron.membrane.discs.size,
+    fiber_edits: neuron.traffic.fiber_edits,
+    paint_edits: neuron.traffic.paint.edits,
   }
 }
 
-pub fn Microscope.catch_up(edit self, seen: World) { @exposure.catch_up(seen.record) }
+pub fn Microscope.catch_up(edit self, seen: World) {
+  (discs, moving) = (seen.neuron.membrane.discs[..], seen.neuron.traffic)
+  if @disc_count < discs.size {
+    @depths.redraw(none, (edit pass) => cytoplasm.add_discs(edit pass, discs[@disc_count..]))
+    @disc_count = discs.size
+  }
 
-// `rings` are drawn over the specimen.
-pub data Options { shows_trails: Bool = false, rings: List<Ring> = [] }
+  if @fiber_edits != moving.fiber_edits {
+    @pieces = gpu.Buffer.of(fibers.pieces(moving.transport.tracks))
+    @fiber_edits = moving.fiber_edits
+  }
+
+  if @paint_edits != moving.paint.edits {
+    @paint = stains.texture(moving.paint)
+    @paint_edits = moving.paint.edits
+  }
+
+  @exposure.catch_up(seen.record)
+}
+
+// `stresses_fibers` dims the trails and brightens the fibers, for work on those. `rings` are drawn
+// over the specimen.
+pub data Options {
+  shows_trails: Bool = false,
+  stresses_fibers: Bool = false,
+  rings: List<Ring> = [],
+}
 
 pub fn Microscope.show(
   self,
@@ -45,7 +82,7 @@ pub fn Microscope.show(
   var frame = Frame.new(canvas)
   scene = frame.render_to_texture(frame.width, frame.height, transparent, (edit pass) => {
     pass.camera = optics.camera
-    @draw_specimen(edit pass, seen, optics, options.shows_trails)
+    @draw_specimen(edit pass, seen, optics, options)
     marks.draw(edit pass, options.rings, optics)
   })
 
@@ -64,18 +101,25 @@ fn Microscope.draw_specimen(
   edit pass: RenderPass,
   seen: World,
   optics: Lens,
-  shows_trails: Bool,
+  options: Options,
 ) {
-  trail_gain: F32 = if shows_trails { 1 } else { 0 }
+  trail_gain: F32 = if not options.shows_trails {
+    0
+  } else if options.stresses_fibers {
+    0.25
+  } else {
+    1
+  }
+
   pass.fill(pixel => {
     at = pixel.position_2d()
     cytoplasm.light(at, cytoplasm.depth_at(@depths, at), optics)
       + @exposure.light(at, optics) * trail_gain
+      + stains.light(@paint, at, optics)
   })
 
-  // Someone who turns the trails off wants to see the fibers.
-  fibers.draw(edit pass, @pieces, optics, if shows_trails { 0.08 } else { 0.24 })
-  if shows_trails {
+  fibers.draw(edit pass, @pieces, optics, mix(0.24, 0.09, trail_gain))
+  if options.shows_trails {
     trails.draw_tails(edit pass, seen.record, seen.poses, optics)
   }
 

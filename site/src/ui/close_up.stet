@@ -39,7 +39,7 @@ table describe(activity: Activity) -> Str {
 
 table destination(errand: Errand) -> Str {
   :delivering => "on its way to a tip"
-  :returning => "on its way to the cell body"
+  :returning  => "on its way to the cell body"
 }
 
 pub view CloseUp() {

@@ -1,16 +1,22 @@
 // The main picture, and what the pointer does on it.
 import browser
-import shading { white }
+import shading { Vec2, white }
 import extra/gestures { Motion, Pointers }
 import extra/zoomable/buttons { Buttons }
 import ../picture/marks { Ring }
 import ../world { World }
 import ./orders
+import ./toolbar
+import ./tools
 import ./viewport { Viewport }
 
 pub var canvas: HTMLCanvasElement? = none
 pub var window = Viewport {}
 var pointers = Pointers()
+var hover: Vec2? = none
+
+// Where the tool was last used, while it's held down.
+var stroke: Vec2? = none
 
 // The page calls this before each frame, since the layout may have changed.
 pub fn measure() {
@@ -18,14 +24,55 @@ pub fn measure() {
   (@window.width, @window.height) = (F64(element.client_width), F64(element.client_height))
 }
 
+// A ring around the parcel in the close-up, and one that shows the size of the brush.
 pub fn rings(seen: World) -> List<Ring> {
-  [
-    Ring {
-      at: seen.poses[seen.followed].at,
-      radius: max(1.3, @window.lens().pixel * 9),
-      color: white * 1.5,
-    },
+  pixel = @window.lens().pixel
+  var all: List<Ring> = [
+    Ring { at: seen.poses[seen.followed].at, radius: max(1.3, pixel * 9), color: white * 1.5 },
   ]
+  if toolbar.tool != :look and @hover is some(at) {
+    all.push(Ring { at, radius: toolbar.tool.radius(pixel), color: toolbar.tool.color * 0.7 })
+  }
+
+  all
+}
+
+fn place_of(event: PointerEvent) -> Vec2 { @window.place_under(event.x, event.y) }
+
+// One finger or the main button uses the tool. Any other drag moves the picture.
+fn press(event: PointerEvent) {
+  end_stroke()
+  @pointers.press(event)
+  if @pointers.count() == 1 and event.button == 0 { @stroke = place_of(event) }
+}
+
+fn move(event: PointerEvent) {
+  @hover = if event.touch { none } else { place_of(event) }
+  motion = @pointers.move(event) else return
+  if not use_tool(place_of(event)) { @window.follow(motion) }
+}
+
+fn lift(event: PointerEvent) {
+  is_tap = @pointers.lift(event)
+  if is_tap and not use_tool(place_of(event)) { orders.give(:follow_nearest(place_of(event))) }
+  end_stroke()
+}
+
+fn cancel(event: PointerEvent) {
+  @pointers.cancel(event)
+  end_stroke()
+}
+
+// Returns whether there's a tool in use.
+fn use_tool(to: Vec2) -> Bool {
+  from = @stroke else return false
+  orders.give(toolbar.tool.order(from, to, @window.lens().pixel) else return false)
+  @stroke = to
+  true
+}
+
+fn end_stroke() {
+  if @stroke.take() is not none { orders.give(:stop_laying) }
 }
 
 pub view Stage(children: view()) {
@@ -35,17 +82,17 @@ pub view Stage(children: view()) {
       role="img"
       aria-label="A branching nerve cell under a fluorescence microscope, with parcels moving both ways along its fibers."
       on.mount={@canvas = element}
-      on.pointerdown={@pointers.press(event)}
-      on.pointermove={if @pointers.move(event) is some(motion) { @window.follow(motion) }}
-      on.pointerup={
-        if @pointers.lift(event) {
-          orders.give(:follow_nearest(@window.place_under(event.x, event.y)))
-        }
-      }
-      on.pointercancel={@pointers.cancel(event)}
+      class.looking={toolbar.tool == :look}
+      on.pointerdown={press(event)}
+      on.pointermove={move(event)}
+      on.pointerup={lift(event)}
+      on.pointercancel={cancel(event)}
+      on.pointerleave={@hover = none}
+      on.contextmenu.prevent={}
       on.wheel.prevent={@window.follow(gestures.wheel(event, always_zooms: true))}
     ></canvas>
     <ScaleBar pixel={@window.lens().pixel}/>
+    <p class="hint">{tools.hint(toolbar.tool)}</p>
     <Buttons
       can_zoom_in={@window.can_zoom_in()}
       can_zoom_out={@window.zoomed.scale > 1.0}

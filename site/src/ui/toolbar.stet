@@ -1,5 +1,7 @@
 // The controls along the top of the page, and what they're set to.
 import icons { Icon }
+import widgets/shortcuts { Command }
+import ./tools { Tool }
 
 pub table Speed | label: Str | factor: F64 {
   slow          | "¼×"       | 0.25
@@ -7,18 +9,61 @@ pub table Speed | label: Str | factor: F64 {
   fast          | "3×"       | 3.0
 }
 
+pub var tool = Tool.look
 pub var speed = Speed.normal
 pub var is_paused = false
 pub var shows_trails = true
 
+type Shortcut = pick(Tool) | pause | trails
+
+var listener = shortcuts.Listener()
+
+fn commands() -> List<Command<Shortcut>> {
+  Tool.all.map(choice => Command {
+    id: Shortcut.pick(choice),
+    label: choice.label,
+    keys: "{Int(choice) + 1}",
+  })
+    + [
+      Command { id: Shortcut.pause, label: "Pause or play", keys: "p" },
+      Command { id: Shortcut.trails, label: "Show or hide trails", keys: "t" },
+    ]
+}
+
+pub fn press(key: KeyEvent) {
+  shortcut = @listener.press(key, commands()) else return
+  match shortcut {
+    :pick(choice) => @tool = choice
+    :pause => @is_paused = not @is_paused
+    :trails => @shows_trails = not @shows_trails
+  }
+}
+
 pub view Toolbar() {
   <header class="toolbar">
     <h1>"Tug of War Inside"</h1>
+    <Tools/>
     <div class="row">
       <Playback/>
       <label><input type="checkbox" role="switch" checked={edit @shows_trails}/>"Trails"</label>
     </div>
   </header>
+}
+
+view Tools() {
+  <div class="segmented tools" role="group" aria-label="Tool">
+    for choice in Tool.all {
+      <button
+        class={choice.name}
+        aria-label={choice.label}
+        aria-pressed={@tool == choice}
+        on.click={@tool = choice}
+      >
+        <Icon name={choice.icon}/>
+        <span class="wide-only">{choice.label}</span>
+      </button>
+    }
+  </div>
 }
 
 view Playback() {
