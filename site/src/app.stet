@@ -3,6 +3,7 @@ import gpu
 import ./cell/traffic { ticks_per_second }
 import ./picture/microscope { Microscope, Options }
 import ./ui/close_up { CloseUp }
+import ./ui/history { History }
 import ./ui/orders
 import ./ui/stage { Stage }
 import ./ui/toolbar { Toolbar }
@@ -68,6 +69,8 @@ fn draw(edit scope: Microscope, seen: World) {
   if close_up.canvas is some(canvas) {
     scope.show(canvas, seen, close_up.lens_for(canvas, seen), Options {})
   }
+
+  if history.canvas is some(canvas) { scope.plot(canvas, seen) }
 }
 
 view Page() {
@@ -78,6 +81,7 @@ view Page() {
     </Stage>
     <div class="instruments">
       <CloseUp/>
+      <History/>
     </div>
   </main>
 }

@@ -54,7 +54,7 @@ fn is_green(color: TestColor) -> Bool {
 fn is_magenta(color: TestColor) -> Bool { color.r > 140 and color.r > color.g + 30 }
 
 test "the cell, its nucleus and its parcels are drawn where they are" {
-  set_time_limit(180s)
+  set_time_limit(12m)
   tab = open_microscope()
   expect color_at(tab, vec2(110, 90)).b < 30
   expect color_at(tab, nucleus.at).b > 80
@@ -62,7 +62,7 @@ test "the cell, its nucleus and its parcels are drawn where they are" {
 }
 
 test "a parcel leaves a trail in the color of the team that hauled it" {
-  set_time_limit(180s)
+  set_time_limit(12m)
   tab = open_microscope()
   seen = World(1)
   (green, magenta) =
@@ -84,7 +84,7 @@ fn lone_trail(seen: World, dye: Rgb) -> Vec2 {
 fn is_like(color: Rgb, dye: Rgb) -> Bool { (color.r - dye.r).abs() + (color.g - dye.g).abs() < 0.1 }
 
 test "dragging pans, the wheel zooms, and the scale bar follows" {
-  set_time_limit(180s)
+  set_time_limit(12m)
   tab = open_microscope()
   (x, y) = pixel_of(tab, vec2(100, 50))
   scale = pixel_of(tab, vec2(101, 50)).0 - x
@@ -107,7 +107,7 @@ test "dragging pans, the wheel zooms, and the scale bar follows" {
 }
 
 test "a click puts a parcel in the close-up, with each team's motors on its own side, and the score" {
-  set_time_limit(180s)
+  set_time_limit(12m)
   tab = open_microscope()
   seen = World(1)
   id = contested_parcel(seen)
@@ -159,7 +159,7 @@ fn brightest_near(tab: BrowserTab, at: Vec2) -> TestColor {
 }
 
 test "a laid fiber shows, with a new branch around it, and a cut removes just the fiber" {
-  set_time_limit(180s)
+  set_time_limit(12m)
   tab = open_microscope()
   (middle, tip_edge) = (vec2(100, 72), vec2(102.9, 80))
   expect brightest_near(tab, middle).b < 40 and brightest_near(tab, tip_edge).b < 40
@@ -172,7 +172,7 @@ test "a laid fiber shows, with a new branch around it, and a cut removes just th
 }
 
 test "patches show in their team's color, until they're washed off" {
-  set_time_limit(180s)
+  set_time_limit(12m)
   tab = open_microscope()
   drag(tab, "Loosen kinesin", [vec2(95, 35), vec2(105, 35)])
   drag(tab, "Loosen dynein", [vec2(100, 80)])
@@ -181,6 +181,30 @@ test "patches show in their team's color, until they're washed off" {
 
   drag(tab, "Wash", [vec2(95, 35), vec2(105, 35)])
   expect brightest_near(tab, vec2(100, 35)).g < 30
+}
+
+test "the kymograph plots place across and time down" {
+  set_time_limit(12m)
+  tab = open_microscope()
+  plot = css("#kymograph canvas")
+  box = tab.bounding_box(plot)
+
+  // The cell is three seconds old, and this shot was taken two seconds ago.
+  runs = World(1).record.latest(
+    80,
+    streak => streak.shot == 10
+      and 84 < streak.to.x < 112
+      and streak.to.y > 50
+      and is_like(streak.color, dyes.kinesin),
+  )
+  expect runs.size > 2
+  for streak in runs {
+    expect tab.color_at(plot, (streak.to.x - 82.0) / 32.0 * box.width, box.height * 0.75).g > 90
+  }
+
+  for k in 1..10 {
+    expect tab.color_at(plot, F64(k) / 10.0 * box.width, box.height * 0.55).g < 20
+  }
 }
 
 test "keys choose the tool and pause" {

@@ -1,9 +1,11 @@
 // A record of where the parcels have lately been, taken ten times a second.
 import shading { Rgb, Vec2 }
+import ../cell/traffic { ticks_per_second }
 import ./poses { Pose }
 
 const ticks_per_shot = 6
-pub const shots_kept = 120
+pub const seconds_kept = 8
+pub const shots_kept = seconds_kept * ticks_per_second / ticks_per_shot
 
 // One parcel's move from the shot before. Shots are numbered from 1.
 pub data Streak { from: Vec2, to: Vec2, color: Rgb, shot: F32 }

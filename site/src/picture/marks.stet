@@ -1,7 +1,7 @@
-// Draws rings over the specimen, to point things out.
+// Draws rings and boxes over the specimen, to point things out.
 import gpu
 import graphics { RenderPass }
-import shading { Quad, Rgb, Vec2 }
+import shading { Camera2d, Quad, Rgb, Vec2, fract, gray, step }
 import ./lens { Lens, blur }
 
 pub data Ring { at: Vec2, radius: F32, color: Rgb }
@@ -15,4 +15,10 @@ pub fn draw(edit pass: RenderPass, rings: [Ring], optics: Lens) {
       blur((pixel.position_2d() - ring.at).length() - ring.radius, optics.pixel * 0.8)
     ),
   )
+}
+
+pub fn dashed_box(box: Camera2d, at: Vec2, optics: Lens) -> Rgb {
+  outside = (at - box.top_left - box.size / 2).abs() - box.size / 2
+  dashes = step(0.5, fract((at.x + at.y) / (optics.pixel * 8)))
+  gray(0.13 * dashes * blur(max(outside.x, outside.y), optics.pixel * 0.7))
 }

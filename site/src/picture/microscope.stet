@@ -8,6 +8,7 @@ import ./cargo
 import ./cytoplasm
 import ./fibers { Piece }
 import ./fringe
+import ./kymograph
 import ./lens { Lens }
 import ./marks { Ring }
 import ./stains
@@ -20,7 +21,7 @@ const glow_samples = 14
 // Turning by this much each time spreads samples evenly around a point.
 const golden_angle: F32 = 2.4
 
-// The three counts say how much of the cell's changes the GPU has been told of.
+// The counts say how much of the world's changes the GPU has been told of.
 pub type Microscope {
   depths: Texture,
   pieces: gpu.Buffer<Piece>,
@@ -29,6 +30,7 @@ pub type Microscope {
   disc_count: Size,
   fiber_edits: Int,
   paint_edits: Int,
+  shots_plotted: Int = 0,
 }
 
 pub fn Microscope.new(neuron: Cell) -> Microscope {
@@ -61,6 +63,12 @@ pub fn Microscope.catch_up(edit self, seen: World) {
   }
 
   @exposure.catch_up(seen.record)
+}
+
+pub fn Microscope.plot(edit self, canvas: HTMLCanvasElement, seen: World) {
+  if @shots_plotted == seen.record.shots_taken() { return }
+  kymograph.show(canvas, seen.record)
+  @shots_plotted = seen.record.shots_taken()
 }
 
 // `stresses_fibers` dims the trails and brightens the fibers, for work on those. `rings` are drawn
@@ -116,6 +124,7 @@ fn Microscope.draw_specimen(
     cytoplasm.light(at, cytoplasm.depth_at(@depths, at), optics)
       + @exposure.light(at, optics) * trail_gain
       + stains.light(@paint, at, optics)
+      + marks.dashed_box(kymograph.stretch, at, optics)
   })
 
   fibers.draw(edit pass, @pieces, optics, mix(0.24, 0.09, trail_gain))
