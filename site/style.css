@@ -70,11 +70,21 @@ canvas { position: absolute; inset: 0; width: 100%; height: 100%; }
 .instrument h2 { margin: 0; font-size: 0.85rem; }
 .instrument h2 small { margin-left: 0.3rem; font-weight: normal; color: var(--muted-foreground); }
 .screen { position: relative; overflow: hidden; border-radius: 6px; outline: 1px solid var(--rule); }
-.caption { display: flex; justify-content: space-between; font-size: 0.75rem; white-space: nowrap; }
+.caption { display: flex; justify-content: space-between; font-size: 0.8rem; white-space: nowrap; }
 .score span { flex: 1; }
 .score span:last-child { text-align: right; }
 .kinesin { color: var(--kinesin); }
 .dynein { color: var(--dynein); }
+.stalled { color: var(--stalled); }
+.free { color: var(--free); }
+.faint { opacity: 0.7; }
+
+.accounts { display: grid; align-content: space-between; padding-bottom: 0.4rem; }
+.account p { display: flex; flex-wrap: wrap; gap: 0 0.6rem; margin: 0.3rem 0 0.2rem; font-size: 0.8rem; }
+.account strong { margin-right: auto; }
+.bar { display: flex; gap: 2px; height: 7px; overflow: hidden; border-radius: 4px; }
+.bar div { background: currentColor; transition: flex-grow 0.33s linear; }
+.bar .faint, .bar .free { opacity: 0.35; }
 
 .tools .loosen_kinesin svg { color: var(--kinesin); }
 .tools .loosen_dynein svg { color: var(--dynein); }

@@ -6,6 +6,7 @@ import ./ui/close_up { CloseUp }
 import ./ui/history { History }
 import ./ui/orders
 import ./ui/stage { Stage }
+import ./ui/tally { Tally }
 import ./ui/toolbar { Toolbar }
 import ./world { World }
 
@@ -56,6 +57,7 @@ fn draw(edit scope: Microscope, seen: World) {
   scope.catch_up(seen)
   stage.measure()
   close_up.update(seen)
+  tally.update(seen.neuron, toolbar.is_paused)
   if stage.canvas is some(canvas) {
     options = Options {
       shows_trails: toolbar.shows_trails,
@@ -82,6 +84,7 @@ view Page() {
     <div class="instruments">
       <CloseUp/>
       <History/>
+      <Tally/>
     </div>
   </main>
 }

@@ -11,6 +11,7 @@ import ./fringe
 import ./kymograph
 import ./lens { Lens }
 import ./marks { Ring }
+import ./pool { Specks }
 import ./stains
 import ./trails { Exposure }
 import ./walkers
@@ -26,6 +27,7 @@ pub type Microscope {
   depths: Texture,
   pieces: gpu.Buffer<Piece>,
   paint: Texture,
+  specks: Specks,
   exposure: Exposure,
   disc_count: Size,
   fiber_edits: Int,
@@ -38,6 +40,7 @@ pub fn Microscope.new(neuron: Cell) -> Microscope {
     depths: cytoplasm.depth_map(neuron.membrane.discs + fringe.discs()),
     pieces: gpu.Buffer.of(fibers.pieces(neuron.traffic.transport.tracks)),
     paint: stains.texture(neuron.traffic.paint),
+    specks: pool.upload(neuron),
     exposure: Exposure(),
     disc_count: neuron.membrane.discs.size,
     fiber_edits: neuron.traffic.fiber_edits,
@@ -132,6 +135,7 @@ fn Microscope.draw_specimen(
     trails.draw_tails(edit pass, seen.record, seen.poses, optics)
   }
 
+  pool.draw(edit pass, @specks, seen, optics)
   walkers.draw(edit pass, seen, optics)
   cargo.draw(edit pass, seen.poses, optics)
 }
