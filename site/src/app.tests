@@ -5,7 +5,7 @@ import ./rules/motors { Team }
 import ./picture/film
 import ./picture/poses { Pose }
 import ./cell/places
-import ./cell/branches { nucleus }
+import ./cell/branches { Disc, nucleus }
 
 with test_tabs
 
@@ -233,6 +233,20 @@ test "the census accounts for every parcel and motor, before and after a cut" {
   wait(2s)
   expect tab.texts(css(".account span")) != expected
   expect tab.texts(css(".account strong")) == ["420 parcels", "1,300 kinesins", "1,300 dyneins"]
+}
+
+test "a tip glows only if it has had a delivery" {
+  set_time_limit(12m)
+  tab = open_microscope()
+  tips = World(1).neuron.membrane.tips
+  newest = tips.max_by(tip => tip.last_delivery) else panic("no tips")
+  unserved = tips.first_where(tip => tip.last_delivery < 0) else panic("all have been served")
+  expect dimmest_around(tab, newest.disc) > 50 and dimmest_around(tab, unserved.disc) < 40
+}
+
+fn dimmest_around(tab: BrowserTab, disc: Disc) -> Int {
+  around = List.filled_by(6, k => disc.at + shading.direction(F32(k)) * disc.radius / 2)
+  around.map(at => color_at(tab, at).g).min() else 0
 }
 
 test "keys choose the tool and pause" {

@@ -62,7 +62,7 @@ fn Cell.check_arrival(edit self, id: Size) {
   if @journeys[id].errand == :returning {
     if soma.depth(at) > 0 { @journeys[id].errand = :delivering }
   } else if @membrane.tips.find_where(tip => tip.disc.depth(at) > 0) is some(tip) {
-    @membrane.tips[tip].deliveries += 1
+    @membrane.tips[tip].last_delivery = @tick
     @journeys[id].errand = :returning
   }
 }

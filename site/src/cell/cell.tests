@@ -9,9 +9,9 @@ test "left alone, a cell goes on delivering to every tip, and doesn't jam" {
   var neuron = Cell(1)
   expect neuron.traffic.transport.parcels.size == parcel_count
   run(edit neuron, 60)
-  before = copy neuron.membrane.tips
+  settled = neuron.tick
   run(edit neuron, 40)
-  for k, tip in neuron.membrane.tips { expect tip.deliveries > before[k].deliveries }
+  for tip in neuron.membrane.tips { expect tip.last_delivery > settled }
   expect neuron.traffic.is_blocked.count(is_blocked => is_blocked) < parcel_count / 5
 }
 
@@ -46,7 +46,7 @@ test "a fiber that's drawn out of the cell grows a branch, and parcels deliver t
   lay(edit neuron, [vec2(85, 59), vec2(100, 63), vec2(110, 80)])
   expect neuron.membrane.tips.size == 15 and neuron.membrane.contains(vec2(106, 73))
   run(edit neuron, 30)
-  expect neuron.membrane.tips[14].deliveries > 0
+  expect neuron.membrane.tips[14].last_delivery > 0
 }
 
 test "drawing on from a tip moves the tip" {

@@ -7,8 +7,10 @@ import ./branches { Branch, Disc, nucleus, soma }
 // Fibers keep this far from the membrane and the nucleus, which leaves room for their parcels.
 pub const clearance: F32 = micrometers(parcels.reach + parcels.radius)
 
-// The end of a branch, where parcels are delivered.
-pub data Tip { disc: Disc, deliveries: Int = 0 }
+const long_ago = -10_000
+
+// The end of a branch, where parcels are delivered. `last_delivery` is a tick.
+pub data Tip { disc: Disc, last_delivery: Int = long_ago }
 
 const new_tip_radius: F32 = 2.8
 

@@ -13,6 +13,7 @@ import ./lens { Lens }
 import ./marks { Ring }
 import ./pool { Specks }
 import ./stains
+import ./terminals
 import ./trails { Exposure }
 import ./walkers
 import ../world { World }
@@ -135,6 +136,7 @@ fn Microscope.draw_specimen(
     trails.draw_tails(edit pass, seen.record, seen.poses, optics)
   }
 
+  terminals.draw(edit pass, seen, optics)
   pool.draw(edit pass, @specks, seen, optics)
   walkers.draw(edit pass, seen, optics)
   cargo.draw(edit pass, seen.poses, optics)
