@@ -48,7 +48,7 @@ task play {
       ticks_due -= 1.0
     }
 
-    if replace(edit @is_gpu_new, false) { scope = Microscope(specimen.neuron) }
+    if replace(edit @is_gpu_new, false) { scope = Microscope(specimen) }
     if edit scope is some(ready) { draw(edit ready, specimen) }
   }
 }

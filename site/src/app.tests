@@ -249,6 +249,19 @@ fn dimmest_around(tab: BrowserTab, disc: Disc) -> Int {
   around.map(at => color_at(tab, at).g).min() else 0
 }
 
+test "an experiment begins with a fresh cell, and says what to watch for" {
+  set_time_limit(12m)
+  tab = open_microscope()
+  drag(tab, "Lay", [vec2(100, 61), vec2(100, 85)])
+  tab.click("Experiments")
+  tab.click("Coat them with tau")
+  wait(100ms)
+  expect tab.has_text(css(".hint"), "Tau loosens kinesin")
+  patch = brightest_near(tab, vec2(98, 66.5))
+  expect patch.g > patch.r + 40
+  expect brightest_near(tab, vec2(100, 78)).b < 40
+}
+
 test "keys choose the tool and pause" {
   tab = open_tab("/")
   tab.press("3")

@@ -2,6 +2,7 @@
 // one.
 import shading { Vec2, vec2 }
 import ./cell/cell { Brush, Cell }
+import ./cell/experiments { Experiment }
 import ./cell/traffic { ticks_per_second }
 import ./picture/film { Film }
 import ./picture/poses { Pose }
@@ -14,6 +15,7 @@ const first_look = vec2(150, 46)
 
 // Something that a person can do to the world.
 pub type Order =
+  | begin(Experiment)
   | follow_nearest(Vec2)
   | lay(from: Vec2, to: Vec2)
   | stop_laying
@@ -21,6 +23,7 @@ pub type Order =
 
 // `followed` is the parcel in the close-up, and `gaze` is where the close-up is centered.
 pub type World {
+  pub readonly seed: Int,
   pub readonly neuron: Cell,
   pub readonly poses: List<Pose>,
   pub readonly record: Film,
@@ -31,7 +34,7 @@ pub type World {
 pub fn World.new(seed: Int) -> World {
   neuron = Cell(seed)
   first = List.filled_by(neuron.journeys.size, id => Pose(neuron.place_of(id)))
-  var fresh = World { neuron, record: Film(first), poses: first }
+  var fresh = World { seed, neuron, record: Film(first), poses: first }
   for _ in 0..warm_up_ticks { fresh.step() }
   fresh.follow_nearest(first_look)
   fresh
@@ -51,6 +54,10 @@ pub fn World.step(edit self) {
 
 pub fn World.obey(edit self, order: Order) {
   match order {
+    :begin(experiment) => {
+      self = World(@seed + 1)
+      experiment.perform(edit @neuron)
+    }
     :follow_nearest(at) => @follow_nearest(at)
     :lay(from, to) => {
       @neuron.lay_toward(from)

@@ -23,8 +23,9 @@ const glow_samples = 14
 // Turning by this much each time spreads samples evenly around a point.
 const golden_angle: F32 = 2.4
 
-// The counts say how much of the world's changes the GPU has been told of.
+// `seed` says which world it shows, and the counts say how many of its changes the GPU has had.
 pub type Microscope {
+  seed: Int,
   depths: Texture,
   pieces: gpu.Buffer<Piece>,
   paint: Texture,
@@ -36,8 +37,10 @@ pub type Microscope {
   shots_plotted: Int = 0,
 }
 
-pub fn Microscope.new(neuron: Cell) -> Microscope {
+pub fn Microscope.new(seen: World) -> Microscope {
+  neuron = seen.neuron
   Microscope {
+    seed: seen.seed,
     depths: cytoplasm.depth_map(neuron.membrane.discs + fringe.discs()),
     pieces: gpu.Buffer.of(fibers.pieces(neuron.traffic.transport.tracks)),
     paint: stains.texture(neuron.traffic.paint),
@@ -50,6 +53,8 @@ pub fn Microscope.new(neuron: Cell) -> Microscope {
 }
 
 pub fn Microscope.catch_up(edit self, seen: World) {
+  if @seed != seen.seed { self = Microscope(seen) }
+
   (discs, moving) = (seen.neuron.membrane.discs[..], seen.neuron.traffic)
   if @disc_count < discs.size {
     @depths.redraw(none, (edit pass) => cytoplasm.add_discs(edit pass, discs[@disc_count..]))

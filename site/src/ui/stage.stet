@@ -92,7 +92,7 @@ pub view Stage(children: view()) {
       on.wheel.prevent={@window.follow(gestures.wheel(event, always_zooms: true))}
     ></canvas>
     <ScaleBar pixel={@window.lens().pixel}/>
-    <p class="hint">{tools.hint(toolbar.tool)}</p>
+    <p class="hint">{toolbar.hint}</p>
     <Buttons
       can_zoom_in={@window.can_zoom_in()}
       can_zoom_out={@window.zoomed.scale > 1.0}

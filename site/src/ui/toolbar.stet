@@ -1,6 +1,9 @@
 // The controls along the top of the page, and what they're set to.
 import icons { Icon }
+import widgets/menus { Menu, MenuItem }
 import widgets/shortcuts { Command }
+import ../cell/experiments { Experiment }
+import ./orders
 import ./tools { Tool }
 
 pub table Speed | label: Str | factor: F64 {
@@ -13,6 +16,22 @@ pub var tool = Tool.look
 pub var speed = Speed.normal
 pub var is_paused = false
 pub var shows_trails = true
+
+// The hint is about whichever was chosen last, an experiment or a tool.
+var experiment: Experiment? = none
+
+pub live hint: Text = if @experiment is some(chosen) {
+  experiments.what_to_watch(chosen)
+} else {
+  tools.hint(@tool)
+}
+
+fn pick(choice: Tool) { (@tool, @experiment) = (choice, none) }
+
+fn begin(choice: Experiment) {
+  @experiment = choice
+  orders.give(:begin(choice))
+}
 
 type Shortcut = pick(Tool) | pause | trails
 
@@ -33,7 +52,7 @@ fn commands() -> List<Command<Shortcut>> {
 pub fn press(key: KeyEvent) {
   shortcut = @listener.press(key, commands()) else return
   match shortcut {
-    :pick(choice) => @tool = choice
+    :pick(choice) => pick(choice)
     :pause => @is_paused = not @is_paused
     :trails => @shows_trails = not @shows_trails
   }
@@ -42,7 +61,10 @@ pub fn press(key: KeyEvent) {
 pub view Toolbar() {
   <header class="toolbar">
     <h1>"Tug of War Inside"</h1>
-    <Tools/>
+    <div class="row">
+      <Tools/>
+      <Experiments/>
+    </div>
     <div class="row">
       <Playback/>
       <label><input type="checkbox" role="switch" checked={edit @shows_trails}/>"Trails"</label>
@@ -57,13 +79,24 @@ view Tools() {
         class={choice.name}
         aria-label={choice.label}
         aria-pressed={@tool == choice}
-        on.click={@tool = choice}
+        on.click={pick(choice)}
       >
         <Icon name={choice.icon}/>
         <span class="wide-only">{choice.label}</span>
       </button>
     }
   </div>
+}
+
+view Experiments() {
+  <Menu aria-label="Experiments">
+    view label() {
+      <Icon name={icons.flask_conical}/> <span class="wide-only">"Experiments"</span>
+    }
+    for choice in Experiment.all {
+      <MenuItem on.click={begin(choice)}>{choice.title}</MenuItem>
+    }
+  </Menu>
 }
 
 view Playback() {

@@ -1,0 +1,35 @@
+import ./traffic { ticks_per_second }
+
+fn after(experiment: Experiment, seconds: Int) -> Cell {
+  var neuron = Cell(2)
+  experiment.perform(edit neuron)
+  for _ in 0..seconds * ticks_per_second { neuron.step() }
+  neuron
+}
+
+fn count_between(neuron: Cell, left: Int, right: Int) -> Int {
+  neuron.traffic.transport.parcels.count(parcel => left * 1000 < parcel.at.x < right * 1000)
+}
+
+test "tau empties the far axon, and slipping dynein fills it" {
+  set_time_limit(180s)
+  usual = count_between(after(:healthy, 40), 98, 200)
+  expect count_between(after(:tau, 40), 98, 200) < usual - 40
+  expect count_between(after(:weak_dynein, 40), 98, 200) > usual + 40
+}
+
+test "severing lets nothing across, and parcels pile up on both sides" {
+  set_time_limit(120s)
+  (fresh, later) = (after(:severed, 0), after(:severed, 20))
+  expect count_between(later, 92, 97) > 3 * count_between(fresh, 92, 97) / 2
+  expect count_between(later, 99, 104) > 3 * count_between(fresh, 99, 104) / 2
+  expect later.traffic.transport.tracks.sites.all((_, at) => not (97_000 < at.x < 99_000))
+}
+
+test "a backward stretch traps parcels at both of its ends" {
+  set_time_limit(120s)
+  neuron = after(:backward, 20)
+  in_middle = count_between(neuron, 95, 101)
+  expect count_between(neuron, 87, 93) > 2 * in_middle + 10
+  expect count_between(neuron, 103, 109) > 2 * in_middle + 10
+}
