@@ -11,6 +11,7 @@
   --slide: #020309;
   --panel: #070b16;
   --rule: #1a2440;
+  --popover: #0d1426;
   --font-size: 14px;
 }
 
@@ -88,3 +89,18 @@ canvas { position: absolute; inset: 0; width: 100%; height: 100%; }
 
 .tools .loosen_kinesin svg { color: var(--kinesin); }
 .tools .loosen_dynein svg { color: var(--dynein); }
+
+.guide { width: 40rem; }
+.guide h2 { outline: none; }
+.guide h2 + p { color: inherit; }
+
+/* On a narrow screen, the instruments are a row that scrolls sideways. */
+@media (max-width: 960px) {
+  .instruments { grid-template-columns: repeat(3, min(85vw, 24rem)); overflow-x: auto; }
+  .hint { inset: 0.6rem 0.6rem auto; }
+}
+
+@media (max-width: 560px) {
+  .toolbar { justify-content: center; }
+  .toolbar h1 { width: 100%; text-align: center; }
+}

@@ -10,10 +10,10 @@ import ./cell/branches { Disc, nucleus }
 with test_tabs
 
 // The page is paused from the start, so it shows just what `World(1)` holds.
-fn open_microscope() -> BrowserTab {
+fn open_microscope(width: Int = 1000, height: Int = 760) -> BrowserTab {
   tab = open_blank_tab()
   tab.add_gpu()
-  tab.resize(1000, 760)
+  tab.resize(width, height)
   tab.visit("/")
   tab.set_frame_rate(10)
   tab.click("Pause")
@@ -260,6 +260,35 @@ test "an experiment begins with a fresh cell, and says what to watch for" {
   patch = brightest_near(tab, vec2(98, 66.5))
   expect patch.g > patch.r + 40
   expect brightest_near(tab, vec2(100, 78)).b < 40
+}
+
+test "the guide explains the two teams" {
+  tab = open_tab("/")
+  tab.click("What am I seeing?")
+  expect tab.has_text(
+    css("dialog"),
+    "Kinesin walks toward the plus end, pulling with 5 piconewtons",
+  )
+  tab.click("Back to the cell")
+  expect tab.count(css("dialog")) == 0
+}
+
+test "on a phone the page fits, and a pinch zooms without using the tool" {
+  set_time_limit(12m)
+  tab = open_microscope(390, 800)
+  expect not tab.overflows_horizontally(css("html"))
+  expect tab.texts(css(".scale-bar")) == ["20 µm"]
+  before = tab.texts(css(".account span"))
+
+  tab.set_gpu_drawing(false)
+  tab.click("Cut")
+  tab.finger_down(css("#cell"), 180.0, 230.0, finger: 1)
+  tab.finger_down(css("#cell"), 220.0, 230.0, finger: 2)
+  tab.finger_move(css("#cell"), 280.0, 230.0, finger: 2)
+  for finger in 1..=2 { tab.finger_up(finger) }
+  wait(100ms)
+  expect tab.texts(css(".scale-bar")) == ["10 µm"]
+  expect tab.texts(css(".account span")) == before
 }
 
 test "keys choose the tool and pause" {

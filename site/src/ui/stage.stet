@@ -21,7 +21,7 @@ var stroke: Vec2? = none
 // The page calls this before each frame, since the layout may have changed.
 pub fn measure() {
   element = @canvas else return
-  (@window.width, @window.height) = (F64(element.client_width), F64(element.client_height))
+  @window.resize(F64(element.client_width), F64(element.client_height))
 }
 
 // A ring around the parcel in the close-up, and one that shows the size of the brush.

@@ -58,6 +58,10 @@ pub view Tally() {
     <div class="accounts">
       for account in @accounts { <Row account={account}/> }
     </div>
+    <div class="caption">
+      <span class="dynein">"Dynein walks to a fiber's − end"</span>
+      <span class="kinesin">"Kinesin to its + end"</span>
+    </div>
   </section>
 }
 

@@ -3,6 +3,7 @@ import icons { Icon }
 import widgets/menus { Menu, MenuItem }
 import widgets/shortcuts { Command }
 import ../cell/experiments { Experiment }
+import ./guide { Guide }
 import ./orders
 import ./tools { Tool }
 
@@ -68,6 +69,7 @@ pub view Toolbar() {
     <div class="row">
       <Playback/>
       <label><input type="checkbox" role="switch" checked={edit @shows_trails}/>"Trails"</label>
+      <Help/>
     </div>
   </header>
 }
@@ -97,6 +99,19 @@ view Experiments() {
       <MenuItem on.click={begin(choice)}>{choice.title}</MenuItem>
     }
   </Menu>
+}
+
+view Help() {
+  var is_open = false
+
+  <button class="icon ghost" aria-label="What am I seeing?" on.click={@is_open = true}>
+    <Icon name={icons.info}/>
+  </button>
+  if @is_open {
+    <Guide on.close={@is_open = false}>
+      <details><summary>"Keys"</summary><shortcuts.Sheet commands={commands()}/></details>
+    </Guide>
+  }
 }
 
 view Playback() {

@@ -22,6 +22,15 @@ pub fn Viewport.follow(edit self, motion: Motion) {
   @zoomed.follow(motion, @across(), @down(), closest / @fit())
 }
 
+// The whole slide would be a thin strip on a phone, so a tall window begins zoomed in on the soma.
+pub fn Viewport.resize(edit self, width: F64, height: F64) {
+  is_first = self == Viewport {}
+  (@width, @height) = (width, height)
+  if is_first and height > width {
+    @follow(Motion { x: width * 0.13, y: height / 2.0, scale: 1.8 * height / width })
+  }
+}
+
 pub fn Viewport.can_zoom_in(self) -> Bool { @zoomed.scale < closest / @fit() }
 
 pub fn Viewport.place_under(self, x: F64, y: F64) -> Vec2 {

@@ -1,0 +1,34 @@
+// A short explanation of the biology, for a student who's new to it.
+import widgets/dialog { Dialog }
+import ../rules/motors { Team }
+
+pub view Guide(on.close, children: view()) {
+  <Dialog class="guide" aria-label="What am I seeing?" on.close={on.close()}>
+    <h2 tabindex="-1" autofocus>"What am I seeing?"</h2>
+    <p>
+      "A nerve cell makes its supplies in the cell body, and has to get them to tips that are far away. "
+      "They travel in parcels along microtubules, the short blue fibers. Each fiber has a plus end and a minus end. "
+      "In the long axon, all the plus ends point to the tips. In the spiny dendrites, some point back."
+    </p>
+    <p>
+      "Every parcel carries two teams of motors. "
+      <strong class="kinesin">"Kinesin"</strong>
+      " walks toward the plus end, pulling with {Team.kinesin.force} piconewtons (pN), and "
+      <strong class="dynein">"dynein"</strong>
+      " walks toward the minus end with {Team.dynein.force}. "
+      "A parcel glows in the color of the team that's winning, or "
+      <strong class="stalled">"amber"</strong>
+      " if it's stalled."
+    </p>
+    <p>
+      "A motor under strain lets go sooner, which leaves more strain for its teammates. "
+      "So a losing team tends to fall off all at once, and the parcel runs until that team grabs on again. "
+      "Loose motors are swapped with a pool that all the parcels share."
+    </p>
+    <p class="muted">
+      "This is a cartoon. Real motors are far smaller, take steps of 8 nanometers, and travel several times slower."
+    </p>
+    children()
+    <footer><button class="primary" on.click={on.close()}>"Back to the cell"</button></footer>
+  </Dialog>
+}
