@@ -11,7 +11,6 @@
   --slide: #020309;
   --panel: #070b16;
   --rule: #1a2440;
-  --popover: #0d1426;
   --font-size: 14px;
 }
 

@@ -16,7 +16,7 @@ pub fn Lens.shows(self, at: Vec2) -> Bool {
 }
 
 // This goes from 0 to 1 as the lens comes close enough to make out single molecules.
-pub fn Lens.detail(self) -> F32 { smoothstep(0.07, 0.025, @pixel) }
+pub fn Lens.detail(self) -> F32 { smoothstep(0.095, 0.03, @pixel) }
 
 // A bell curve, which is how a microscope blurs a point of light.
 pub fn blur(distance: F32, width: F32) -> F32 { exp(-distance * distance / (width * width)) }
