@@ -110,6 +110,7 @@ pub fn Transport.grip(edit self, id: Size, team: Team, site: Site) {
   spec can_grip = before.crews.of(team).dangling() > 0 and before.can_reach(site, old @tracks)
   claim @parcels[id].crews.of(team).gripping
     == before.crews.of(team).gripping + (if can_grip { 1 } else { 0 })
+  claim can_grip or identical(self, old self)
   claim @parcels[id].has_only_reached(before) and @differs_only_in(id, old self)
 
   if @parcels[id].crews.of(team).dangling() > 0 and @hop(id, site) {
@@ -122,6 +123,7 @@ pub fn Transport.hop(edit self, id: Size, site: Site) -> Bool {
   require id < @parcels.size
   claim result == (old @parcels[id]).can_reach(site, @tracks)
   claim if result { @parcels[id].site == site } else { identical(self, old self) }
+  claim if result { @tracks.sites.get(site) == @parcels[id].foothold }
   claim @parcels[id].has_only_reached(old @parcels[id]) and @differs_only_in(id, old self)
 
   foothold = @tracks.sites.get(site) else return false
@@ -147,7 +149,9 @@ pub fn Transport.step(edit self, id: Size, to: Point) -> Bool {
   spec before = old @parcels[id]
   claim result == (before.can_step(to, @tracks) and has_room(old @parcels, id, to))
   claim if result {
-    @parcels[id].at == to and @parcels[id].has_stepped(before)
+    @parcels[id].at == to
+      and @parcels[id].has_stepped(before)
+      and @parcels[id].crews == before.crews
   } else {
     identical(self, old self)
   }
@@ -168,8 +172,10 @@ pub fn Transport.drift(edit self, id: Size, to: Point) -> Bool {
   claim result == (before.can_drift(to) and has_room(old @parcels, id, to))
   claim if result { @parcels[id] == Parcel { ..before, at: to } } else { identical(self, old self) }
   claim if result {
-    not before.is_attached() and before.at.is_within(max_move, to)
+    before.crews.kinesin.gripping + before.crews.dynein.gripping == 0
   }
+
+  claim before.at.is_within(max_move, @parcels[id].at)
 
   claim @differs_only_in(id, old self)
 
