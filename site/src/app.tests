@@ -3,6 +3,7 @@ import test_tabs { BrowserTab, TestColor, css, open_blank_tab, open_tab, wait }
 import ./picture/dyes
 import ./rules/motors { Team }
 import ./picture/film
+import ./picture/pool
 import ./picture/poses { Pose }
 import ./cell/places
 import ./cell/branches { Disc, nucleus }
@@ -68,18 +69,31 @@ test "a parcel leaves a trail in the color of the team that hauled it" {
   seen = World(1)
   (green, magenta) =
     (color_at(tab, lone_trail(seen, dyes.kinesin)), color_at(tab, lone_trail(seen, dyes.dynein)))
-  expect green.g > green.r + 25 and magenta.r > magenta.g + 5
+  expect green.g > green.r + 25 and magenta.r > magenta.g + 25
+
+  tab.click("Trails")
+  wait(100ms)
+  expect color_at(tab, lone_trail(seen, dyes.kinesin)).g < green.g - 15
 }
 
 // A place that a parcel of this color passed over a second ago, with nothing else bright near it.
 fn lone_trail(seen: World, dye: Rgb) -> Vec2 {
   streaks = seen.record.latest(film.shots_kept, _ => true)
-  others =
-    streaks.filter(streak => not is_like(streak.color, dye) or streak.shot > seen.record.now() - 10)
+  var others = streaks
+    .filter(streak => not is_like(streak.color, dye) or streak.shot > seen.record.now() - 10)
+    .map(streak => streak.to)
+  for team in Team.all {
+    others.extend(speck_places(seen, team)[..seen.neuron.traffic.transport.pool.of(team)])
+  }
+
   clearest = streaks.max_by(
-    streak => places.nanometers(others.map(other => (other.to - streak.to).length()).min() else 0)
+    streak => places.nanometers(others.map(other => (other - streak.to).length()).min() else 0)
   )
   (clearest else panic("no trails")).to
+}
+
+fn speck_places(seen: World, team: Team) -> List<Vec2> {
+  pool.scatter(seen.neuron, team).map(speck => speck.place(seen.seconds()))
 }
 
 fn is_like(color: Rgb, dye: Rgb) -> Bool { (color.r - dye.r).abs() + (color.g - dye.g).abs() < 0.1 }
@@ -289,6 +303,57 @@ test "on a phone the page fits, and a pinch zooms without using the tool" {
   wait(100ms)
   expect tab.texts(css(".scale-bar")) == ["10 µm"]
   expect tab.texts(css(".account span")) == before
+}
+
+test "the motors in the pool are drawn as specks, and no others are" {
+  set_time_limit(12m)
+  tab = open_microscope()
+  seen = World(1)
+  team = each(Team.kinesin, Team.dynein)
+  specks = speck_places(seen, team)
+  pooled = seen.neuron.traffic.transport.pool.of(team)
+  expect speck_brightness(tab, seen, specks[..pooled], team) > 80
+  expect speck_brightness(tab, seen, specks[pooled..], team) < 60
+}
+
+// Looks through the close-up at one of these places that has nothing else drawn on it.
+fn speck_brightness(tab: BrowserTab, seen: World, specks: [Vec2], team: Team) -> Int {
+  for at in specks {
+    [pose] = seen.poses.filter(pose => (pose.at - at).length() < 1.2)[..] else continue
+    is_on_fiber = seen.neuron.traffic.transport.tracks.sites.any(
+      (_, site) => site.is_within(250, places.to_point(at))
+    )
+    if is_on_fiber or (pose.at - at).length() < 0.8 or (pose.middle().y - at.y).abs() > 0.9 {
+      continue
+    }
+
+    drag(tab, "Look", [pose.at])
+    color = close_up_color(tab, pose, at)
+    return if team == :kinesin { color.g } else { color.r }
+  }
+
+  panic("no speck is in the clear")
+}
+
+test "a ring follows the parcel in the close-up, at the chosen speed, through the loss of the GPU" {
+  set_time_limit(12m)
+  tab = open_microscope()
+  tab.set_gpu_drawing(false)
+  tab.click("3×")
+  tab.click("Play")
+  wait(1s)
+  tab.click("Pause")
+  tab.lose_gpu(missing_for: 1s)
+  wait(1900ms)
+  tab.set_gpu_drawing(true)
+  wait(300ms)
+
+  var seen = World(1)
+  for _ in 0..180 { seen.step() }
+  at = seen.poses[seen.followed].at
+  ring = brightest_near(tab, at + vec2(1.8, 0))
+  expect min(ring.r, min(ring.g, ring.b)) > 190
+  for pose in seen.poses[..10] { expect color_at(tab, pose.at).g > 140 }
 }
 
 test "keys choose the tool and pause" {
