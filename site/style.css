@@ -15,7 +15,11 @@
 }
 
 html, body { margin: 0; height: 100%; background: var(--slide); }
-main { display: grid; grid-template: auto minmax(14rem, 1fr) auto / minmax(0, 1fr); height: 100dvh; }
+main {
+  display: grid;
+  grid-template: auto minmax(14rem, 1fr) auto / minmax(0, 1fr);
+  height: 100dvh;
+}
 canvas { position: absolute; inset: 0; width: 100%; height: 100%; }
 
 .toolbar {
@@ -66,10 +70,20 @@ canvas { position: absolute; inset: 0; width: 100%; height: 100%; }
   border-top: 1px solid var(--rule);
   font-variant-numeric: tabular-nums;
 }
-.instrument { display: grid; grid-template: auto clamp(8.5rem, 19vh, 15rem) 1.2rem / minmax(0, 1fr); gap: 0.3rem; }
+.instrument {
+  contain: layout;
+  display: grid;
+  grid-template: auto clamp(8.5rem, 19vh, 15rem) 1.2rem / minmax(0, 1fr);
+  gap: 0.3rem;
+}
 .instrument h2 { margin: 0; font-size: 0.85rem; }
 .instrument h2 small { margin-left: 0.3rem; font-weight: normal; color: var(--muted-foreground); }
-.screen { position: relative; overflow: hidden; border-radius: 6px; outline: 1px solid var(--rule); }
+.screen {
+  position: relative;
+  overflow: hidden;
+  border-radius: 6px;
+  outline: 1px solid var(--rule);
+}
 .caption { display: flex; justify-content: space-between; font-size: 0.8rem; white-space: nowrap; }
 .score span { flex: 1; }
 .score span:last-child { text-align: right; }
@@ -80,10 +94,16 @@ canvas { position: absolute; inset: 0; width: 100%; height: 100%; }
 .faint { opacity: 0.7; }
 
 .accounts { display: grid; align-content: space-between; padding-bottom: 0.4rem; }
-.account p { display: flex; flex-wrap: wrap; gap: 0 0.6rem; margin: 0.3rem 0 0.2rem; font-size: 0.8rem; }
+.account p {
+  display: flex;
+  flex-wrap: wrap;
+  gap: 0 0.6rem;
+  margin: 0.3rem 0 0.2rem;
+  font-size: 0.8rem;
+}
 .account strong { margin-right: auto; }
 .bar { display: flex; gap: 2px; height: 7px; overflow: hidden; border-radius: 4px; }
-.bar div { background: currentColor; transition: flex-grow 0.33s linear; }
+.bar div { background: currentColor; }
 .bar .faint, .bar .free { opacity: 0.35; }
 
 .tools .loosen_kinesin svg { color: var(--kinesin); }
