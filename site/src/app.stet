@@ -12,8 +12,7 @@ import ./world { World }
 
 var has_gpu: Bool? = none
 
-// A hidden tab can lose one GPU and find another between two frames, so this is kept until it's
-// seen.
+// A hidden tab can lose one GPU and find another between two frames, so a frame clears this.
 var is_gpu_new = false
 
 // A browser may take its GPU away, as after a long sleep, and then have none for a while.

@@ -1,12 +1,12 @@
 import shading { Rgb, Vec2, vec2 }
 import test_tabs { BrowserTab, TestColor, css, open_blank_tab, open_tab, wait }
+import ./cell/branches { Disc, nucleus }
+import ./cell/places
 import ./picture/dyes
-import ./rules/motors { Team }
 import ./picture/film
 import ./picture/pool
 import ./picture/poses { Pose }
-import ./cell/places
-import ./cell/branches { Disc, nucleus }
+import ./rules/motors { Team }
 
 with test_tabs
 

@@ -1,8 +1,8 @@
 // The outline of the cell, which is the union of many discs.
 import shading { Vec2, vec2 }
 import ../rules/parcels
-import ./places { micrometers, slide }
 import ./branches { Branch, Disc, nucleus, soma }
+import ./places { micrometers, slide }
 
 // Fibers keep this far from the membrane and the nucleus, which leaves room for their parcels.
 pub const clearance: F32 = micrometers(parcels.reach + parcels.radius)

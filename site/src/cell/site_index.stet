@@ -1,9 +1,9 @@
 // Finds the sites near a place, by filing them in squares that are a micrometer wide.
 import random { Rng }
 import shading { Vec2, vec2 }
+import ../rules/points { Point }
 import ../rules/tracks { Site }
 import ./branches { Disc }
-import ../rules/points { Point }
 import ./places { to_place }
 import ./squares
 

@@ -1,6 +1,6 @@
 // Chooses where a parcel's body should go when its motors take a step.
 import shading { Vec2, direction, vec2 }
-import ../rules/parcels { Parcel }
+import ../rules/parcels
 import ../rules/transport { Transport }
 import ./places { micrometers, to_place, to_point }
 

@@ -1,7 +1,7 @@
 // Draws the fibers, with a bright cap on each plus end and, from close up, arrows that point to it.
 import gpu
 import graphics { RenderPass }
-import shading { Quad, Rgba, Vec2, abs, cos, mix, smoothstep }
+import shading { Rgba, Vec2, abs, cos, mix, smoothstep }
 import ../cell/places { to_place }
 import ../rules/tracks { Tracks }
 import ./dyes

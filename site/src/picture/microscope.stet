@@ -2,12 +2,13 @@
 import browser
 import gpu
 import graphics { Frame, RenderPass, Texture }
-import shading { black, direction, exp, mix, sqrt, transparent, vec2 }
-import ../cell/cell { Cell }
+import shading { mix, transparent }
+import ../world { World }
 import ./cargo
 import ./cytoplasm
 import ./fibers { Piece }
 import ./fringe
+import ./glow
 import ./kymograph
 import ./lens { Lens }
 import ./marks { Ring }
@@ -16,12 +17,6 @@ import ./stains
 import ./terminals
 import ./trails { Exposure }
 import ./walkers
-import ../world { World }
-
-const glow_samples = 14
-
-// Turning by this much each time spreads samples evenly around a point.
-const golden_angle: F32 = 2.4
 
 // `seed` says which world it shows, and the counts say how many of its changes the GPU has had.
 pub type Microscope {
@@ -88,6 +83,10 @@ pub data Options {
   rings: List<Ring> = [],
 }
 
+fn Options.trail_gain(self) -> F32 {
+  if not @shows_trails { 0 } else if @stresses_fibers { 0.25 } else { 1 }
+}
+
 pub fn Microscope.show(
   self,
   canvas: HTMLCanvasElement,
@@ -103,14 +102,7 @@ pub fn Microscope.show(
     marks.draw(edit pass, options.rings, optics)
   })
 
-  glow = blurred(edit frame, scene, optics)
-  frame.render_to_screen(black, (edit pass) => pass.fill(pixel => {
-    light = pixel.sample(scene, pixel.uv).rgb() + pixel.sample(glow, pixel.uv).rgb() * 0.3
-
-    // As on film, there's a little grain, and bright light saturates gently.
-    sensitivity = 1.08 + 0.24 * shading.random(pixel.row() *% 4099 +% pixel.column())
-    light.map(amount => 1 - exp(-amount * sensitivity))
-  }))
+  glow.develop(frame, scene, optics)
 }
 
 fn Microscope.draw_specimen(
@@ -120,14 +112,7 @@ fn Microscope.draw_specimen(
   optics: Lens,
   options: Options,
 ) {
-  trail_gain: F32 = if not options.shows_trails {
-    0
-  } else if options.stresses_fibers {
-    0.25
-  } else {
-    1
-  }
-
+  trail_gain = options.trail_gain()
   pass.fill(pixel => {
     at = pixel.position_2d()
     cytoplasm.light(at, cytoplasm.depth_at(@depths, at), optics)
@@ -145,28 +130,4 @@ fn Microscope.draw_specimen(
   pool.draw(edit pass, @specks, seen, optics)
   walkers.draw(edit pass, seen, optics)
   cargo.draw(edit pass, seen.poses, optics)
-}
-
-// The light that scatters out of focus. Blurring twice hides the pattern of the samples.
-fn blurred(edit frame: Frame, scene: Texture, optics: Lens) -> Texture {
-  spread = vec2(8, 8) * optics.pixel / optics.camera.size
-  var source = scene
-  for _ in 0..2 {
-    source = frame.render_to_texture(
-      frame.width.ceil_div(4),
-      frame.height.ceil_div(4),
-      transparent,
-      (edit pass) => pass.fill(pixel => {
-        var sum = black
-        for k in 0..glow_samples {
-          offset = direction(F32(k) * golden_angle) * sqrt(F32(k) / glow_samples)
-          sum += pixel.sample(source, pixel.uv + offset * spread).rgb()
-        }
-
-        sum / glow_samples
-      }),
-    )
-  }
-
-  source
 }

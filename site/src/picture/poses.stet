@@ -1,9 +1,9 @@
 // How each parcel looks just now. The rules move things in jumps, and a pose follows them smoothly.
 import shading { Rgb, Vec2, clamp }
 import ../cell/places { to_place }
+import ../cell/traffic { Activity }
 import ../rules/motors { ByTeam, Team }
 import ../rules/parcels { Parcel }
-import ../cell/traffic { Activity }
 import ./dyes
 
 // The counts of motors have fractions while one is coming or going. `walked` is how far they've
