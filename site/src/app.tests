@@ -71,9 +71,13 @@ test "a parcel leaves a trail in the color of the team that hauled it" {
     (color_at(tab, lone_trail(seen, dyes.kinesin)), color_at(tab, lone_trail(seen, dyes.dynein)))
   expect green.g > green.r + 25 and magenta.r > magenta.g + 25
 
+  tail = lone_tail(seen)
+  expect is_green(color_at(tab, tail))
+
   tab.click("Trails")
   wait(100ms)
   expect color_at(tab, lone_trail(seen, dyes.kinesin)).g < green.g - 15
+  expect not is_green(color_at(tab, tail))
 }
 
 // A place that a parcel of this color passed over a second ago, with nothing else bright near it.
@@ -90,6 +94,17 @@ fn lone_trail(seen: World, dye: Rgb) -> Vec2 {
     streak => places.nanometers(others.map(other => (other - streak.to).length()).min() else 0)
   )
   (clearest else panic("no trails")).to
+}
+
+// A place that a parcel has only just left, hauled by kinesin, with no other parcel near it.
+fn lone_tail(seen: World) -> Vec2 {
+  streaks = seen.record.latest(
+    3,
+    streak => is_like(streak.color, dyes.kinesin)
+      and seen.poses.count(pose => (pose.at - streak.to).length() < 4) == 1
+      and seen.poses.all(pose => (pose.at - streak.to).length() > 0.9),
+  )
+  streaks[0].from.mix(streaks[0].to, 0.5)
 }
 
 fn speck_places(seen: World, team: Team) -> List<Vec2> {

@@ -1,0 +1,22 @@
+import shading { vec2 }
+import ../rules/points { Point }
+
+const close: Lens = Lens.around(Vec2.zero(), vec2(100, 100), 0.01)
+
+test "pieces cover a fiber from its minus end to its plus end, where the cap is" {
+  var laid = Tracks()
+  for k in 0..=20 {
+    _ = laid.add(Point { x: 2000 - k * 100, y: 0 }, begins_fiber: false)
+  }
+
+  all = pieces(laid)
+  expect all[0].from.x == 2 and all[all.size - 1].to.x == 0
+  for k in 1..all.size { expect all[k].from == all[k - 1].to }
+  expect all.map(piece => piece.is_plus_end) == [false, false, false, true]
+}
+
+test "an arrow's barbs trail behind its point, which is toward the plus end" {
+  piece = Piece { from: vec2(0, 0), to: vec2(0.6, 0), is_plus_end: false }
+  brightness = [0.2, 0.77, 0.97].map(along => piece.light(vec2(F32(along), 0.8), close, 0.1).a)
+  expect brightness[1] > 10 * max(brightness[0], brightness[2])
+}
