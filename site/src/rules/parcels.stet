@@ -25,6 +25,10 @@ pub fn Parcel.is_attached(self) -> Bool {
 // ## What a parcel may do, if no other is in its way
 
 pub fn Parcel.can_reach(self, site: Site, fibers: Tracks) -> Bool {
+  claim result
+    == (fibers.sites.get(site) is some(goal)
+      and max(squared_distance(@at, goal), squared_distance(@foothold, goal)) <= reach * reach)
+
   place = fibers.sites.get(site) else return false
   @at.is_within(reach, place) and @foothold.is_within(reach, place)
 }
@@ -33,6 +37,14 @@ pub fn Parcel.can_reach(self, site: Site, fibers: Tracks) -> Bool {
 pub fn Parcel.next_site(self) -> Site? { @site + (try motors.stronger(@crews)).heading }
 
 pub fn Parcel.can_step(self, to: Point, fibers: Tracks) -> Bool {
+  // A step that would keep the rules is allowed.
+  claim every neighbor, foothold in fibers.sites {
+    if Parcel { ..self, at: to, site: neighbor, foothold }.has_stepped(self)
+        and to.is_within(reach, foothold) {
+      result
+    }
+  }
+
   site = @next_site() else return false
   next = fibers.sites.get(site) else return false
   progress = (to.x - @at.x) * (next.x - @foothold.x) + (to.y - @at.y) * (next.y - @foothold.y)
@@ -81,8 +93,9 @@ pub proof fn never_passes_through(from: Point, to: Point, other: Point, part: In
   spec down = (from.y - other.y) * rest + (to.y - other.y) * part
   claim across * across + down * down > 4 * radius * radius * whole * whole
 
-  // Seen from the other parcel, both ends of the move lie in much the same direction.
   spec alignment = (from.x - other.x) * (to.x - other.x) + (from.y - other.y) * (to.y - other.y)
+
+  // Seen from the other parcel, both ends of the move lie in much the same direction.
   prove alignment > 4 * radius * radius
   blend_is_far(squared_distance(from, other), alignment, squared_distance(to, other), rest, part)
 }
