@@ -1,8 +1,5 @@
 import shading { vec2 }
-
-pub fn run(edit neuron: Cell, seconds: Int) {
-  for _ in 0..seconds * traffic.ticks_per_second { neuron.step() }
-}
+import ./watching { from_menu, run, watch }
 
 test "left alone, a cell goes on delivering to every tip, and doesn't jam" {
   set_time_limit(120s)
@@ -13,6 +10,17 @@ test "left alone, a cell goes on delivering to every tip, and doesn't jam" {
   run(edit neuron, 40)
   for tip in neuron.membrane.tips { expect tip.last_delivery > settled }
   expect neuron.traffic.is_blocked.count(is_blocked => is_blocked) < parcel_count / 5
+}
+
+test "a healthy cell passes 100 parcels each way in its second minute, and soon supplies every tip" {
+  set_time_limit(5m)
+  var neuron = from_menu(each(1..=5), :healthy)
+  began = neuron.tick
+  run(edit neuron, 60)
+  seen = watch(edit neuron, 60)
+  expect seen.outward >= 100 and seen.homeward >= 100
+  run(edit neuron, 60)
+  for tip in neuron.membrane.tips { expect tip.last_delivery > began }
 }
 
 fn lay(edit neuron: Cell, stroke: [Vec2]) {

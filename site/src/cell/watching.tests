@@ -1,0 +1,55 @@
+// What a student would do and count, for the tests of whole cells.
+import shading { vec2 }
+import ../world { World }
+import ./cell { Cell }
+import ./experiments { Experiment }
+import ./traffic { ticks_per_second }
+
+// The ends of the dashed box.
+const box_left: F32 = 82
+const box_right: F32 = 114
+
+// The cell that the Experiments menu gives the `nth` time that it's used, counting from 1.
+pub fn from_menu(nth: Int, experiment: Experiment) -> Cell {
+  var seen = World(nth)
+  seen.obey(:begin(experiment))
+  copy seen.neuron
+}
+
+pub fn lay_bridge(edit neuron: Cell, y: F32, middle: F32 = 98) {
+  neuron.lay_toward(vec2(middle - 7, y))
+  neuron.lay_toward(vec2(middle + 7, y))
+  neuron.stop_laying()
+}
+
+// `outward` and `homeward` count the times that a parcel went through the whole dashed box.
+pub data Sightings { outward: Int = 0, homeward: Int = 0, axon_flashes: Int = 0 }
+
+pub fn watch(edit neuron: Cell, seconds: Int) -> Sightings {
+  var seen = Sightings {}, was_beyond = List<Bool?>.filled(cell.parcel_count, none)
+  for _ in 0..seconds * ticks_per_second {
+    neuron.step()
+    for id in 0..cell.parcel_count {
+      x = neuron.place_of(id).x
+      if box_left <= x <= box_right { continue }
+      if x > box_right and was_beyond[id] == false { seen.outward += 1 }
+      if x < box_left and was_beyond[id] == true { seen.homeward += 1 }
+      was_beyond[id] = x > box_right
+    }
+
+    for tip in neuron.membrane.tips {
+      if tip.last_delivery == neuron.tick and tip.disc.at.x > box_right { seen.axon_flashes += 1 }
+    }
+  }
+
+  seen
+}
+
+pub fn run(edit neuron: Cell, seconds: Int) {
+  for _ in 0..seconds * ticks_per_second { neuron.step() }
+}
+
+pub fn second_minute(take neuron: Cell) -> Sightings {
+  run(edit neuron, 60)
+  watch(edit neuron, 60)
+}
