@@ -1,5 +1,8 @@
 // Traffic comes back once the damage is mended.
+import random
 import shading { vec2 }
+import ./branches { Branch, Disc }
+import ./cell { Brush, Cell }
 import ./experiments { Experiment }
 import ./watching { Sightings, from_menu, lay_bridge, run, second_minute, watch }
 
@@ -37,5 +40,40 @@ test "washing off a patch brings back at least half of the traffic" {
     neuron.brush(:wash, vec2(98, 56), vec2(98, 63), 8)
     expect neuron.traffic.paint.levels.all(level => level.kinesin == 0 and level.dynein == 0)
     expect_recovery(second_minute(neuron), healthy)
+  }
+}
+
+// Each draw takes half a minute, so they come from a few seeds and not from a parameter.
+test "traffic comes back, whatever the damage was, wherever in the axon, and however long it lasted" {
+  set_time_limit(5m)
+  draw = each(0..6)
+  var rng = random.new(draw)
+  damage = [Brush.cut, :loosen(:kinesin), :loosen(:dynein)][draw % 3]
+  axon = branches.all()[0]
+  middle = rng.choice(axon.discs.filter(disc => 66 < disc.at.x < 112)) else panic("no trunk")
+  radius = F32(if damage == :cut { rng.between(1, 4) } else { rng.between(4, 9) })
+  (from, to) = (middle.at - vec2(0, 6), middle.at + vec2(0, 6))
+  nth = rng.between(6, 1000)
+
+  var neuron = from_menu(nth, :healthy)
+  neuron.brush(damage, from, to, radius)
+  run(edit neuron, rng.between(20, 180))
+  if damage == :cut {
+    lay_three_lanes(edit neuron, axon, Disc { at: middle.at, radius: radius + 5 })
+  } else {
+    neuron.brush(:wash, from, to, radius)
+  }
+
+  expect_recovery(second_minute(neuron), second_minute(from_menu(nth, :healthy)))
+}
+
+fn lay_three_lanes(edit neuron: Cell, branch: Branch, within: Disc) {
+  for offset in [F32(-2), 0, 2] {
+    for k, disc in branch.discs {
+      if within.depth(disc.at) < 0 { continue }
+      neuron.lay_toward(disc.at + branch.heading(k).perpendicular() * offset)
+    }
+
+    neuron.stop_laying()
   }
 }
