@@ -7,6 +7,7 @@ import ./membrane { Membrane }
 import ./pen { Pen }
 import ./places { to_place }
 import ./skeleton
+import ./steering
 import ./traffic { Traffic }
 
 pub const parcel_count = 420
@@ -17,8 +18,9 @@ pub table Errand | favored: Team {
   returning      | :dynein
 }
 
-// A parcel that gets nowhere for this long turns back, as cargo does at a real blockage.
-const patience_ticks = 4 * traffic.ticks_per_second
+// A parcel that gets nowhere for this long turns back, as cargo does at a real blockage. If it
+// waited much longer, newcomers would wall a heap in faster than they left it.
+const patience_ticks = 2 * traffic.ticks_per_second
 
 // `checkpoint` is where the parcel was when its progress was last measured.
 pub data Journey { errand: Errand, checkpoint: Vec2 = Vec2.zero() }
@@ -67,10 +69,13 @@ fn Cell.check_arrival(edit self, id: Size) {
   }
 }
 
+// A stuck parcel doesn't turn back into a thicker crowd. So those in a heap all come to face out of
+// it, and it comes apart once nothing holds it there.
 fn Cell.check_progress(edit self, id: Size) {
   at = @place_of(id)
   edit journey = @journeys[id]
-  if (at - journey.checkpoint).length() < 0.8 {
+  is_stuck = (at - journey.checkpoint).length() < 0.8
+  if is_stuck and not steering.is_leaving_crowd(@traffic.transport, id, journey.errand.favored) {
     journey.errand = if journey.errand == :delivering { :returning } else { :delivering }
   }
 
