@@ -23,7 +23,7 @@ pub fn lay_bridge(edit neuron: Cell, y: F32, middle: F32 = 98) {
 }
 
 // `outward` and `homeward` count the times that a parcel went through the whole dashed box.
-pub data Sightings { outward: Int = 0, homeward: Int = 0, axon_flashes: Int = 0 }
+pub data Sightings { outward: Int = 0, homeward: Int = 0, axon_flashes: Int = 0, dendrite_flashes: Int = 0 }
 
 pub fn watch(edit neuron: Cell, seconds: Int) -> Sightings {
   var seen = Sightings {}, was_beyond = List<Bool?>.filled(cell.parcel_count, none)
@@ -38,7 +38,8 @@ pub fn watch(edit neuron: Cell, seconds: Int) -> Sightings {
     }
 
     for tip in neuron.membrane.tips {
-      if tip.last_delivery == neuron.tick and tip.disc.at.x > box_right { seen.axon_flashes += 1 }
+      if tip.last_delivery != neuron.tick { continue }
+      if tip.disc.at.x > box_right { seen.axon_flashes += 1 } else { seen.dendrite_flashes += 1 }
     }
   }
 

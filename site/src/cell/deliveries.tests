@@ -1,0 +1,68 @@
+// A tip flashes only for a load that came from the cell body.
+import random { Rng }
+import shading { direction }
+import ./branches { soma }
+import ./cell { Brush, Cell }
+import ./watching { from_menu, watch }
+import ./traffic
+
+fn beyond_cut(neuron: Cell) -> List<Int> {
+  List
+    .filled_by(cell.parcel_count, id => id)
+    .filter(id => neuron.traffic.transport.parcels[id].foothold.x > 98_000)
+}
+
+test "tips that are cut off get only the loads that were already beyond the cut" {
+  set_time_limit(5m)
+  var neuron = from_menu(each(1..=5), :severed), flashes = 0
+  cut_off = beyond_cut(neuron)
+  for _ in 0..6 {
+    seen = watch(edit neuron, 60)
+    flashes += seen.axon_flashes
+    expect seen.outward == 0 and seen.homeward == 0 and beyond_cut(neuron) == cut_off
+    expect seen.dendrite_flashes > 0
+  }
+
+  expect flashes <= cut_off.size
+}
+
+// The model keeps its own account of the loads, from nothing but where the parcels have been.
+test "whatever is done to a cell, its tips flash just when a load from the cell body reaches them" {
+  set_time_limit(5m)
+  seed = each(1..=8)
+  var neuron = Cell(seed), rng = random.new(seed)
+  var has_load = neuron.journeys.map(journey => journey.errand.favored == :kinesin)
+  for _ in 0..12 {
+    meddle(edit neuron, edit rng)
+    for _ in 0..5 * traffic.ticks_per_second {
+      neuron.step()
+      tips = neuron.membrane.tips
+      var is_supplied = List.filled(tips.size, false)
+      for id in 0..cell.parcel_count {
+        at = neuron.place_of(id)
+        if soma.depth(at) > 0 {
+          has_load[id] = true
+        } else if has_load[id] and tips.find_where(tip => tip.disc.depth(at) > 0) is some(reached) {
+          has_load[id] = false
+          is_supplied[reached] = true
+        }
+      }
+
+      expect tips.map(tip => tip.last_delivery == neuron.tick) == is_supplied
+    }
+  }
+}
+
+// Makes a stroke with any tool, from where some parcel is.
+fn meddle(edit neuron: Cell, edit rng: Rng) {
+  from = neuron.place_of(rng.below(cell.parcel_count))
+  to = from + direction(F32(rng.below(100))) * F32(rng.between(2, 15))
+  if rng.chance(0.4) {
+    neuron.lay_toward(from)
+    neuron.lay_toward(to)
+    neuron.stop_laying()
+  } else {
+    brushes = [Brush.cut, :loosen(:kinesin), :loosen(:dynein), :wash]
+    neuron.brush(brushes[rng.below(4)], from, to, 2)
+  }
+}
