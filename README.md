@@ -26,9 +26,14 @@ Parcels, motors and fibers are kept in whole numbers in site/src/rules. The rest
 - No motor grips a site that has been cut.
 - A step, a hop or a grip that breaks none of the rules is never refused.
 
+**These are proved of loads,** in cell/journeys.stet and cell/cell.stet:
+- No parcel delivers twice without being in the cell body in between. A loaded parcel that's found at a tip always delivers there, and turning back neither gains nor loses a load.
+- A parcel's arrival flashes no tip but the one that it's at, and only if it gives up a load.
+
 **These are only tested:**
 - The chances of grabbing, letting go and swapping, and what strain and patches do to them.
 - That a cell begins with 420 parcels, that they stay inside the membrane, and that a healthy cell goes on delivering to every tip without jamming.
+- Finding whether a parcel is in the cell body or at a tip, at every tick, and that tips flash for every load and for nothing else.
 - That traffic comes back once the damage is mended. In the second minute after a full wash or three bridges, at least half as many parcels pass each way through the dashed box as in a healthy cell. One bridge carries some.
 - Which sites a stroke lays or cuts, and what the experiments do.
 - The picture and the page's text. Tests look in the drawn picture for parcels, motors, the pool, fibers, trails, patches, tips and the kymograph's lines. They use a software GPU, and the page hasn't been tried on a real one.
@@ -36,6 +41,7 @@ Parcels, motors and fibers are kept in whole numbers in site/src/rules. The rest
 ## Where the brief was silent
 - A team's strength is its gripping motors times its force, which is 5 pN for kinesin and 4 for dynein. A parcel stalls unless one team leads by more than a fifth.
 - A free parcel only jiggles, so one that's left in a wide cut stays there until a fiber is laid within its reach. Cuts don't heal, and patches don't fade.
+- A parcel has at most one load. It gives that up at the first tip that it reaches, and gets another only in the cell body. A tip flashes only for a load. In a fresh cell, half of the parcels begin loaded.
 - A parcel favors kinesin when it leaves the cell body, and dynein once it has reached a tip.
 - A parcel that gets nowhere for two seconds changes sides, unless more of the parcels within 4 µm are behind it than ahead. So a heap lasts as long as its cause does, and then comes apart from its edges.
 - There's enough tubulin to about double the fibers. After that, Lay does nothing until some are cut.

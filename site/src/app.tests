@@ -1,6 +1,7 @@
 import shading { Rgb, Vec2, vec2 }
 import test_tabs { BrowserTab, TestColor, css, open_blank_tab, open_tab, wait }
 import ./cell/branches { Disc, nucleus }
+import ./cell/journeys { Errand }
 import ./cell/places
 import ./picture/dyes
 import ./picture/film
@@ -154,7 +155,9 @@ test "a click puts a parcel in the close-up, with each team's motors on its own 
 
   next = seen.neuron.traffic.transport.tracks.sites.get(parcel.site + 2) else panic("no fiber")
   plusward = places.to_place(next) - places.to_place(parcel.foothold)
-  hips = places.toward(pose.foothold, pose.at, 0.1)
+  sideways = plusward.perpendicular()
+  hips =
+    pose.foothold + (sideways * sideways.dot(pose.at - pose.foothold)).normalize_or_zero() * 0.1
   expect is_green(close_up_color(tab, pose, pose.at))
   expect is_green(close_up_color(tab, pose, hips + plusward))
   expect is_magenta(close_up_color(tab, pose, hips - plusward))
@@ -174,6 +177,32 @@ fn close_up_color(tab: BrowserTab, pose: Pose, at: Vec2) -> TestColor {
   box = tab.bounding_box(css("#close-up canvas"))
   offset = (at - pose.middle()) * F32(box.height / 2.0)
   tab.color_at(css("#close-up canvas"), box.width / 2.0 + offset.x, box.height / 2.0 + offset.y)
+}
+
+test "the close-up says whether its parcel has a load, and which way it's going" {
+  set_time_limit(12m)
+  tab = open_microscope()
+  tab.set_gpu_drawing(false)
+
+  // It takes a while for parcels to be turned back.
+  tab.click("3×")
+  tab.click("Play")
+  wait(3s)
+  tab.click("Pause")
+  var seen = World(1)
+  for _ in 0..540 { seen.step() }
+
+  expect close_up_words(tab, seen, true, :outward) == ["taking a load to a tip"]
+  expect close_up_words(tab, seen, true, :homeward) == ["turned back with its load"]
+  expect close_up_words(tab, seen, false, :homeward) == ["empty, on its way home"]
+  expect close_up_words(tab, seen, false, :outward) == ["empty, and turned back"]
+}
+
+// Follows a parcel of this kind, and reads the close-up's heading.
+fn close_up_words(tab: BrowserTab, seen: World, is_loaded: Bool, errand: Errand) -> List<Text> {
+  id = seen.neuron.journeys.find_where(it => it.is_loaded == is_loaded and it.errand == errand)
+  drag(tab, "Look", [seen.poses[id else panic("no such parcel")].at])
+  tab.texts(css("#close-up small"))
 }
 
 // The brightest of each channel along a short row of pixels, which is sure to cross any thin line.
@@ -335,6 +364,7 @@ test "the motors in the pool are drawn as specks, and no others are" {
 fn speck_brightness(tab: BrowserTab, seen: World, specks: [Vec2], team: Team) -> Int {
   for at in specks {
     [pose] = seen.poses.filter(pose => (pose.at - at).length() < 1.2)[..] else continue
+    if seen.neuron.membrane.tips.any(tip => tip.disc.depth(at) > 0) { continue }
     is_on_fiber = seen.neuron.traffic.transport.tracks.sites.any(
       (_, site) => site.is_within(250, places.to_point(at))
     )

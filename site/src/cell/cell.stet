@@ -3,6 +3,7 @@ import random
 import shading { Vec2 }
 import ../rules/motors { Team }
 import ./branches { Disc, soma }
+import ./journeys { Errand, Journey, Region }
 import ./membrane { Membrane }
 import ./pen { Pen }
 import ./places { to_place }
@@ -13,24 +14,18 @@ import ./traffic { Traffic }
 pub const parcel_count = 420
 pub const motors_per_team = 1300
 
-pub table Errand | favored: Team {
-  delivering     | :kinesin
-  returning      | :dynein
-}
-
 // A parcel that gets nowhere for this long turns back, as cargo does at a real blockage. If it
 // waited much longer, newcomers would wall a heap in faster than they left it.
 const patience_ticks = 2 * traffic.ticks_per_second
 
-// `checkpoint` is where the parcel was when its progress was last measured.
-pub data Journey { errand: Errand, checkpoint: Vec2 = Vec2.zero() }
-
-// `journeys` has one for each parcel, and there's a `pen` while a fiber is being laid.
+// Each parcel has a journey, and a checkpoint where it was when its progress was last measured.
+// There's a `pen` while a fiber is being laid.
 pub type Cell {
   pub readonly membrane: Membrane,
   pub readonly traffic: Traffic,
   pub readonly journeys: List<Journey>,
   pub readonly tick: Int = 0,
+  checkpoints: List<Vec2>,
   pen: Pen? = none,
 }
 
@@ -40,46 +35,54 @@ pub fn Cell.new(seed: Int) -> Cell {
   outline = Membrane(plan)
   fibers = skeleton.grow(plan, edit rng)
   var moving = Traffic(fibers, parcel_count, motors_per_team, rng)
-  journeys =
-    List.filled_by(moving.transport.parcels.size, id => Journey { errand: Errand.all[id % 2] })
-  for id, journey in journeys { moving.equip(id, journey.errand.favored) }
-  Cell { journeys, membrane: outline, traffic: moving }
+  begun = List.filled_by(moving.transport.parcels.size, id => Journey(Errand.all[id % 2]))
+  for id, journey in begun { moving.equip(id, journey.errand.favored) }
+  checkpoints = List.filled(begun.size, Vec2.zero())
+  Cell { journeys: begun, checkpoints, membrane: outline, traffic: moving }
 }
 
 pub fn Cell.step(edit self) {
   @tick += 1
   for id in 0..@journeys.size {
     @traffic.advance(id, @journeys[id].errand.favored)
-
-    // Nothing gets far in ten ticks, so the parcels take turns.
-    if (@tick + id) % 10 == 0 { @check_arrival(id) }
+    @check_arrival(id)
     if (@tick + id) % patience_ticks == 0 { @check_progress(id) }
   }
 }
 
 pub fn Cell.place_of(self, id: Size) -> Vec2 { to_place(@traffic.transport.parcels[id].at) }
 
-fn Cell.check_arrival(edit self, id: Size) {
+// A tip that's grown beside the soma may overlap it, and the overlap counts as the cell body.
+fn Cell.region_of(self, id: Size) -> Region {
   at = @place_of(id)
-  if @journeys[id].errand == :returning {
-    if soma.depth(at) > 0 { @journeys[id].errand = :delivering }
-  } else if @membrane.tips.find_where(tip => tip.disc.depth(at) > 0) is some(tip) {
-    @membrane.tips[tip].last_delivery = @tick
-    @journeys[id].errand = :returning
+  if soma.depth(at) > 0 { return :body }
+  :tip(@membrane.tips.find_where(tip => tip.disc.depth(at) > 0) else return :between)
+}
+
+fn Cell.check_arrival(edit self, id: Size) {
+  spec was_loaded = old @journeys[id].is_loaded
+
+  // A tip flashes only for a parcel that's there and gives up a load.
+  claim every k in 0..@membrane.tips.size {
+    @membrane.tips[k].last_delivery == (old @membrane.tips)[k].last_delivery
+      or (old @region_of(id) == :tip(k) and was_loaded and not @journeys[id].is_loaded)
   }
+
+  region = @region_of(id)
+  if @journeys[id].visit(region) is some(tip) { @membrane.tips[tip].last_delivery = @tick }
 }
 
 // A stuck parcel doesn't turn back into a thicker crowd. So those in a heap all come to face out of
 // it, and it comes apart once nothing holds it there.
 fn Cell.check_progress(edit self, id: Size) {
   at = @place_of(id)
-  edit journey = @journeys[id]
-  is_stuck = (at - journey.checkpoint).length() < 0.8
-  if is_stuck and not steering.is_leaving_crowd(@traffic.transport, id, journey.errand.favored) {
-    journey.errand = if journey.errand == :delivering { :returning } else { :delivering }
+  is_stuck = (at - @checkpoints[id]).length() < 0.8
+  favored = @journeys[id].errand.favored
+  if is_stuck and not steering.is_leaving_crowd(@traffic.transport, id, favored) {
+    @journeys[id].turn_back()
   }
 
-  journey.checkpoint = at
+  @checkpoints[id] = at
 }
 
 // ## What a person can do to it

@@ -16,6 +16,7 @@ test "tips that are cut off get only the loads that were already beyond the cut"
   set_time_limit(5m)
   var neuron = from_menu(each(1..=5), :severed), flashes = 0
   cut_off = beyond_cut(neuron)
+  loads = cut_off.count(id => neuron.journeys[id].is_loaded)
   for _ in 0..6 {
     seen = watch(edit neuron, 60)
     flashes += seen.axon_flashes
@@ -23,7 +24,7 @@ test "tips that are cut off get only the loads that were already beyond the cut"
     expect seen.dendrite_flashes > 0
   }
 
-  expect flashes <= cut_off.size
+  expect flashes <= loads
 }
 
 // The model keeps its own account of the loads, from nothing but where the parcels have been.

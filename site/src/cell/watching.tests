@@ -23,7 +23,12 @@ pub fn lay_bridge(edit neuron: Cell, y: F32, middle: F32 = 98) {
 }
 
 // `outward` and `homeward` count the times that a parcel went through the whole dashed box.
-pub data Sightings { outward: Int = 0, homeward: Int = 0, axon_flashes: Int = 0, dendrite_flashes: Int = 0 }
+pub data Sightings {
+  outward: Int = 0,
+  homeward: Int = 0,
+  axon_flashes: Int = 0,
+  dendrite_flashes: Int = 0,
+}
 
 pub fn watch(edit neuron: Cell, seconds: Int) -> Sightings {
   var seen = Sightings {}, was_beyond = List<Bool?>.filled(cell.parcel_count, none)

@@ -1,4 +1,4 @@
-// A tip flashes when a parcel arrives, and slowly goes dark if no more do.
+// A tip flashes when a load arrives, and slowly goes dark if no more do.
 import gpu
 import graphics { RenderPass }
 import shading { Quad, Vec2, exp, noise, smoothstep, vec2 }

@@ -1,7 +1,7 @@
 // The panel that follows one parcel, and keeps the score of its tug of war.
 import browser
 import shading { vec2 }
-import ../cell/cell { Errand }
+import ../cell/journeys { Errand, Journey }
 import ../cell/traffic { Activity }
 import ../picture/lens { Lens }
 import ../rules/motors { ByTeam, Crew, Team, pull }
@@ -10,7 +10,7 @@ import ../world { World }
 // The close-up is this many micrometers high.
 const field: F32 = 2
 
-data Score { crews: ByTeam<Crew>, activity: Activity, errand: Errand }
+data Score { crews: ByTeam<Crew>, activity: Activity, journey: Journey }
 
 pub var canvas: HTMLCanvasElement? = none
 var score: Score? = none
@@ -20,7 +20,7 @@ pub fn update(seen: World) {
   @score = Score {
     crews: moving.transport.parcels[id].crews,
     activity: moving.activity(id),
-    errand: seen.neuron.journeys[id].errand,
+    journey: seen.neuron.journeys[id],
   }
 }
 
@@ -37,15 +37,20 @@ table describe(activity: Activity) -> Str {
   :free             => "Adrift"
 }
 
-table destination(errand: Errand) -> Str {
-  :delivering => "on its way to a tip"
-  :returning  => "on its way to the cell body"
+table purpose(is_loaded: Bool, errand: Errand) -> Str {
+  true  | :outward  => "taking a load to a tip"
+  true  | :homeward => "turned back with its load"
+  false | :homeward => "empty, on its way home"
+  false | :outward  => "empty, and turned back"
 }
 
 pub view CloseUp() {
   <section id="close-up" class="instrument">
     <h2>
-      "One parcel " if @score is some(score) { <small>{destination(score.errand)}</small> }
+      "One parcel "
+      if @score is some(score) {
+        <small>{purpose(score.journey.is_loaded, score.journey.errand)}</small>
+      }
     </h2>
     <div class="screen">
       <canvas
