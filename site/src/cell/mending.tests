@@ -10,6 +10,9 @@ fn expect_recovery(mended: Sightings, healthy: Sightings) {
   expect 2 * mended.outward >= healthy.outward
   expect 2 * mended.homeward >= healthy.homeward
   expect mended.axon_flashes > 0
+
+  // The heap has gone, and hasn't just moved to another part of the cell.
+  expect mended.ticks_blocked < 3 * healthy.ticks_blocked / 2
 }
 
 test "three bridges over a severed axon bring back at least half of its traffic" {
@@ -41,6 +44,15 @@ test "washing off a patch brings back at least half of the traffic" {
     expect neuron.traffic.paint.levels.all(level => level.kinesin == 0 and level.dynein == 0)
     expect_recovery(second_minute(neuron), healthy)
   }
+}
+
+test "a heap at the edge of the cell body clears too" {
+  set_time_limit(5m)
+  var neuron = from_menu(1, :healthy)
+  neuron.brush(:loosen(:dynein), vec2(56, 45), vec2(56, 62), 6)
+  run(edit neuron, 90)
+  neuron.brush(:wash, vec2(56, 45), vec2(56, 62), 6)
+  expect_recovery(second_minute(neuron), second_minute(from_menu(1, :healthy)))
 }
 
 // Each draw takes half a minute, so they come from a few seeds and not from a parameter.

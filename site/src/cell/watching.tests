@@ -23,17 +23,20 @@ pub fn lay_bridge(edit neuron: Cell, y: F32, middle: F32 = 98) {
 }
 
 // `outward` and `homeward` count the times that a parcel went through the whole dashed box.
+// `ticks_blocked` is summed over the parcels.
 pub data Sightings {
   outward: Int = 0,
   homeward: Int = 0,
   axon_flashes: Int = 0,
   dendrite_flashes: Int = 0,
+  ticks_blocked: Int = 0,
 }
 
 pub fn watch(edit neuron: Cell, seconds: Int) -> Sightings {
   var seen = Sightings {}, was_beyond = List<Bool?>.filled(cell.parcel_count, none)
   for _ in 0..seconds * ticks_per_second {
     neuron.step()
+    seen.ticks_blocked += neuron.traffic.is_blocked.count(is_blocked => is_blocked)
     for id in 0..cell.parcel_count {
       x = neuron.place_of(id).x
       if box_left <= x <= box_right { continue }
