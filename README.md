@@ -34,7 +34,7 @@ Parcels, motors and fibers are kept in whole numbers in site/src/rules. The rest
 - The chances of grabbing, letting go and swapping, and what strain and patches do to them.
 - That a cell begins with 420 parcels, that they stay inside the membrane, and that a healthy cell goes on delivering to every tip without jamming.
 - Finding whether a parcel is in the cell body or at a tip, at every tick, and that tips flash for every load and for nothing else.
-- That traffic comes back once the damage is mended. In the second minute after a full wash or three bridges, at least half as many parcels pass each way through the dashed box as in a healthy cell. One bridge carries some.
+- That traffic comes back once the damage is mended. In the second minute after a full wash or three bridges, at least half as many parcels pass each way through the dashed box as in a healthy cell, and the heap has gone. One bridge carries some.
 - Which sites a stroke lays or cuts, and what the experiments do.
 - The picture and the page's text. Tests look in the drawn picture for parcels, motors, the pool, fibers, trails, patches, tips and the kymograph's lines. They use a software GPU, and the page hasn't been tried on a real one.
 
@@ -43,7 +43,7 @@ Parcels, motors and fibers are kept in whole numbers in site/src/rules. The rest
 - A free parcel only jiggles, so one that's left in a wide cut stays there until a fiber is laid within its reach. Cuts don't heal, and patches don't fade.
 - A parcel has at most one load. It gives that up at the first tip that it reaches, and gets another only in the cell body. A tip flashes only for a load. In a fresh cell, half of the parcels begin loaded.
 - A parcel favors kinesin when it leaves the cell body, and dynein once it has reached a tip.
-- A parcel that gets nowhere for two seconds changes sides, unless more of the parcels within 4 µm are behind it than ahead. So a heap lasts as long as its cause does, and then comes apart from its edges.
+- A parcel that gets nowhere for two seconds changes sides, even in the cell body, unless more of the parcels within 4 µm are behind it than ahead. So a heap lasts as long as its cause does, and then comes apart from its edges.
 - There's enough tubulin to about double the fibers. After that, Lay does nothing until some are cut.
 - Parcels are drawn a few ticks behind their true places, for smoothness, and from afar they're drawn larger than life. So two may seem to overlap when they don't.
 

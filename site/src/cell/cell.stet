@@ -77,6 +77,7 @@ fn Cell.check_arrival(edit self, id: Size) {
 fn Cell.check_progress(edit self, id: Size) {
   at = @place_of(id)
   is_stuck = (at - @checkpoints[id]).length() < 0.8
+  @journeys[id].is_stuck = is_stuck
   favored = @journeys[id].errand.favored
   if is_stuck and not steering.is_leaving_crowd(@traffic.transport, id, favored) {
     @journeys[id].turn_back()

@@ -14,6 +14,7 @@ pub type Region = body | tip(Size) | between
 pub type Journey {
   pub readonly errand: Errand,
   pub readonly is_loaded: Bool,
+  pub is_stuck: Bool = false,
   served: ProofOnly<List<Size>> = proof_only([]),
 }
   // No parcel delivers twice without being in the cell body in between.
@@ -34,7 +35,12 @@ pub fn Journey.visit(edit self, region: Region) -> Size? {
   }
 
   match region {
-    :body => self = Journey { errand: :outward, is_loaded: true }
+    :body => {
+      // A stuck parcel may be backing out of a heap, and mustn't be sent into it again.
+      if not @is_stuck { @errand = :outward }
+      @is_loaded = true
+      @served = proof_only([])
+    }
     :tip(tip) => {
       @errand = :homeward
       if @is_loaded {

@@ -18,3 +18,11 @@ test "a loaded parcel keeps its load however often a blockage turns it" {
 
   expect journey.visit(:tip(0)) == 0
 }
+
+test "a stuck parcel in the cell body is loaded at once, and sent out when it's moving again" {
+  var journey = Journey(:homeward)
+  journey.is_stuck = true
+  expect journey.visit(:body) is none and journey.is_loaded and journey.errand == :homeward
+  journey.is_stuck = false
+  expect journey.visit(:body) is none and journey.errand == :outward
+}
