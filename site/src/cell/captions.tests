@@ -1,11 +1,38 @@
 // A caption has to be true of its experiment's second minute. Each check is filed under the
-// caption's own words, so that they can't change without it being looked at again.
-import ./experiments { what_to_watch }
-import ./watching { from_menu, second_minute }
+// caption's own words, so a caption that's added or reworded fails until it has one.
+import ./experiments { Experiment, what_to_watch }
+import ./watching { from_menu, run, watch }
 
-test "the caption for slipping dynein is true" {
+// A healthy cell passes at least 100 parcels each way in a minute, and its far tips flash as often.
+const few = 25
+
+test "every caption is true of what a student sees in the second minute" {
   set_time_limit(5m)
-  seen = second_minute(from_menu(each(1..=5), :weak_dynein))
-  expect what_to_watch(:weak_dynein) == "Parcels get out but not home, and the axon slowly fills."
-  expect seen.outward > 0 and seen.homeward == 0
+  experiment = each(Experiment.all)
+  var neuron = from_menu(each(1..=5), experiment)
+  run(edit neuron, 60)
+  began = neuron.tick
+  seen = watch(edit neuron, 60)
+  match what_to_watch(experiment) {
+    "Every parcel is pulled both ways, yet cargo still reaches every tip." => {
+      for tip in neuron.membrane.tips { expect tip.last_delivery > began }
+      for x in 82..114 { expect not seen.has_heap(x, x + 1) }
+    }
+    "Cargo piles up on both sides, and the far tips get nothing new. Can you lay a bridge?" => {
+      expect seen.has_heap(95, 97) and seen.has_heap(99, 101)
+      expect seen.axon_flashes == 0
+    }
+    "Tau loosens kinesin, so parcels get home but not back out. The axon slowly empties." => {
+      expect seen.homeward > 0 and seen.outward == 0
+      expect seen.density(104, 114) < 0.5
+    }
+    "Parcels get out but not home, and the axon slowly fills." => {
+      expect seen.outward > 0 and seen.homeward == 0
+    }
+    "Kinesin is trapped where plus ends meet, and dynein where minus ends meet." => {
+      expect seen.has_heap(88, 91) and seen.has_heap(105, 108) and seen.density(94, 102) < 3.0
+      expect seen.outward < few and seen.homeward < few
+    }
+    else => panic("this caption has no check")
+  }
 }

@@ -3,6 +3,7 @@ import shading { vec2 }
 import ../world { World }
 import ./cell { Cell }
 import ./experiments { Experiment }
+import ./squares
 import ./traffic { ticks_per_second }
 
 // The ends of the dashed box.
@@ -23,14 +24,23 @@ pub fn lay_bridge(edit neuron: Cell, y: F32, middle: F32 = 98) {
 }
 
 // `outward` and `homeward` count the times that a parcel went through the whole dashed box.
-// `ticks_blocked` is summed over the parcels.
+// `ticks_blocked` is summed over the parcels, and `crowding` is the average number of parcels in
+// each of the slide's columns.
 pub data Sightings {
   outward: Int = 0,
   homeward: Int = 0,
   axon_flashes: Int = 0,
   dendrite_flashes: Int = 0,
   ticks_blocked: Int = 0,
+  crowding: List<F64> = List.filled(squares.columns, 0.0),
 }
+
+// Parcels per micrometer, which is about 2 in a healthy axon.
+pub fn Sightings.density(self, left: Size, right: Size) -> F64 {
+  @crowding[left..right].sum() / F64(right - left)
+}
+
+pub fn Sightings.has_heap(self, left: Size, right: Size) -> Bool { @density(left, right) > 6.0 }
 
 pub fn watch(edit neuron: Cell, seconds: Int) -> Sightings {
   var seen = Sightings {}, was_beyond = List<Bool?>.filled(cell.parcel_count, none)
@@ -39,6 +49,7 @@ pub fn watch(edit neuron: Cell, seconds: Int) -> Sightings {
     seen.ticks_blocked += neuron.traffic.is_blocked.count(is_blocked => is_blocked)
     for id in 0..cell.parcel_count {
       x = neuron.place_of(id).x
+      seen.crowding[x.to_int() else panic("no place")] += 1.0 / F64(seconds * ticks_per_second)
       if box_left <= x <= box_right { continue }
       if x > box_right and was_beyond[id] == false { seen.outward += 1 }
       if x < box_left and was_beyond[id] == true { seen.homeward += 1 }
