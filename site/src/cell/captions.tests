@@ -18,18 +18,19 @@ test "every caption is true of what a student sees in the second minute" {
       for tip in neuron.membrane.tips { expect tip.last_delivery > began }
       for x in 82..114 { expect not seen.has_heap(x, x + 1) }
     }
-    "Cargo piles up on both sides, and the far tips get nothing new. Can you lay a bridge?" => {
+    "Parcels pile up on both sides, and the far tips fade as the last loads run out. Can you lay a bridge?" => {
       expect seen.has_heap(95, 97) and seen.has_heap(99, 101)
-      expect seen.axon_flashes == 0
+      expect seen.axon_flashes < few / 2
     }
-    "Tau loosens kinesin, so parcels get home but not back out. The axon slowly empties." => {
-      expect seen.homeward > 0 and seen.outward == 0
-      expect seen.density(104, 114) < 0.5
+    "Tau loosens kinesin, so parcels pile up before the patch and few get out. The far axon nearly empties." => {
+      expect seen.has_heap(87, 92) and seen.outward < few
+      expect seen.density(104, 114) < 0.5 and seen.density(114, 190) < 0.5
     }
-    "Parcels get out but not home, and the axon slowly fills." => {
-      expect seen.outward > 0 and seen.homeward == 0
+    "Parcels heading home pile up at the far edge of the patch, until few get through either way." => {
+      expect seen.has_heap(102, 108) and not seen.has_heap(88, 94)
+      expect seen.outward < few and seen.homeward < few
     }
-    "Kinesin is trapped where plus ends meet, and dynein where minus ends meet." => {
+    "Kinesin piles parcels up where plus ends meet, and dynein where minus ends meet. Few get through." => {
       expect seen.has_heap(88, 91) and seen.has_heap(105, 108) and seen.density(94, 102) < 3.0
       expect seen.outward < few and seen.homeward < few
     }

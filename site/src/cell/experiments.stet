@@ -13,10 +13,10 @@ pub table Experiment | title: Str {
 
 pub table what_to_watch(experiment: Experiment) -> Str {
   :healthy     => "Every parcel is pulled both ways, yet cargo still reaches every tip."
-  :severed     => "Cargo piles up on both sides, and the far tips get nothing new. Can you lay a bridge?"
-  :tau         => "Tau loosens kinesin, so parcels get home but not back out. The axon slowly empties."
-  :weak_dynein => "Parcels get out but not home, and the axon slowly fills."
-  :backward    => "Kinesin is trapped where plus ends meet, and dynein where minus ends meet."
+  :severed     => "Parcels pile up on both sides, and the far tips fade as the last loads run out. Can you lay a bridge?"
+  :tau         => "Tau loosens kinesin, so parcels pile up before the patch and few get out. The far axon nearly empties."
+  :weak_dynein => "Parcels heading home pile up at the far edge of the patch, until few get through either way."
+  :backward    => "Kinesin piles parcels up where plus ends meet, and dynein where minus ends meet. Few get through."
 }
 
 const middle: F32 = 98

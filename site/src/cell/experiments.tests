@@ -1,4 +1,5 @@
 import ./traffic { ticks_per_second }
+import ./watching { from_menu, run }
 
 fn after(experiment: Experiment, seconds: Int) -> Cell {
   var neuron = Cell(2)
@@ -24,6 +25,15 @@ test "severing lets nothing across, and parcels pile up on both sides" {
   expect count_between(later, 92, 97) > 3 * count_between(fresh, 92, 97) / 2
   expect count_between(later, 99, 104) > 3 * count_between(fresh, 99, 104) / 2
   expect later.traffic.transport.tracks.sites.all((_, at) => not (97_000 < at.x < 99_000))
+}
+
+test "twenty seconds after severing, each of the menu's first cells has a heap on each side" {
+  set_time_limit(120s)
+  var neuron = from_menu(each(1..=5), :severed)
+  run(edit neuron, 20)
+
+  // A healthy axon has about 6 parcels in a stretch of this length.
+  expect count_between(neuron, 94, 97) >= 15 and count_between(neuron, 99, 102) >= 15
 }
 
 test "a backward stretch traps parcels at both of its ends" {
