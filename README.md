@@ -4,7 +4,7 @@ A nerve cell under a fluorescence microscope, drawn in the browser by WebGPU. It
 
     stet run     # serves it at http://127.0.0.1:8080
     stet prove   # proves the rules
-    stet test    # takes some minutes, since the pictures are drawn in software
+    stet test    # takes some minutes, since it runs whole experiments and draws in software
 
 ## What you can do
 - **Look.** Scroll or pinch to zoom in until you can see the motors walk, and drag to pan. Click a parcel to follow its tug of war in the close-up. A kymograph plots the traffic in the axon, and a census accounts for every parcel and motor.
@@ -26,7 +26,7 @@ Parcels, motors and fibers are kept in whole numbers in site/src/rules. The rest
 - No motor grips a site that has been cut.
 - A step, a hop or a grip that breaks none of the rules is never refused.
 
-**These are proved of loads,** in cell/journeys.stet and cell/cell.stet:
+**These are proved of loads,** in cell/journeys.stet and cell/cell.stet, for every call that returns:
 - No parcel delivers twice without being in the cell body in between. A loaded parcel that's found at a tip always delivers there, and turning back neither gains nor loses a load.
 - A parcel's arrival flashes no tip but the one that it's at, and only if it gives up a load.
 
