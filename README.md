@@ -34,7 +34,7 @@ Parcels, motors and fibers are kept in whole numbers in site/src/rules. The rest
 - The chances of grabbing, letting go and swapping, and what strain and patches do to them.
 - That a cell begins with 420 parcels, that they stay inside the membrane, and that a healthy cell goes on delivering to every tip without jamming.
 - Finding whether a parcel is in the cell body or at a tip, at every tick, and that tips flash for every load and for nothing else.
-- That traffic comes back once the damage is mended. In the second minute after a full wash or three bridges, at least half as many parcels pass each way through the dashed box as in a healthy cell, and the heap has gone. One bridge carries some.
+- That traffic comes back once the damage is mended. In the second minute after a full wash or three bridges, at least half as many parcels pass each way through the dashed box as in a healthy cell, and the heap has gone. One bridge carries some. It's a matter of chance, and a rare cell whose fibers mostly lead to one of the three bridges falls a little short.
 - Which sites a stroke lays or cuts, and what the experiments do. Each caption is checked against its experiment's second minute, in the first five cells that the menu gives.
 - The picture and the page's text. Tests look in the drawn picture for parcels, motors, the pool, fibers, trails, patches, tips and the kymograph's lines. They use a software GPU, and the page hasn't been tried on a real one.
 
