@@ -15,7 +15,11 @@ pub type Seats = Int where 0 <= it <= seats
 // One team's motors on one parcel. Those that aren't gripping a fiber dangle from the parcel.
 pub data Crew { carried: Seats = 0, gripping: Seats = 0 } where gripping <= carried
 
-pub fn Crew.dangling(self) -> Seats { @carried - @gripping }
+pub fn Crew.dangling(self) -> Seats {
+  claim result + @gripping == @carried
+
+  @carried - @gripping
+}
 
 pub data ByTeam<T> { kinesin: T, dynein: T }
 
@@ -23,6 +27,14 @@ pub fn ByTeam.of<T>(self, team: Team) -> edit T {
   match team {
     :kinesin => @kinesin
     :dynein => @dynein
+  }
+}
+
+// The other team's crew is as it was.
+pub spec fn differ_only_in(team: Team, now: ByTeam<Crew>, before: ByTeam<Crew>) -> Bool {
+  match team {
+    :kinesin => now.dynein == before.dynein
+    :dynein => now.kinesin == before.kinesin
   }
 }
 

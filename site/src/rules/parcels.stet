@@ -19,6 +19,8 @@ pub const reach = 1000
 pub data Parcel { at: Point, site: Site, foothold: Point, crews: ByTeam<Crew> }
 
 pub fn Parcel.is_attached(self) -> Bool {
+  claim result == (@crews.kinesin.gripping + @crews.dynein.gripping > 0)
+
   @crews.kinesin.gripping > 0 or @crews.dynein.gripping > 0
 }
 
@@ -58,7 +60,7 @@ pub fn Parcel.can_drift(self, to: Point) -> Bool {
 // ## What the claims say of a change
 
 pub spec fn Parcel.is_in_place_of(self, before: Parcel) -> Bool {
-  @at == before.at and @foothold == before.foothold
+  @at == before.at and @site == before.site and @foothold == before.foothold
 }
 
 // It stayed where it was, and its motors crossed no gap that's wider than its reach.

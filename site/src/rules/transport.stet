@@ -1,6 +1,6 @@
 // All the parcels, motors and fibers. Other modules propose what should happen to them, and these
 // methods refuse whatever would break a rule. Nothing else can change them.
-import ./motors { ByTeam, Crew, Team, seats }
+import ./motors { ByTeam, Crew, Team, differ_only_in, seats }
 import ./parcels { Parcel, max_move, reach, spacing }
 import ./points { Point }
 import ./tracks { Site, Tracks }
@@ -74,15 +74,25 @@ spec fn Transport.differs_only_in(self, id: Int, before: Transport) -> Bool {
   }
 }
 
+// Whether the only differences are in one team's crew on this parcel, and so perhaps in the pool.
+spec fn Transport.differs_only_in_crew(self, id: Int, team: Team, before: Transport) -> Bool {
+  @differs_only_in(id, before)
+    and @parcels.get(id) is some(now)
+    and before.parcels.get(id) is some(was)
+    and now.is_in_place_of(was)
+    and differ_only_in(team, now.crews, was.crews)
+}
+
 // ## Swapping motors with the pool
 
 // Takes a motor from the pool, if there's one to take and a seat for it.
 pub fn Transport.recruit(edit self, id: Size, team: Team) {
   require id < @parcels.size
-  spec before = old @parcels[id]
-  spec gain = if old @pool.of(team) > 0 and before.crews.of(team).carried < seats { 1 } else { 0 }
-  claim @parcels[id].crews.of(team).carried == before.crews.of(team).carried + gain
-  claim @parcels[id].is_in_place_of(before) and @differs_only_in(id, old self)
+  spec crew = old @parcels[id].crews.of(team)
+  spec gain = if old @pool.of(team) > 0 and crew.carried < seats { 1 } else { 0 }
+  claim @parcels[id].crews.of(team).carried == crew.carried + gain
+  claim @parcels[id].crews.of(team).gripping == crew.gripping
+  claim @differs_only_in_crew(id, team, old self)
 
   if @pool.of(team) == 0 or @parcels[id].crews.of(team).carried == seats { return }
   @pool.of(team) -= 1
@@ -94,7 +104,8 @@ pub fn Transport.release(edit self, id: Size, team: Team) {
   require id < @parcels.size
   spec crew = old @parcels[id].crews.of(team)
   claim @parcels[id].crews.of(team).carried == max(crew.carried - 1, crew.gripping)
-  claim @parcels[id].is_in_place_of(old @parcels[id]) and @differs_only_in(id, old self)
+  claim @parcels[id].crews.of(team).gripping == crew.gripping
+  claim @differs_only_in_crew(id, team, old self)
 
   if @parcels[id].crews.of(team).dangling() == 0 { return }
   @parcels[id].crews.of(team).carried -= 1
@@ -110,7 +121,9 @@ pub fn Transport.grip(edit self, id: Size, team: Team, site: Site) {
   spec can_grip = before.crews.of(team).dangling() > 0 and before.can_reach(site, old @tracks)
   claim @parcels[id].crews.of(team).gripping
     == before.crews.of(team).gripping + (if can_grip { 1 } else { 0 })
-  claim can_grip or identical(self, old self)
+  claim @parcels[id].crews.of(team).carried == before.crews.of(team).carried
+  claim differ_only_in(team, @parcels[id].crews, before.crews)
+  claim if can_grip { @parcels[id].site == site } else { identical(self, old self) }
   claim @parcels[id].has_only_reached(before) and @differs_only_in(id, old self)
 
   if @parcels[id].crews.of(team).dangling() > 0 and @hop(id, site) {
@@ -124,6 +137,7 @@ pub fn Transport.hop(edit self, id: Size, site: Site) -> Bool {
   claim result == (old @parcels[id]).can_reach(site, @tracks)
   claim if result { @parcels[id].site == site } else { identical(self, old self) }
   claim if result { @tracks.sites.get(site) == @parcels[id].foothold }
+  claim @parcels[id].crews == old @parcels[id].crews
   claim @parcels[id].has_only_reached(old @parcels[id]) and @differs_only_in(id, old self)
 
   foothold = @tracks.sites.get(site) else return false
@@ -134,8 +148,10 @@ pub fn Transport.hop(edit self, id: Size, site: Site) -> Bool {
 
 pub fn Transport.let_go(edit self, id: Size, team: Team) {
   require id < @parcels.size
-  claim @parcels[id].crews.of(team).gripping == max(old @parcels[id].crews.of(team).gripping - 1, 0)
-  claim @parcels[id].is_in_place_of(old @parcels[id]) and @differs_only_in(id, old self)
+  spec crew = old @parcels[id].crews.of(team)
+  claim @parcels[id].crews.of(team).gripping == max(crew.gripping - 1, 0)
+  claim @parcels[id].crews.of(team).carried == crew.carried
+  claim @differs_only_in_crew(id, team, old self)
 
   if @parcels[id].crews.of(team).gripping > 0 { @parcels[id].crews.of(team).gripping -= 1 }
 }
