@@ -63,6 +63,14 @@ pub spec fn Parcel.is_in_place_of(self, before: Parcel) -> Bool {
   @at == before.at and @site == before.site and @foothold == before.foothold
 }
 
+// It stayed where it was and kept its motors, but none of them is gripping.
+pub spec fn Parcel.has_lost_its_grip(self, before: Parcel) -> Bool {
+  @is_in_place_of(before)
+    and not @is_attached()
+    and @crews.kinesin.carried == before.crews.kinesin.carried
+    and @crews.dynein.carried == before.crews.dynein.carried
+}
+
 // It stayed where it was, and its motors crossed no gap that's wider than its reach.
 pub spec fn Parcel.has_only_reached(self, before: Parcel) -> Bool {
   @at == before.at and squared_distance(@foothold, before.foothold) <= reach * reach

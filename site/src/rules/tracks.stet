@@ -10,6 +10,14 @@ pub type Site = Int
 
 pub type Tracks { pub readonly sites: Map<Site, Point>, next_site: Site }
   claim every site, _ in @sites { site < @next_site }
+  // A number is never used again, so a cut never heals.
+  claim every method {
+    every site: Site {
+      if (old self).has_used(site) {
+        @has_used(site) and (not @sites.has(site) or (old @sites).has(site))
+      }
+    }
+  }
   // A fiber has no gaps in it.
   claim every site, at in @sites {
     if @sites.get(site + 1) is some(next) { at.is_within(max_site_spacing, next) }
@@ -17,12 +25,25 @@ pub type Tracks { pub readonly sites: Map<Site, Point>, next_site: Site }
 
 pub fn Tracks.new() -> Tracks { Tracks { sites: Map(), next_site: 0 } }
 
+// Whether this number was ever a site's, or the gap between two fibers.
+pub spec fn Tracks.has_used(self, site: Site) -> Bool { site < @next_site }
+
+// Whether every other site is where it was.
+pub spec fn Tracks.differs_only_in(self, site: Site, before: Tracks) -> Bool {
+  every other: Site {
+    other == site or @sites.get(other) == before.sites.get(other)
+  }
+}
+
 // Adds a site to the plus end of the newest fiber. It begins another fiber if it's asked to, or if
 // that end is too far away.
 pub fn Tracks.add(edit self, at: Point, begins_fiber: Bool) -> Site {
   claim not (old @sites).has(result) and @sites.get(result) == at
-  claim every site: Site { site == result or @sites.get(site) == (old @sites).get(site) }
-  claim if begins_fiber { not @sites.has(result - 1) }
+  claim @differs_only_in(result, old self) and not @sites.has(result + 1)
+  claim @sites.has(result - 1)
+    == (not begins_fiber
+      and (old @sites).get(old @next_site - 1) is some(end)
+      and end.is_within(max_site_spacing, at))
 
   is_near_end = @sites.get(@next_site - 1) is some(end) and end.is_within(max_site_spacing, at)
   site = if is_near_end and not begins_fiber { @next_site } else { @next_site + 1 }
@@ -32,10 +53,7 @@ pub fn Tracks.add(edit self, at: Point, begins_fiber: Bool) -> Site {
 }
 
 pub fn Tracks.remove(edit self, site: Site) {
-  claim not @sites.has(site)
-  claim every other: Site {
-    other == site or @sites.get(other) == (old @sites).get(other)
-  }
+  claim not @sites.has(site) and @differs_only_in(site, old self)
 
   _ = @sites.swap_remove(site)
 }

@@ -38,6 +38,21 @@ pub fn Transport.new(
   most_parcels: Size,
   pool: ByTeam<Size>,
 ) -> Transport {
+  claim result.stock.motors == pool and result.pool == pool and identical(result.tracks, tracks)
+  claim result.parcels.size <= most_parcels
+  claim every parcel in result.parcels {
+    sites.has(parcel.site)
+      and tracks.sites.get(parcel.site) == parcel.at
+      and parcel.foothold == parcel.at
+  }
+
+  // It falls short only if every site that it was offered is missing, taken or too near a parcel.
+  claim result.parcels.size == most_parcels or every site in sites {
+    if tracks.sites.get(site) is some(at) {
+      any parcel in result.parcels { at.is_within(spacing, parcel.at) }
+    }
+  }
+
   var placed = List<Parcel>()
   for site in sites {
     if placed.size == most_parcels { break }
@@ -203,7 +218,9 @@ pub fn Transport.drift(edit self, id: Size, to: Point) -> Bool {
 // ## Laying and cutting fibers
 
 pub fn Transport.lay(edit self, at: Point, begins_fiber: Bool) -> Site {
-  claim @tracks.sites.get(result) == at
+  claim not (old @tracks).has_used(result) and @tracks.sites.get(result) == at
+  claim @tracks.differs_only_in(result, old @tracks)
+  claim if begins_fiber { not @tracks.sites.has(result - 1) }
   claim identical(self, Transport { ..old self, tracks: @tracks })
 
   @tracks.add(at, begins_fiber)
@@ -211,8 +228,11 @@ pub fn Transport.lay(edit self, at: Point, begins_fiber: Bool) -> Site {
 
 // Removes a site. The motors that stood on it lose their grip, and stay with their parcels.
 pub fn Transport.cut(edit self, site: Site) {
-  claim not @tracks.sites.has(site) and @stock == old @stock and @pool == old @pool
-  claim every id in 0..@parcels.size { @parcels[id].is_in_place_of((old @parcels)[id]) }
+  claim not @tracks.sites.has(site) and @tracks.differs_only_in(site, old @tracks)
+  claim @stock == old @stock and @pool == old @pool
+  claim every id, was in old @parcels {
+    if was.site == site { @parcels[id].has_lost_its_grip(was) } else { @parcels[id] == was }
+  }
 
   for id in 0..@parcels.size {
     if @parcels[id].site == site {
