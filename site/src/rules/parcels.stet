@@ -91,18 +91,62 @@ pub spec fn Parcel.has_stepped(self, before: Parcel) -> Bool {
     and before.foothold.is_within(tracks.max_site_spacing, @foothold)
 }
 
-// A move begins and ends clear of every other parcel, and is too short to cut through one. So at
-// any `part` of the `whole` way, the two centers are still more than two radii apart.
-pub proof fn never_passes_through(from: Point, to: Point, other: Point, part: Int, whole: Int) {
+// It was jostled a short way while no motor was attached, and its motors stayed where they were.
+pub spec fn Parcel.has_drifted(self, before: Parcel) -> Bool {
+  not before.is_attached()
+    and self == Parcel { ..before, at: @at }
+    and before.at.is_within(max_move, @at)
+}
+
+// It stayed, hopped, stepped or drifted, and did no two of those. Its motors may have grabbed on or
+// let go first, so a step or a drift is judged by the crews that it ends with.
+pub spec fn Parcel.has_made_one_move(self, before: Parcel, fibers: Tracks) -> Bool {
+  ready = Parcel { ..before, crews: @crews }
+  stands_on_fiber = fibers.sites.get(@site) == @foothold
+  @is_in_place_of(before)
+    or (@has_only_reached(before) and stands_on_fiber)
+    or (@has_stepped(ready) and stands_on_fiber)
+    or @has_drifted(ready)
+}
+
+// ## Passing other parcels
+
+// A parcel that goes straight from one place to another never touches one that's at `other`.
+pub spec fn keeps_clear(from: Point, to: Point, other: Point) -> Bool {
+  opaque
+  every whole: Int {
+    every part in 0..=whole { whole == 0 or is_clear_partway(from, to, other, part, whole) }
+  }
+}
+
+// At `part` of the `whole` way, the two centers are more than two radii apart. Lengths are
+// multiplied by `whole`, so that there's nothing to round.
+spec fn is_clear_partway(from: Point, to: Point, other: Point, part: Int, whole: Int) -> Bool {
+  across = (from.x - other.x) * (whole - part) + (to.x - other.x) * part
+  down = (from.y - other.y) * (whole - part) + (to.y - other.y) * part
+  across * across + down * down > 4 * radius * radius * whole * whole
+}
+
+// A move that begins and ends clear of another parcel is too short to cut through it.
+pub proof fn never_passes_through(from: Point, to: Point, other: Point) {
+  require not from.is_within(spacing, other) and not to.is_within(spacing, other)
+  require from.is_within(max_move, to)
+  claim keeps_clear(from, to, other)
+
+  prove every whole: Int {
+    every part in 0..=whole { whole == 0 or is_clear_partway(from, to, other, part, whole) }
+  } by {
+    if whole > 0 { clears_partway(from, to, other, part, whole) }
+  }
+}
+
+proof fn clears_partway(from: Point, to: Point, other: Point, part: Int, whole: Int) {
   require 0 <= part <= whole and whole > 0
   require not from.is_within(spacing, other) and not to.is_within(spacing, other)
   require from.is_within(max_move, to)
+  claim is_clear_partway(from, to, other, part, whole)
 
   spec rest = whole - part
-  spec across = (from.x - other.x) * rest + (to.x - other.x) * part
-  spec down = (from.y - other.y) * rest + (to.y - other.y) * part
-  claim across * across + down * down > 4 * radius * radius * whole * whole
-
   spec alignment = (from.x - other.x) * (to.x - other.x) + (from.y - other.y) * (to.y - other.y)
 
   // Seen from the other parcel, both ends of the move lie in much the same direction.

@@ -1,7 +1,7 @@
 // All the parcels, motors and fibers. Other modules propose what should happen to them, and these
 // methods refuse whatever would break a rule. Nothing else can change them.
 import ./motors { ByTeam, Crew, Team, differ_only_in, seats }
-import ./parcels { Parcel, max_move, reach, spacing }
+import ./parcels { Parcel, keeps_clear, max_move, never_passes_through, reach, spacing }
 import ./points { Point }
 import ./tracks { Site, Tracks }
 
@@ -30,6 +30,26 @@ pub type Transport {
   claim every parcel in @parcels {
     if parcel.is_attached() { @tracks.sites.get(parcel.site) == parcel.foothold }
   }
+  // A foothold is its site's place, unless that site has been cut.
+  claim every parcel in @parcels {
+    @tracks.has_used(parcel.site)
+      and (@tracks.sites.get(parcel.site) is none
+        or @tracks.sites.get(parcel.site) == parcel.foothold)
+  }
+  // These cover any method that's added later, too.
+  claim every method { @stock == old @stock }
+  claim every method { @has_moved_lawfully(old self) }
+
+// Each parcel made at most one move, and passed through no other. Parcels move one at a time and in
+// order, so each has to clear the earlier ones where they are, and the later ones where they were.
+pub spec fn Transport.has_moved_lawfully(self, before: Transport) -> Bool {
+  @parcels.size == before.parcels.size and every id, was in before.parcels {
+    @parcels[id].has_made_one_move(was, @tracks) and every other in 0..@parcels.size {
+      obstacle = if other < id { @parcels[other] } else { before.parcels[other] }
+      other == id or was.at == @parcels[id].at or keeps_clear(was.at, @parcels[id].at, obstacle.at)
+    }
+  }
+}
 
 // Puts a free parcel on each of these sites that has room, until there are `most_parcels`.
 pub fn Transport.new(
@@ -192,6 +212,7 @@ pub fn Transport.step(edit self, id: Size, to: Point) -> Bool {
   site = @parcels[id].next_site() else return false
   foothold = @tracks.sites.get(site) else return false
   if not @parcels[id].can_step(to, @tracks) or not has_room(@parcels, id, to) { return false }
+  proof way_is_clear(self, id, to)
   @parcels[id] = Parcel { ..@parcels[id], at: to, site, foothold }
   true
 }
@@ -211,8 +232,23 @@ pub fn Transport.drift(edit self, id: Size, to: Point) -> Bool {
   claim @differs_only_in(id, old self)
 
   if not @parcels[id].can_drift(to) or not has_room(@parcels, id, to) { return false }
+  proof way_is_clear(self, id, to)
   @parcels[id].at = to
   true
+}
+
+proof fn way_is_clear(cargo: Transport, id: Size, to: Point) {
+  require id < cargo.parcels.size and has_room(cargo.parcels, id, to)
+  require cargo.parcels[id].at.is_within(max_move, to)
+
+  spec from = cargo.parcels[id].at
+  claim every other, parcel in cargo.parcels { other == id or keeps_clear(from, to, parcel.at) }
+
+  prove every other, parcel in cargo.parcels {
+    other == id or keeps_clear(from, to, parcel.at)
+  } by {
+    if other != id { never_passes_through(from, to, parcel.at) }
+  }
 }
 
 // ## Laying and cutting fibers
