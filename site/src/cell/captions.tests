@@ -19,7 +19,8 @@ test "every caption is true of what a student sees in the second minute" {
       for x in 82..114 { expect not seen.has_heap(x, x + 1) }
     }
     "Parcels pile up on both sides, and the far tips fade as the last loads run out. Can you lay a bridge?" => {
-      expect seen.has_heap(95, 97) and seen.has_heap(99, 101)
+      // The near heap is the smaller, and stands in the last micrometer before the cut.
+      expect seen.has_heap(96, 97) and seen.has_heap(99, 101)
       expect seen.axon_flashes < few / 2
     }
     "Tau loosens kinesin, so parcels pile up before the patch and few get out. The far axon nearly empties." => {

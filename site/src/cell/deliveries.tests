@@ -1,9 +1,8 @@
 // A tip flashes only for a load that came from the cell body.
-import random { Rng }
-import shading { direction }
+import random
 import ./branches { soma }
-import ./cell { Brush, Cell }
-import ./watching { from_menu, watch }
+import ./cell { Cell }
+import ./watching { from_menu, meddle, watch }
 import ./traffic
 
 fn beyond_cut(neuron: Cell) -> List<Int> {
@@ -51,19 +50,5 @@ test "whatever is done to a cell, its tips flash just when a load from the cell 
 
       expect tips.map(tip => tip.last_delivery == neuron.tick) == is_supplied
     }
-  }
-}
-
-// Makes a stroke with any tool, from where some parcel is.
-fn meddle(edit neuron: Cell, edit rng: Rng) {
-  from = neuron.place_of(rng.below(cell.parcel_count))
-  to = from + direction(F32(rng.below(100))) * F32(rng.between(2, 15))
-  if rng.chance(0.4) {
-    neuron.lay_toward(from)
-    neuron.lay_toward(to)
-    neuron.stop_laying()
-  } else {
-    brushes = [Brush.cut, :loosen(:kinesin), :loosen(:dynein), :wash]
-    neuron.brush(brushes[rng.below(4)], from, to, 2)
   }
 }

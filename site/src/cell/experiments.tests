@@ -1,5 +1,5 @@
 import ./traffic { ticks_per_second }
-import ./watching { from_menu, run }
+import ./watching { from_menu, run, watch }
 
 fn after(experiment: Experiment, seconds: Int) -> Cell {
   var neuron = Cell(2)
@@ -32,8 +32,11 @@ test "twenty seconds after severing, each of the menu's first cells has a heap o
   var neuron = from_menu(each(1..=5), :severed)
   run(edit neuron, 20)
 
-  // A healthy axon has about 6 parcels in a stretch of this length.
-  expect count_between(neuron, 94, 97) >= 15 and count_between(neuron, 99, 102) >= 15
+  // A healthy axon has about 2 parcels in a micrometer.
+  expect count_between(neuron, 96, 97) >= 5 and count_between(neuron, 99, 102) >= 15
+
+  // The near heap swells and shrinks from second to second, so one look says little about it.
+  expect watch(edit neuron, 20).has_heap(96, 97)
 }
 
 test "a backward stretch traps parcels at both of its ends" {

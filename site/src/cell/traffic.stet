@@ -81,10 +81,15 @@ pub fn Traffic.cut(edit self, disc: Disc) {
   }
 }
 
-// Moves one parcel on by a tick.
+// Moves one parcel on by a tick. It makes at most one move, since a hop and a step together could
+// take its motors further than their reach.
 pub fn Traffic.advance(edit self, id: Size, favored: Team) {
+  site = @transport.parcels[id].site
   looseness = @paint.at(to_place(@transport.parcels[id].foothold))
   for team in Team.all { @work_motors(id, team, team == favored, looseness.of(team)) }
+
+  // Gripping another fiber, after a cut, was this tick's move.
+  if @transport.parcels[id].site != site { return }
 
   if not @transport.parcels[id].is_attached() {
     @jostle(id)
@@ -133,10 +138,15 @@ fn Traffic.site_on_other_fiber(edit self, id: Size) -> Site? {
 }
 
 fn Traffic.travel(edit self, id: Size) {
+  if @rng.chance(hop_rate / ticks_per_second) and @change_fiber(id) { return }
   is_blocked = not steering.haul(edit @transport, id)
   @is_blocked[id] = is_blocked
-  if not @rng.chance(if is_blocked { 0.4 } else { hop_rate / ticks_per_second }) { return }
-  if @site_on_other_fiber(id) is some(site) { _ = @transport.hop(id, site) }
+  if is_blocked and @rng.chance(0.4) { _ = @change_fiber(id) }
+}
+
+// Returns whether it found another fiber to hop to.
+fn Traffic.change_fiber(edit self, id: Size) -> Bool {
+  @transport.hop(id, @site_on_other_fiber(id) else return false)
 }
 
 fn Traffic.jostle(edit self, id: Size) {

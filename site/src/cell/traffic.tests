@@ -38,6 +38,25 @@ test "no parcel crosses a wide gap, however long it tries" {
   expect count_beyond(road, 20.5) == beyond
 }
 
+// A parcel once gripped the new fiber and stepped along it in the same tick, which took its motors
+// further than their reach.
+test "a parcel that's left in a cut waits for a fiber within its reach, and then hops no further" {
+  var road = Traffic([[vec2(10, 50)]], 1, 10, random.new(each(1..=5)))
+  road.cut(Disc { at: vec2(10, 50), radius: 1 })
+  for k, at in fiber(8.999, 2) { road.lay(at, begins_fiber: k == 0) }
+  run(edit road, 20, :kinesin)
+  expect road.activity(0) == :free and road.transport.parcels[0].foothold.x == 10_000
+
+  for k, at in fiber(10.95, 20) { road.lay(at, begins_fiber: k == 0) }
+  for _ in 0..120 * ticks_per_second {
+    before = road.transport.parcels[0].foothold.x
+    road.advance(0, :kinesin)
+    expect (road.transport.parcels[0].foothold.x - before).abs() <= 1000
+  }
+
+  expect count_beyond(road, 10.9) == 1
+}
+
 test "with no motors, parcels only jiggle where they are" {
   var road = Traffic([fiber(10, 30)], 1, 0, random.new(1))
   before = road.transport.parcels[0]

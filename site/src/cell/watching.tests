@@ -1,7 +1,8 @@
 // What a student would do and count, for the tests of whole cells.
-import shading { vec2 }
+import random { Rng }
+import shading { direction, vec2 }
 import ../world { World }
-import ./cell { Cell }
+import ./cell { Brush, Cell }
 import ./experiments { Experiment }
 import ./squares
 import ./traffic { ticks_per_second }
@@ -72,4 +73,18 @@ pub fn run(edit neuron: Cell, seconds: Int) {
 pub fn second_minute(take neuron: Cell) -> Sightings {
   run(edit neuron, 60)
   watch(edit neuron, 60)
+}
+
+// Makes a stroke with any tool, from where some parcel is.
+pub fn meddle(edit neuron: Cell, edit rng: Rng) {
+  from = neuron.place_of(rng.below(cell.parcel_count))
+  to = from + direction(F32(rng.below(100))) * F32(rng.between(2, 15))
+  if rng.chance(0.4) {
+    neuron.lay_toward(from)
+    neuron.lay_toward(to)
+    neuron.stop_laying()
+  } else {
+    brushes = [Brush.cut, :loosen(:kinesin), :loosen(:dynein), :wash]
+    neuron.brush(brushes[rng.below(4)], from, to, 2)
+  }
 }
