@@ -28,6 +28,8 @@ pub type Cell {
   checkpoints: List<Vec2>,
   pen: Pen? = none,
 }
+  // Every parcel has its turn in a tick.
+  claim @journeys.size == @traffic.transport.parcels.size
 
 pub fn Cell.new(seed: Int) -> Cell {
   var rng = random.new(seed)
@@ -42,8 +44,27 @@ pub fn Cell.new(seed: Int) -> Cell {
 }
 
 pub fn Cell.step(edit self) {
+  spec was = old @traffic.transport
+  claim @traffic.transport.has_moved_lawfully(was)
+
+  // However a tick goes, no parcel's motors cross more than 1 µm in it.
+  claim every id, parcel in was.parcels {
+    parcel.foothold.is_within(1000, @traffic.transport.parcels[id].foothold)
+  }
+
+  // Cuts don't heal, and patches don't fade.
+  claim identical(@traffic.transport.tracks, was.tracks)
+    and identical(@traffic.paint, old @traffic.paint)
+
   @tick += 1
   for id in 0..@journeys.size {
+    invariant @traffic.transport.parcels.size == was.parcels.size
+    invariant identical(@traffic.transport.tracks, was.tracks)
+    invariant every done in 0..id { @traffic.transport.has_had_turn(done, was) }
+    invariant every later in id..was.parcels.size {
+      @traffic.transport.parcels[later] == was.parcels[later]
+    }
+
     @traffic.advance(id, @journeys[id].errand.favored)
     @check_arrival(id)
     if (@tick + id) % patience_ticks == 0 { @check_progress(id) }

@@ -22,6 +22,9 @@ const crowd_radius = 4000
 
 // Returns false if the fiber ends here, or there's no way past the other parcels.
 pub fn haul(edit cargo: Transport, id: Size) -> Bool {
+  claim cargo.has_moved_lawfully(old cargo) and cargo.differs_only_in(id, old cargo)
+  claim result or identical(cargo, old cargo)
+
   parcel = cargo.parcels[id]
   site = parcel.next_site() else return false
   next = to_place(cargo.tracks.sites.get(site) else return false)

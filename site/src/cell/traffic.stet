@@ -32,6 +32,8 @@ pub type Traffic {
   index: SiteIndex,
   rng: Rng,
 }
+  // However its parts are combined, no call makes two moves.
+  claim every pub method { @transport.has_moved_lawfully(old @transport) }
 
 pub fn Traffic.new(
   fibers: [Fiber],
@@ -84,9 +86,20 @@ pub fn Traffic.cut(edit self, disc: Disc) {
 // Moves one parcel on by a tick. It makes at most one move, since a hop and a step together could
 // take its motors further than their reach.
 pub fn Traffic.advance(edit self, id: Size, favored: Team) {
+  claim @transport.differs_only_in(id, old @transport) and identical(@paint, old @paint)
+
   site = @transport.parcels[id].site
+  spec before = @transport.parcels[id]
   looseness = @paint.at(to_place(@transport.parcels[id].foothold))
-  for team in Team.all { @work_motors(id, team, team == favored, looseness.of(team)) }
+  for team in Team.all {
+    // Only a parcel whose site was cut grips another, so the two teams never both hop.
+    invariant @transport.parcels[id].is_in_place_of(before)
+      or (@transport.parcels[id].has_only_reached(before)
+        and @transport.tracks.sites.has(@transport.parcels[id].site)
+        and not @transport.tracks.sites.has(site))
+
+    @work_motors(id, team, team == favored, looseness.of(team))
+  }
 
   // Gripping another fiber, after a cut, was this tick's move.
   if @transport.parcels[id].site != site { return }

@@ -40,15 +40,22 @@ pub type Transport {
   claim every method { @stock == old @stock }
   claim every method { @has_moved_lawfully(old self) }
 
-// Each parcel made at most one move, and passed through no other. Parcels move one at a time and in
-// order, so each has to clear the earlier ones where they are, and the later ones where they were.
 pub spec fn Transport.has_moved_lawfully(self, before: Transport) -> Bool {
-  @parcels.size == before.parcels.size and every id, was in before.parcels {
-    @parcels[id].has_made_one_move(was, @tracks) and every other in 0..@parcels.size {
-      obstacle = if other < id { @parcels[other] } else { before.parcels[other] }
-      other == id or was.at == @parcels[id].at or keeps_clear(was.at, @parcels[id].at, obstacle.at)
-    }
+  @parcels.size == before.parcels.size
+    and every id in 0..@parcels.size { @has_had_turn(id, before) }
+}
+
+// This parcel made at most one move, and passed through no other. Parcels move one at a time and in
+// order, so it has to clear the earlier ones where they are, and the later ones where they were.
+pub spec fn Transport.has_had_turn(self, id: Int, before: Transport) -> Bool {
+  now = @parcels.get(id) else return false
+  was = before.parcels.get(id) else return false
+  clears_earlier = every other in 0..id { keeps_clear(was.at, now.at, @parcels[other].at) }
+  clears_later = every other in id + 1..before.parcels.size {
+    keeps_clear(was.at, now.at, before.parcels[other].at)
   }
+
+  now.has_made_one_move(was, @tracks) and (now.at == was.at or (clears_earlier and clears_later))
 }
 
 // Puts a free parcel on each of these sites that has room, until there are `most_parcels`.
@@ -103,7 +110,7 @@ fn has_room(all: [Parcel], id: Int, at: Point) -> Bool {
 }
 
 // Whether the only differences are in this parcel, and so perhaps in the pool.
-spec fn Transport.differs_only_in(self, id: Int, before: Transport) -> Bool {
+pub spec fn Transport.differs_only_in(self, id: Int, before: Transport) -> Bool {
   @stock == before.stock and identical(@tracks, before.tracks) and every other in 0..@parcels.size {
     other == id or @parcels.get(other) == before.parcels.get(other)
   }
