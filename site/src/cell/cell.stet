@@ -2,9 +2,9 @@
 import random
 import shading { Vec2 }
 import ../rules/motors { Team }
-import ./branches { Disc, soma }
-import ./journeys { Errand, Journey, Region }
-import ./membrane { Membrane }
+import ./branches { Disc }
+import ./journeys { Errand, Journey }
+import ./membrane { Membrane, same_regions }
 import ./pen { Pen }
 import ./places { to_place }
 import ./skeleton
@@ -45,6 +45,7 @@ pub fn Cell.new(seed: Int) -> Cell {
 
 pub fn Cell.step(edit self) {
   spec was = old @traffic.transport
+  spec outline = old @membrane
   claim @traffic.transport.has_moved_lawfully(was)
 
   // However a tick goes, no parcel's motors cross more than 1 µm in it.
@@ -56,6 +57,21 @@ pub fn Cell.step(edit self) {
   claim identical(@traffic.transport.tracks, was.tracks)
     and identical(@traffic.paint, old @traffic.paint)
 
+  // A parcel gets a load only in the cell body, and keeps it until it comes to a tip.
+  claim every id, journey in old @journeys {
+    @journeys[id].is_loaded == outline.region_at(@place_of(id)).leaves_loaded(journey.is_loaded)
+  }
+
+  // A tip flashes if a loaded parcel has come to it, and for nothing else.
+  claim @tick == old @tick + 1 and @membrane.has_outline_of(outline)
+  claim every k, tip in outline.tips {
+    is_supplied = any id, journey in old @journeys {
+      journey.is_loaded and outline.region_at(@place_of(id)) == :tip(k)
+    }
+
+    @membrane.tips[k].last_delivery == if is_supplied { @tick } else { tip.last_delivery }
+  }
+
   @tick += 1
   for id in 0..@journeys.size {
     invariant @traffic.transport.parcels.size == was.parcels.size
@@ -65,7 +81,26 @@ pub fn Cell.step(edit self) {
       @traffic.transport.parcels[later] == was.parcels[later]
     }
 
+    invariant @membrane.has_outline_of(outline)
+    invariant every other, journey in old @journeys {
+      @journeys[other].is_loaded
+        == if other < id {
+          outline.region_at(@place_of(other)).leaves_loaded(journey.is_loaded)
+        } else {
+          journey.is_loaded
+        }
+    }
+
+    invariant every k, tip in outline.tips {
+      is_supplied = any done in 0..id {
+        (old @journeys)[done].is_loaded and outline.region_at(@place_of(done)) == :tip(k)
+      }
+
+      @membrane.tips[k].last_delivery == if is_supplied { @tick } else { tip.last_delivery }
+    }
+
     @traffic.advance(id, @journeys[id].errand.favored)
+    proof same_regions(@membrane, outline, @place_of(id))
     @check_arrival(id)
     if (@tick + id) % patience_ticks == 0 { @check_progress(id) }
   }
@@ -73,29 +108,27 @@ pub fn Cell.step(edit self) {
 
 pub fn Cell.place_of(self, id: Size) -> Vec2 { to_place(@traffic.transport.parcels[id].at) }
 
-// A tip that's grown beside the soma may overlap it, and the overlap counts as the cell body.
-fn Cell.region_of(self, id: Size) -> Region {
-  at = @place_of(id)
-  if soma.depth(at) > 0 { return :body }
-  :tip(@membrane.tips.find_where(tip => tip.disc.depth(at) > 0) else return :between)
-}
-
 fn Cell.check_arrival(edit self, id: Size) {
   spec was_loaded = old @journeys[id].is_loaded
+  spec where_it_is = (old @membrane).region_at(old @place_of(id))
+  claim @journeys[id].is_loaded == where_it_is.leaves_loaded(was_loaded)
 
-  // A tip flashes only for a parcel that's there and gives up a load.
-  claim every k in 0..@membrane.tips.size {
-    @membrane.tips[k].last_delivery == (old @membrane.tips)[k].last_delivery
-      or (old @region_of(id) == :tip(k) and was_loaded and not @journeys[id].is_loaded)
+  // A tip flashes if this parcel is there and gives up a load, and for nothing else.
+  claim @membrane.has_outline_of(old @membrane)
+  claim every k, tip in old @membrane.tips {
+    is_supplied = was_loaded and where_it_is == :tip(k)
+    @membrane.tips[k].last_delivery == if is_supplied { @tick } else { tip.last_delivery }
   }
 
-  region = @region_of(id)
+  region = @membrane.region_at(@place_of(id))
   if @journeys[id].visit(region) is some(tip) { @membrane.tips[tip].last_delivery = @tick }
 }
 
 // A stuck parcel doesn't turn back into a thicker crowd. So those in a heap all come to face out of
 // it, and it comes apart once nothing holds it there.
 fn Cell.check_progress(edit self, id: Size) {
+  claim every other, journey in old @journeys { @journeys[other].is_loaded == journey.is_loaded }
+
   at = @place_of(id)
   is_stuck = (at - @checkpoints[id]).length() < 0.8
   @journeys[id].is_stuck = is_stuck

@@ -1,4 +1,5 @@
 import shading { vec2 }
+import ./branches { soma }
 import ./watching { from_menu, run, watch }
 
 test "left alone, a cell goes on delivering to every tip, and doesn't jam" {

@@ -10,6 +10,11 @@ pub table Errand | favored: Team {
 // Where in the cell a parcel is. A tip is given by its index in the membrane's list.
 pub type Region = body | tip(Size) | between
 
+// Whether a parcel has a load once it has been here.
+pub spec fn Region.leaves_loaded(self, was_loaded: Bool) -> Bool {
+  self == :body or (self == :between and was_loaded)
+}
+
 // `served` lists the tips that it has delivered to since it was last in the cell body.
 pub type Journey {
   pub readonly errand: Errand,

@@ -2,6 +2,7 @@
 import shading { Vec2, vec2 }
 import ../rules/parcels
 import ./branches { Branch, Disc, nucleus, soma }
+import ./journeys { Region }
 import ./places { micrometers, slide }
 
 // Fibers keep this far from the membrane and the nucleus, which leaves room for their parcels.
@@ -20,6 +21,36 @@ pub type Membrane { pub readonly discs: List<Disc>, pub tips: List<Tip> }
 pub fn Membrane.new(plan: [Branch]) -> Membrane {
   tips = plan.filter_map(branch => Tip { disc: try branch.discs.last() })
   Membrane { discs: [soma] + plan.flat_map(branch => branch.discs), tips }
+}
+
+// Whether the only differences are in when the tips last flashed.
+pub spec fn Membrane.has_outline_of(self, before: Membrane) -> Bool {
+  identical(@discs, before.discs)
+    and @tips.size == before.tips.size
+    and every k in 0..@tips.size { identical(@tips[k].disc, before.tips[k].disc) }
+}
+
+// A tip that's grown beside the soma may overlap it, and the overlap counts as the cell body. Where
+// two tips overlap, it counts as the older one.
+pub fn Membrane.region_at(self, at: Vec2) -> Region {
+  claim (result == :body) == (soma.depth(at) > 0)
+  claim if result == :between {
+    every tip in @tips { not (tip.disc.depth(at) > 0) }
+  }
+
+  claim if result is :tip(k) {
+    k < @tips.size
+      and @tips[k].disc.depth(at) > 0
+      and every older in 0..k { not (@tips[older].disc.depth(at) > 0) }
+  }
+
+  if soma.depth(at) > 0 { return :body }
+  :tip(@tips.find_where(tip => tip.disc.depth(at) > 0) else return :between)
+}
+
+pub proof fn same_regions(now: Membrane, before: Membrane, at: Vec2) {
+  require now.has_outline_of(before)
+  claim now.region_at(at) == before.region_at(at)
 }
 
 pub fn Membrane.contains(self, at: Vec2) -> Bool { @discs.any(disc => disc.depth(at) >= 0) }
