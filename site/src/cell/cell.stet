@@ -30,6 +30,12 @@ pub type Cell {
 }
   // Every parcel has its turn in a tick.
   claim @journeys.size == @traffic.transport.parcels.size
+  // Only time moves cargo. No tool shifts a parcel, changes its load or flashes a tip.
+  claim every pub method except [step] {
+    @traffic.transport.has_parcels_in_place_of(old @traffic.transport)
+      and identical(@journeys, old @journeys)
+      and @membrane.has_no_flash_since(old @membrane)
+  }
 
 pub fn Cell.new(seed: Int) -> Cell {
   var rng = random.new(seed)

@@ -27,7 +27,11 @@ pub type Journey {
   claim if @is_loaded { @served.size == 0 }
 
 // In a fresh cell, the parcels that are on their way out begin with a load.
-pub fn Journey.new(errand: Errand) -> Journey { Journey { errand, is_loaded: errand == :outward } }
+pub fn Journey.new(errand: Errand) -> Journey {
+  claim result.errand == errand and result.is_loaded == (errand == :outward)
+
+  Journey { errand, is_loaded: errand == :outward }
+}
 
 // Returns the tip that gets the parcel's load, if one does.
 pub fn Journey.visit(edit self, region: Region) -> Size? {
@@ -37,6 +41,12 @@ pub fn Journey.visit(edit self, region: Region) -> Size? {
     @served == old @served + [tip]
   } else {
     region == :body or @served == old @served
+  }
+
+  claim match region {
+    :body if not old @is_stuck => @errand.favored == :kinesin
+    :tip(_) => @errand.favored == :dynein
+    else => @errand == old @errand
   }
 
   match region {

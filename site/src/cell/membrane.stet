@@ -30,6 +30,13 @@ pub spec fn Membrane.has_outline_of(self, before: Membrane) -> Bool {
     and every k in 0..@tips.size { identical(@tips[k].disc, before.tips[k].disc) }
 }
 
+// Whether each tip is just as it was, or else has never flashed.
+pub spec fn Membrane.has_no_flash_since(self, before: Membrane) -> Bool {
+  every tip in @tips {
+    tip.last_delivery == long_ago or any was in before.tips { identical(tip, was) }
+  }
+}
+
 // A tip that's grown beside the soma may overlap it, and the overlap counts as the cell body. Where
 // two tips overlap, it counts as the older one.
 pub fn Membrane.region_at(self, at: Vec2) -> Region {

@@ -116,6 +116,11 @@ pub spec fn Transport.differs_only_in(self, id: Int, before: Transport) -> Bool 
   }
 }
 
+pub spec fn Transport.has_parcels_in_place_of(self, before: Transport) -> Bool {
+  @parcels.size == before.parcels.size
+    and every id, was in before.parcels { @parcels[id].is_in_place_of(was) }
+}
+
 // Whether the only differences are in one team's crew on this parcel, and so perhaps in the pool.
 spec fn Transport.differs_only_in_crew(self, id: Int, team: Team, before: Transport) -> Bool {
   @differs_only_in(id, before)
