@@ -1,7 +1,7 @@
 // A whole nerve cell. Its parcels are loaded in the soma, deliver at the tips, and return.
 import random
 import shading { Vec2 }
-import ../rules/motors { Team }
+import ../rules/motors { ByTeam, Team }
 import ./branches { Disc }
 import ./journeys { Errand, Journey }
 import ./membrane { Membrane, same_regions }
@@ -30,6 +30,9 @@ pub type Cell {
 }
   // Every parcel has its turn in a tick.
   claim @journeys.size == @traffic.transport.parcels.size
+  // It keeps the motors and parcels that it began with.
+  claim @traffic.transport.stock.motors == ByTeam { kinesin: 1300, dynein: 1300 }
+  claim every method { @traffic.transport.stock == old @traffic.transport.stock }
   // Only time moves cargo. No tool shifts a parcel, changes its load or flashes a tip.
   claim every pub method except [step] {
     @traffic.transport.has_parcels_in_place_of(old @traffic.transport)
@@ -38,6 +41,11 @@ pub type Cell {
   }
 
 pub fn Cell.new(seed: Int) -> Cell {
+  claim result.journeys.size <= parcel_count
+
+  // Half of the parcels begin loaded.
+  claim every id, journey in result.journeys { journey.is_loaded == (id % 2 == 0) }
+
   var rng = random.new(seed)
   plan = branches.all()
   outline = Membrane(plan)

@@ -61,6 +61,9 @@ pub fn Traffic.equip(edit self, id: Size, favored: Team) {
 }
 
 pub fn Traffic.activity(self, id: Size) -> Activity {
+  claim (result == :free) == not @transport.parcels[id].is_attached()
+  claim if result is :hauled(team) { motors.stronger(@transport.parcels[id].crews) == team }
+
   parcel = @transport.parcels[id]
   if not parcel.is_attached() { return :free }
   winner = motors.stronger(parcel.crews) else return :deadlocked
