@@ -72,7 +72,7 @@ test "a parcel leaves a trail in the color of the team that hauled it" {
     (color_at(tab, lone_trail(seen, dyes.kinesin)), color_at(tab, lone_trail(seen, dyes.dynein)))
   expect green.g > green.r + 25 and magenta.r > magenta.g + 25
 
-  tail = lone_tail(seen)
+  tail = lone_tail(seen, dyes.kinesin)
   expect is_green(color_at(tab, tail))
 
   tab.click("Trails")
@@ -97,15 +97,38 @@ fn lone_trail(seen: World, dye: Rgb) -> Vec2 {
   (clearest else panic("no trails")).to
 }
 
-// A place that a parcel has only just left, hauled by kinesin, with no other parcel near it.
-fn lone_tail(seen: World) -> Vec2 {
+// A place that a parcel has only just left, in this color, with no other parcel near it.
+fn lone_tail(seen: World, dye: Rgb) -> Vec2 {
   streaks = seen.record.latest(
     3,
-    streak => is_like(streak.color, dyes.kinesin)
+    streak => is_like(streak.color, dye)
       and seen.poses.count(pose => (pose.at - streak.to).length() < 4) == 1
       and seen.poses.all(pose => (pose.at - streak.to).length() > 0.9),
   )
   streaks[0].from.mix(streaks[0].to, 0.5)
+}
+
+test "a parcel's tail has its team's color, and fades within a second" {
+  set_time_limit(12m)
+  tab = open_microscope()
+  seen = World(1)
+  expect is_magenta(color_at(tab, lone_tail(seen, dyes.dynein)))
+  expect color_at(tab, tail_end(seen)).g < color_at(tab, lone_tail(seen, dyes.kinesin)).g - 60
+}
+
+// A place where kinesin was hauling a parcel 0.7 seconds ago, and no parcel has been lately.
+fn tail_end(seen: World) -> Vec2 {
+  lately = seen.record.latest(5, _ => true)
+  earlier = seen.record.latest(
+    8,
+    streak => streak.shot == seen.record.now() - 7 and is_like(streak.color, dyes.kinesin),
+  )
+  clearest = earlier.max_by(
+    streak => places.nanometers(
+      lately.map(other => (other.from - streak.from).length()).min() else 0
+    )
+  ) else panic("no tails")
+  clearest.from.mix(clearest.to, 0.5)
 }
 
 fn speck_places(seen: World, team: Team) -> List<Vec2> {
@@ -228,6 +251,33 @@ test "a laid fiber shows, with a new branch around it, and a cut removes just th
 
   drag(tab, "Cut", [vec2(95, 72), vec2(105, 72)])
   expect color_at(tab, middle).g < 45 and color_at(tab, vec2(100, 76)).g > 65
+}
+
+test "a fiber's cap and arrows show which way it was laid" {
+  set_time_limit(12m)
+  tab = open_microscope()
+
+  // It goes up through the middle of the picture, which is where the buttons zoom in.
+  drag(tab, "Lay", [vec2(100, 58), vec2(100, 42)])
+  expect brightest_near(tab, vec2(100, 42.2)).g > brightest_near(tab, vec2(100, 46)).g + 40
+
+  tab.set_gpu_drawing(false)
+  while tab.is_enabled("Zoom in") { tab.click("Zoom in") }
+  tab.set_gpu_drawing(true)
+  wait(300ms)
+
+  // An arrow that points up has barbs that slope down, by 1.4 pixels for each one that they go out.
+  // There's an arrow in every 66 pixels.
+  inner = brightest_row(tab, 4, 0, 66)
+  expect 2 <= brightest_row(tab, 7, inner - 15, inner + 15) - inner <= 6
+}
+
+// Looks down part of a column of pixels. Rows and columns are counted from the picture's middle.
+fn brightest_row(tab: BrowserTab, column: Int, top: Int, bottom: Int) -> Int {
+  (x, y) = pixel_of(tab, vec2(100, 50))
+  rows = List.filled_by(bottom - top, k => top + k)
+  rows.max_by(row => tab.color_at(css("#cell"), x + F64(column), y + F64(row)).b)
+    else panic("no rows")
 }
 
 test "patches show in their team's color, until they're washed off" {
