@@ -54,6 +54,8 @@ pub fn Parcel.can_step(self, to: Point, fibers: Tracks) -> Bool {
 }
 
 pub fn Parcel.can_drift(self, to: Point) -> Bool {
+  claim result == (Parcel { ..self, at: to }.has_drifted(self) and to.is_within(reach, @foothold))
+
   not @is_attached() and @at.is_within(max_move, to) and to.is_within(reach, @foothold)
 }
 

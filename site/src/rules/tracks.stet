@@ -28,6 +28,11 @@ pub fn Tracks.new() -> Tracks { Tracks { sites: Map(), next_site: 0 } }
 // Whether this number was ever a site's, or the gap between two fibers.
 pub spec fn Tracks.has_used(self, site: Site) -> Bool { site < @next_site }
 
+// Whether a site at this place could be the next one of the newest fiber.
+pub spec fn Tracks.could_extend_to(self, at: Point) -> Bool {
+  @sites.get(@next_site - 1) is some(end) and end.is_within(max_site_spacing, at)
+}
+
 // Whether every other site is where it was.
 pub spec fn Tracks.differs_only_in(self, site: Site, before: Tracks) -> Bool {
   every other: Site {
@@ -40,10 +45,7 @@ pub spec fn Tracks.differs_only_in(self, site: Site, before: Tracks) -> Bool {
 pub fn Tracks.add(edit self, at: Point, begins_fiber: Bool) -> Site {
   claim not (old @sites).has(result) and @sites.get(result) == at
   claim @differs_only_in(result, old self) and not @sites.has(result + 1)
-  claim @sites.has(result - 1)
-    == (not begins_fiber
-      and (old @sites).get(old @next_site - 1) is some(end)
-      and end.is_within(max_site_spacing, at))
+  claim @sites.has(result - 1) == (not begins_fiber and (old self).could_extend_to(at))
 
   is_near_end = @sites.get(@next_site - 1) is some(end) and end.is_within(max_site_spacing, at)
   site = if is_near_end and not begins_fiber { @next_site } else { @next_site + 1 }
@@ -61,6 +63,13 @@ pub fn Tracks.remove(edit self, site: Site) {
 // The site that's `count` along from this one, or the fiber's end if that comes first. A negative
 // count goes toward the minus end.
 pub fn Tracks.along(self, site: Site, count: Int) -> Site {
+  claim min(site, site + count) <= result <= max(site, site + count)
+  claim every passed in min(site, result)..=max(site, result) {
+    passed == site or @sites.has(passed)
+  }
+
+  claim result == site + count or not @sites.has(result + count.sign())
+
   var reached = site
   while reached != site + count and @sites.has(reached + count.sign()) { reached += count.sign() }
   reached

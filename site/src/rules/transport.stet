@@ -268,7 +268,7 @@ proof fn way_is_clear(cargo: Transport, id: Size, to: Point) {
 pub fn Transport.lay(edit self, at: Point, begins_fiber: Bool) -> Site {
   claim not (old @tracks).has_used(result) and @tracks.sites.get(result) == at
   claim @tracks.differs_only_in(result, old @tracks)
-  claim if begins_fiber { not @tracks.sites.has(result - 1) }
+  claim @tracks.sites.has(result - 1) == (not begins_fiber and (old @tracks).could_extend_to(at))
   claim identical(self, Transport { ..old self, tracks: @tracks })
 
   @tracks.add(at, begins_fiber)
