@@ -142,6 +142,10 @@ fn Cell.check_arrival(edit self, id: Size) {
 // it, and it comes apart once nothing holds it there.
 fn Cell.check_progress(edit self, id: Size) {
   claim every other, journey in old @journeys { @journeys[other].is_loaded == journey.is_loaded }
+  spec errand = old @journeys[id].errand
+  claim (@journeys[id].errand != errand)
+    == (@journeys[id].is_stuck
+      and not steering.is_leaving_crowd(@traffic.transport, id, errand.favored))
 
   at = @place_of(id)
   is_stuck = (at - @checkpoints[id]).length() < 0.8

@@ -24,6 +24,29 @@ test "a healthy cell passes 100 parcels each way in its second minute, and soon 
   for tip in neuron.membrane.tips { expect tip.last_delivery > began }
 }
 
+test "every fresh cell has 420 parcels" (seed: u16) {
+  set_time_limit(120s)
+  expect Cell(seed).traffic.transport.parcels.size == 420
+}
+
+// The brush is a row of dabs, so its edge is a little scalloped.
+test "a stroke cuts every site under it, and no other" (from: (u8, u8), to: (u8, u8), size: u8) {
+  set_time_limit(120s)
+  var neuron = Cell(1)
+  (start, end) = (near_soma(from), near_soma(to))
+  radius = 0.07 + F32(size) / 40
+  before = copy neuron.traffic.transport.tracks.sites
+  neuron.brush(:cut, start, end, radius)
+  for site, at in before {
+    distance = places.distance_to_line(to_place(at), start, end)
+    is_left = neuron.traffic.transport.tracks.sites.has(site)
+    expect if is_left { distance > radius * 0.97 } else { distance < radius + 0.001 }
+  }
+}
+
+// The fibers are thickest here.
+fn near_soma(at: (u8, u8)) -> Vec2 { soma.at + vec2(F32(at.0), F32(at.1)) / 10 - 8 }
+
 fn lay(edit neuron: Cell, stroke: [Vec2]) {
   for at in stroke { neuron.lay_toward(at) }
   neuron.stop_laying()
