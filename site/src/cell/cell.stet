@@ -88,14 +88,11 @@ pub fn Cell.step(edit self) {
 
   @tick += 1
   for id in 0..@journeys.size {
-    invariant @traffic.transport.parcels.size == was.parcels.size
-    invariant identical(@traffic.transport.tracks, was.tracks)
     invariant every done in 0..id { @traffic.transport.has_had_turn(done, was) }
     invariant every later in id..was.parcels.size {
       @traffic.transport.parcels[later] == was.parcels[later]
     }
 
-    invariant @membrane.has_outline_of(outline)
     invariant every other, journey in old @journeys {
       @journeys[other].is_loaded
         == if other < id {
