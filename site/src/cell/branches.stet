@@ -6,6 +6,9 @@ pub data Disc { at: Vec2, radius: F32 }
 // How far inside the disc a place is, which is negative if it's outside.
 pub fn Disc.depth(self, at: Vec2) -> F32 { @radius - (at - @at).length() }
 
+expect Disc { at: vec2(1, 2), radius: 7 }.depth(vec2(4, -2)) == 2
+expect Disc { at: vec2(1, 2), radius: 4 }.depth(vec2(4, -2)) == -1
+
 pub const soma = Disc { at: vec2(46, 50), radius: 13.5 }
 pub const nucleus = Disc { at: soma.at, radius: 5 }
 

@@ -28,7 +28,7 @@ pub type Cell {
   checkpoints: List<Vec2>,
   pen: Pen? = none,
 }
-  // Every parcel has its turn in a tick.
+  // Every parcel has a journey, so a tick leaves none out.
   claim @journeys.size == @traffic.transport.parcels.size
   // It keeps the motors and parcels that it began with.
   claim @traffic.transport.stock.motors == ByTeam { kinesin: 1300, dynein: 1300 }

@@ -41,6 +41,7 @@ pub fn evenly_spaced(line: [Vec2], spacing: F32) -> List<Vec2> {
 }
 
 expect to_point(vec2(1.5, -0.25)) == Point { x: 1500, y: -250 }
+expect to_place(Point { x: 1500, y: -250 }) == vec2(1.5, -0.25)
 
 expect evenly_spaced([vec2(0, 0), vec2(1, 0), vec2(5, 0)], 2)
   == [vec2(0, 0), vec2(2, 0), vec2(4, 0)]
