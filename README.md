@@ -18,36 +18,49 @@ The keys 1 to 6 choose a tool, P pauses, and T hides the trails. With any tool, 
 ## The rules
 Parcels, motors and fibers are kept in whole numbers in site/src/rules. The rest of the program proposes moves, and only `Transport`'s methods can make them.
 
-**These are proved,** for every call of those methods that returns:
-- The number of parcels never changes. Each team's motors, on parcels and in the pool, always add up to what the cell began with.
+**These are proved of parcels and motors,** in rules/transport.stet, and for a whole tick in cell/cell.stet:
+- The number of parcels never changes. Each team's motors, on parcels and in the pool, always add up to the 1,300 that a cell begins with. The census's counts add up to the same totals.
+- In a tick, a parcel makes at most one move, which is a step, a hop or a drift. So its motors never go further than its reach of 1 µm in a tick.
 - In a step, a parcel's motors go to the next site of their fiber, on the side of the attached team that pulls strictly harder. The parcel moves that way too, though it may swerve by less than a right angle. So it never steps in a tie, or with no motor attached.
-- No two parcels ever touch, and a move is too short to cut through another parcel on the way.
-- A parcel's motors never hop further than its reach of 1 µm, and the parcel is always within that reach of where they last stood. A parcel only drifts when no motor is attached, and drifting leaves that place as it was.
-- No motor grips a site that has been cut.
-- A step, a hop or a grip that breaks none of the rules is never refused.
+- A hop ends on a fiber, and the parcel is always within its reach of where its motors last stood. A parcel only drifts when no motor is attached, and drifting leaves that place as it was.
+- No two parcels ever touch, even partway through a move. They move one at a time, in straight lines.
+- A motor that joins, leaves, grabs on or lets go changes nothing in the other team's crew, or on any other parcel. A hop changes neither crew.
+- No motor grips a site that has been cut. Cutting a site frees just the parcels that stood on it, which keep their motors. Cutting or laying a site leaves every other site as it was.
+- No tool moves a parcel, and no tick changes a fiber or a patch.
+- A step, a hop, a drift or a grip that breaks none of the rules is never refused.
 
-**These are proved of loads,** in cell/journeys.stet and cell/cell.stet, for every call that returns:
-- No parcel delivers twice without being in the cell body in between. A loaded parcel that's found at a tip always delivers there, and turning back neither gains nor loses a load.
-- A parcel's arrival flashes no tip but the one that it's at, and only if it gives up a load.
+**These are proved of loads,** in cell/journeys.stet, and for a whole tick in cell/cell.stet:
+- After a tick, a parcel is loaded if it's in the cell body, empty if it's at a tip, and otherwise as it was. So no parcel delivers twice without being in the cell body in between, and turning back neither gains nor loses a load.
+- A tip flashes in a tick if a loaded parcel is there, and not otherwise.
+- No tool changes a load or flashes a tip.
+
+**Where the proofs stop:**
+- They cover calls that return, and end at `Cell`. That the page steps the cell, and shows what's in it, is tested. An experiment begins a new cell.
+- They say what a parcel may do, and not that it's ever asked to. A cell whose parcels all stood still would keep them.
+- They take as given the teams' forces, the sizes in rules/parcels.stet, and the floating-point sums that say whether a parcel is inside a disc. Tests try those on examples.
+- A hop is measured from where the motors last stood, even if that site has since been cut. So a parcel that's caught in the middle of a cut less than 2 µm wide may leave by either side.
+
+**These are checked as it runs,** and would stop the simulation: indexes and sums that the compiler couldn't prove safe, and that each site that a stroke is about to cut is still there.
 
 **These are only tested:**
-- The chances of grabbing, letting go and swapping, and what strain and patches do to them.
+- The chances of grabbing, letting go and swapping, and what strain and patches do to them. That a parcel stalls in a close contest, and that every parcel has its turn.
 - That a cell begins with 420 parcels, that they stay inside the membrane, and that a healthy cell goes on delivering to every tip without jamming.
-- Finding whether a parcel is in the cell body or at a tip, at every tick, and that tips flash for every load and for nothing else.
+- When a parcel counts as stuck, and which way leads out of its crowd.
 - That traffic comes back once the damage is mended. In the second minute after a full wash or three bridges, at least half as many parcels pass each way through the dashed box as in a healthy cell, and the heap has gone. One bridge carries some. It's a matter of chance, and a rare cell whose fibers mostly lead to one of the three bridges falls a little short.
-- Which sites a stroke lays or cuts, and what the experiments do. Each caption is checked against its experiment's second minute, in the first five cells that the menu gives.
-- The picture and the page's text. Tests look in the drawn picture for parcels, motors, the pool, fibers, trails, patches, tips and the kymograph's lines. They use a software GPU, and the page hasn't been tried on a real one.
+- Which sites a stroke lays or cuts, and what the experiments do. Each caption is checked against its experiment's second minute, in the first five cells that the menu gives. The heap on the near side of a cut is small, and swells and shrinks.
+- The picture and the page's text. Tests look in the drawn picture for parcels, motors, the pool, fibers and which way they point, tails, trails, patches, tips and the kymograph's lines. They use a software GPU, and the page hasn't been tried on a real one.
 
 ## Where the brief was silent
 - A team's strength is its gripping motors times its force, which is 5 pN for kinesin and 4 for dynein. A parcel stalls unless one team leads by more than a fifth.
+- A hop takes the place of that tick's step, and so does gripping another fiber after a cut.
 - A free parcel only jiggles, so one that's left in a wide cut stays there until a fiber is laid within its reach. Cuts don't heal, and patches don't fade.
 - A parcel has at most one load. It gives that up at the first tip that it reaches, and gets another only in the cell body. A tip flashes only for a load. In a fresh cell, half of the parcels begin loaded.
 - A parcel favors kinesin when it leaves the cell body, and dynein once it has reached a tip.
-- A parcel that gets nowhere for two seconds changes sides, even in the cell body, unless more of the parcels within 4 µm are behind it than ahead. So a heap lasts as long as its cause does, and then comes apart from its edges.
+- A parcel's progress is measured every two seconds. One that has gone less than 0.8 µm changes sides, even in the cell body, unless more of the parcels within 4 µm are behind it than ahead. So a heap lasts as long as its cause does, and then comes apart from its edges.
 - There's enough tubulin to about double the fibers. After that, Lay does nothing until some are cut.
 - Parcels are drawn a few ticks behind their true places, for smoothness, and from afar they're drawn larger than life. So two may seem to overlap when they don't.
 
 ## The code
-In site/src, rules/ has the proved state, cell/ has the cell's shape and the dice that drive it, picture/ draws it, and ui/ has the controls and panels. Start with world.stet, and then rules/transport.stet.
+In site/src, rules/ has the proved state, cell/ has the cell's shape and the dice that drive it, picture/ draws it, and ui/ has the controls and panels. Start with world.stet, and then rules/transport.stet. `stet prove` keeps its longest proofs in proofs/.
 
 The page uses Stet's look, icons, menus, dialog and shortcuts, extra/gestures, and the zoom rules and buttons of extra/zoomable. It leaves out the `Zoomable` view, which would enlarge the canvas's pixels and take the drags that the tools need. It also leaves out extra/data_table, since the census is three bars with nothing to sort, and extra/panes, since the instruments have to become a scrolling row on a phone.
