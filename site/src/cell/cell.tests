@@ -88,6 +88,34 @@ test "drawing on from a tip moves the tip" {
   expect 196 < neuron.membrane.tips[13].disc.at.x < 198
 }
 
+test "a second fiber along a new branch leaves its tip, which goes on flashing" {
+  set_time_limit(120s)
+  var neuron = Cell(1)
+  lay(edit neuron, [vec2(85, 59), vec2(100, 63), vec2(110, 80)])
+  lay(edit neuron, [vec2(86, 59), vec2(101, 63), vec2(111, 80)])
+  expect neuron.membrane.tips.size == 15
+  run(edit neuron, 30)
+  expect neuron.membrane.tips[14].last_delivery > 0
+}
+
+test "a fiber that joins a dendrite's tip to the axon leaves that tip" {
+  var neuron = Cell(1)
+  lay(edit neuron, [vec2(91, 16), vec2(100, 20), vec2(100, 58)])
+  expect neuron.membrane.tips == Cell(1).membrane.tips
+}
+
+test "a branch that runs out of tubulin has its tip where it stopped" {
+  set_time_limit(120s)
+  var neuron = Cell(1)
+  while neuron.traffic.transport.tracks.sites.size < pen.most_sites - 200 {
+    lay(edit neuron, [soma.at + vec2(-3, 8), soma.at + vec2(3, 8)])
+  }
+
+  lay(edit neuron, [vec2(154, 90), vec2(110, 90)])
+  expect neuron.membrane.tips.size == 14
+  expect 133 < neuron.membrane.tips[13].disc.at.x < 141
+}
+
 test "no fiber begins outside the cell, or goes through the nucleus" {
   var neuron = Cell(1)
   before = neuron.traffic.transport.tracks.sites.size
