@@ -39,6 +39,8 @@ pub type Cell {
       and identical(@journeys, old @journeys)
       and @membrane.has_no_flash_since(old @membrane)
   }
+  // Nothing leaves the cell with fewer tips.
+  claim every pub method { @membrane.tips.size >= old @membrane.tips.size }
 
 pub fn Cell.new(seed: Int) -> Cell {
   claim result.journeys.size <= parcel_count

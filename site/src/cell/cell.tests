@@ -1,4 +1,6 @@
-import shading { vec2 }
+import math
+import random
+import shading { direction, vec2 }
 import ./branches { soma }
 import ./watching { from_menu, run, watch }
 
@@ -114,6 +116,42 @@ test "a branch that runs out of tubulin has its tip where it stopped" {
   lay(edit neuron, [vec2(154, 90), vec2(110, 90)])
   expect neuron.membrane.tips.size == 14
   expect 133 < neuron.membrane.tips[13].disc.at.x < 141
+}
+
+// Each stroke begins in a tip, which may be one that an earlier stroke grew, and bends once.
+test "whatever is laid, a new branch ends in a tip, and a tip is only ever moved there" (
+  seed: u16,
+) {
+  set_time_limit(120s)
+  var neuron = Cell(1), rng = random.new(seed)
+  for _ in 0..12 {
+    before = copy neuron.membrane
+    start = before.tips[before.tips.size - 1 - rng.below(4)].disc.at + within(1.3, edit rng)
+    bend = membrane.on_slide(start + within(6, edit rng))
+    end = membrane.on_slide(bend + within(6, edit rng))
+    lay(edit neuron, [start, bend, end])
+
+    gained = neuron.membrane.tips.filter(tip => not before.tips.has(tip))
+    lost = before.tips.filter(tip => not neuron.membrane.tips.has(tip))
+    expect lost.size <= gained.size <= 1
+
+    // The fiber may stop a site short of the pointer, and cuts the corner a little.
+    depth = before.discs.map(disc => disc.depth(end)).max() else panic("no discs")
+    if depth < -0.15 { expect gained.size == 1 }
+    for tip in gained { expect depth < 0.15 and (tip.disc.at - end).length() < 0.15 }
+    for tip in lost {
+      (first, second) = (
+        places.distance_to_line(tip.disc.at, start, bend),
+        places.distance_to_line(tip.disc.at, bend, end),
+      )
+      expect min(first, second) < tip.disc.radius + 1.5
+    }
+  }
+}
+
+fn within(distance: F32, edit rng: random.Rng) -> Vec2 {
+  (turn, share) = rng.float32_pair()
+  direction(turn * math.tau) * (share * distance)
 }
 
 test "no fiber begins outside the cell, or goes through the nucleus" {
