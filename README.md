@@ -32,7 +32,7 @@ Parcels, motors and fibers are kept in whole numbers in site/src/rules. The rest
 **These are proved of loads,** in cell/journeys.stet, and for a whole tick in cell/cell.stet:
 - After a tick, a parcel is loaded if it's in the cell body, empty if it's at a tip, and otherwise as it was. So no parcel delivers twice without being in the cell body in between, and turning back neither gains nor loses a load.
 - A tip flashes in a tick if a loaded parcel is there, and not otherwise.
-- No tool changes a load or flashes a tip.
+- No tool changes a load, flashes a tip or leaves the cell with fewer tips.
 
 **Where the proofs stop:**
 - They cover calls that return, and end at `Cell`. That the page steps the cell, and shows what's in it, is tested. An experiment begins a new cell.
@@ -47,7 +47,7 @@ Parcels, motors and fibers are kept in whole numbers in site/src/rules. The rest
 - That a cell begins with 420 parcels, that they stay inside the membrane, and that a healthy cell goes on delivering to every tip without jamming.
 - When a parcel counts as stuck, and which way leads out of its crowd.
 - That traffic comes back once the damage is mended. In the second minute after a full wash or three bridges, at least half as many parcels pass each way through the dashed box as in a healthy cell, and the heap has gone. One bridge carries some. It's a matter of chance, and a rare cell whose fibers mostly lead to one of the three bridges falls a little short.
-- Which sites a stroke lays or cuts, and what the experiments do. Each caption is checked against its experiment's second minute, in the first five cells that the menu gives. The heap on the near side of a cut is small, and swells and shrinks.
+- Which sites a stroke lays or cuts, which tip it adds or moves, and what the experiments do. Each caption is checked against its experiment's second minute, in the first five cells that the menu gives. The heap on the near side of a cut is small, and swells and shrinks.
 - The picture and the page's text. Tests look in the drawn picture for parcels, motors, the pool, fibers and which way they point, tails, trails, patches, tips and the kymograph's lines. They use a software GPU, and the page hasn't been tried on a real one.
 
 ## Where the brief was silent
@@ -57,6 +57,7 @@ Parcels, motors and fibers are kept in whole numbers in site/src/rules. The rest
 - A parcel has at most one load. It gives that up at the first tip that it reaches, and gets another only in the cell body. A tip flashes only for a load. In a fresh cell, half of the parcels begin loaded.
 - A parcel favors kinesin when it leaves the cell body, and dynein once it has reached a tip.
 - A parcel's progress is measured every two seconds. One that has gone less than 0.8 µm changes sides, even in the cell body, unless more of the parcels within 4 µm are behind it than ahead. So a heap lasts as long as its cause does, and then comes apart from its edges.
+- A fiber that ends outside the cell gets a tip there. If it last left the cell through a tip, that tip moves to its end.
 - There's enough tubulin to about double the fibers. After that, Lay does nothing until some are cut.
 - Parcels are drawn a few ticks behind their true places, for smoothness, and from afar they're drawn larger than life. So two may seem to overlap when they don't.
 

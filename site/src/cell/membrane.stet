@@ -73,16 +73,19 @@ pub fn on_slide(at: Vec2) -> Vec2 {
   at.max(vec2(new_tip_radius, new_tip_radius)).min(slide - new_tip_radius)
 }
 
-// Bulges out around a fiber if need be. A tip that a fiber has grown out through is a tip no
-// longer.
+// Bulges out around a fiber if need be.
 pub fn Membrane.make_room(edit self, at: Vec2) {
-  if @has_room_for_fiber(at) { return }
-  @discs.push(Disc { at, radius: clearance + 0.45 })
-  @tips.retain(tip => not (-0.6 < tip.disc.depth(at) < 0))
+  if not @has_room_for_fiber(at) { @discs.push(Disc { at, radius: clearance + 0.45 }) }
 }
 
-pub fn Membrane.add_tip(edit self, at: Vec2) {
-  disc = Disc { at, radius: new_tip_radius }
+// Ends a new branch, which left the rest of the cell at `root`. If it grew out of a tip, that tip
+// moves to its end.
+pub fn Membrane.end_branch(edit self, root: Vec2, end: Vec2) {
+  if @tips.find_where(tip => tip.disc.depth(root) > -0.6) is some(outgrown) {
+    _ = @tips.remove(outgrown)
+  }
+
+  disc = Disc { at: end, radius: new_tip_radius }
   @discs.push(disc)
   @tips.push(Tip { disc })
 }

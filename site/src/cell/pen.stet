@@ -9,11 +9,21 @@ import ./traffic { Traffic }
 // The cell has only enough tubulin for this many sites, which is about twice what it begins with.
 pub const most_sites = 80_000
 
-// `first_new_disc` is the first of the membrane's discs that this stroke may have added.
-pub unique type Pen { at: Vec2, goal: Vec2, first_new_disc: Size, is_laying: Bool = false }
+// `first_new_disc` is the first of the membrane's discs that this stroke may have added. `root` is
+// where the fiber was last inside the older ones, and `branch_end` is its last site, if that's
+// outside them.
+pub unique type Pen {
+  at: Vec2,
+  goal: Vec2,
+  first_new_disc: Size,
+  root: Vec2,
+  branch_end: Vec2? = none,
+  is_laying: Bool = false,
+}
 
-pub fn Pen.new(at: Vec2, outline: Membrane) -> Pen {
-  Pen { at: membrane.on_slide(at), goal: membrane.on_slide(at), first_new_disc: outline.discs.size }
+pub fn Pen.new(start: Vec2, outline: Membrane) -> Pen {
+  at = membrane.on_slide(start)
+  Pen { at, goal: at, first_new_disc: outline.discs.size, root: at }
 }
 
 // The pen trails a little behind its goal, which smooths out a shaky hand.
@@ -24,9 +34,7 @@ pub fn Pen.drag(edit self, goal: Vec2, edit outline: Membrane, edit moving: Traf
 
 pub fn Pen.lift(take self, edit outline: Membrane, edit moving: Traffic) {
   while (@goal - @at).length() > site_spacing { @advance(edit outline, edit moving) }
-
-  is_on_new_ground = outline.discs[..@first_new_disc].all(disc => disc.depth(@at) < 0)
-  if @is_laying and is_on_new_ground { outline.add_tip(@at) }
+  if @branch_end is some(end) { outline.end_branch(@root, end) }
 }
 
 fn Pen.advance(edit self, edit outline: Membrane, edit moving: Traffic) {
@@ -35,8 +43,13 @@ fn Pen.advance(edit self, edit outline: Membrane, edit moving: Traffic) {
   @is_laying = moving.transport.tracks.sites.size < most_sites
     and membrane.is_clear_of_nucleus(@at)
     and (@is_laying or outline.contains(@at))
-  if @is_laying {
-    outline.make_room(@at)
-    moving.lay(@at, begins_fiber)
+  if not @is_laying { return }
+
+  outline.make_room(@at)
+  moving.lay(@at, begins_fiber)
+  if outline.discs[..@first_new_disc].all(disc => disc.depth(@at) < 0) {
+    @branch_end = @at
+  } else {
+    (@root, @branch_end) = (@at, none)
   }
 }
