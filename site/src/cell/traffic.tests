@@ -57,6 +57,22 @@ test "a parcel that's left in a cut waits for a fiber within its reach, and then
   expect count_beyond(road, 10.9) == 1
 }
 
+test "a parcel at the edge of a cut takes hold of what's left of its fiber" {
+  var road = Traffic([fiber(10, 30)], 1, 10, random.new(1))
+  road.cut(Disc { at: to_place(road.transport.parcels[0].foothold), radius: 0.05 })
+  expect takes_hold(edit road)
+}
+
+// Whether the first parcel grips a fiber at some time in the next two minutes.
+fn takes_hold(edit road: Traffic) -> Bool {
+  for _ in 0..120 * ticks_per_second {
+    road.advance(0, :kinesin)
+    if road.transport.parcels[0].is_attached() { return true }
+  }
+
+  false
+}
+
 test "with no motors, parcels only jiggle where they are" {
   var road = Traffic([fiber(10, 30)], 1, 0, random.new(1))
   before = road.transport.parcels[0]
