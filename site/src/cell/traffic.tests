@@ -63,6 +63,23 @@ test "a parcel at the edge of a cut takes hold of what's left of its fiber" {
   expect takes_hold(edit road)
 }
 
+// The cut takes the parcel's own site, and any number of others on each side of it. A site that's
+// just 1 µm away is in reach only while the parcel drifts on its side, which is left to chance.
+test "wherever a cut falls, a parcel takes hold again if a fiber is within its reach, and only then" {
+  set_time_limit(120s)
+  (behind, ahead) = (each(0..=10), each(0..=10))
+  var road = Traffic([fiber(10, 70)], 1, 10, random.new(behind * 11 + ahead))
+  foothold = to_place(road.transport.parcels[0].foothold)
+  for k in -behind..=ahead {
+    road.cut(Disc { at: foothold + vec2(F32(k) * skeleton.site_spacing, 0), radius: 0.05 })
+  }
+
+  distances = road.transport.tracks.sites.values().map(at => (to_place(at) - foothold).length())
+  nearest = distances.min() else panic("no sites")
+  if nearest < 0.95 { expect takes_hold(edit road) }
+  if nearest > 1.05 { expect not takes_hold(edit road) }
+}
+
 // Whether the first parcel grips a fiber at some time in the next two minutes.
 fn takes_hold(edit road: Traffic) -> Bool {
   for _ in 0..120 * ticks_per_second {
