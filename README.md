@@ -45,6 +45,7 @@ Parcels, motors and fibers are kept in whole numbers in site/src/rules. The rest
 **These are only tested:**
 - The chances of grabbing, letting go and swapping, and what strain and patches do to them. That a parcel stalls in a close contest, and that every parcel has its turn.
 - That a cell begins with 420 parcels, that they stay inside the membrane, and that a healthy cell goes on delivering to every tip without jamming.
+- That a parcel which a cut has freed takes hold again, if a fiber is within its reach.
 - When a parcel counts as stuck, and which way leads out of its crowd.
 - That traffic comes back once the damage is mended. In the second minute after a full wash or three bridges, at least half as many parcels pass each way through the dashed box as in a healthy cell, and the heap has gone. One bridge carries some. It's a matter of chance, and a rare cell whose fibers mostly lead to one of the three bridges falls a little short.
 - Which sites a stroke lays or cuts, which tip it adds or moves, and what the experiments do. Each caption is checked against its experiment's second minute, in the first five cells that the menu gives. The heap on the near side of a cut is small, and swells and shrinks.

@@ -61,15 +61,16 @@ pub fn Tracks.remove(edit self, site: Site) {
 }
 
 // The site that's `count` along from this one, or the fiber's end if that comes first. A negative
-// count goes toward the minus end.
+// count goes toward the minus end. A site that's been cut is on no fiber, and leads nowhere.
 pub fn Tracks.along(self, site: Site, count: Int) -> Site {
   claim min(site, site + count) <= result <= max(site, site + count)
-  claim every passed in min(site, result)..=max(site, result) {
-    passed == site or @sites.has(passed)
+  claim result == site
+    or every passed in min(site, result)..=max(site, result) { @sites.has(passed) }
+  claim if @sites.has(site) {
+    result == site + count or not @sites.has(result + count.sign())
   }
 
-  claim result == site + count or not @sites.has(result + count.sign())
-
+  if not @sites.has(site) { return site }
   var reached = site
   while reached != site + count and @sites.has(reached + count.sign()) { reached += count.sign() }
   reached
