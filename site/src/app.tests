@@ -253,6 +253,22 @@ test "a laid fiber shows, with a new branch around it, and a cut removes just th
   expect color_at(tab, middle).g < 45 and color_at(tab, vec2(100, 76)).g > 65
 }
 
+test "a change of tool in the middle of a drag lays no fiber where the pointer never went" {
+  set_time_limit(12m)
+  tab = open_microscope()
+  tab.click("Lay")
+  point_at(tab, vec2(100, 61))
+  tab.pointer_down()
+  point_at(tab, vec2(100, 66))
+  tab.press("6")
+  for at in [vec2(120, 78), vec2(100, 90)] { point_at(tab, at) }
+  tab.press("2")
+  point_at(tab, vec2(100, 92))
+  tab.pointer_up()
+  wait(100ms)
+  expect brightest_near(tab, vec2(100, 78)).b < 40
+}
+
 test "a fiber's cap and arrows show which way it was laid" {
   set_time_limit(12m)
   tab = open_microscope()
