@@ -269,6 +269,39 @@ test "a change of tool in the middle of a drag lays no fiber where the pointer n
   expect brightest_near(tab, vec2(100, 78)).b < 40
 }
 
+test "a drag does what the tool that began it would do, whichever keys are pressed on the way" {
+  set_time_limit(12m)
+  expect after_drags(presses_keys: true) == after_drags(presses_keys: false)
+}
+
+// Each tool is dragged down from the axon, with a leg for each tool's key. Returns the legs'
+// colors.
+fn after_drags(presses_keys: Bool) -> List<TestColor> {
+  tab = open_microscope()
+  tab.set_gpu_drawing(false)
+  var legs = List<Vec2>()
+  for tool in 1..=6 {
+    x = F32(60 + tool * 10)
+    tab.press("{tool}")
+    point_at(tab, vec2(x, 58))
+    tab.pointer_down()
+    for key in 1..=6 {
+      if presses_keys { tab.press("{key}") }
+      point_at(tab, vec2(x, F32(58 + key * 5)))
+      legs.push(vec2(x, F32(56 + key * 5)))
+    }
+
+    tab.pointer_up()
+  }
+
+  tab.hover("Wash")
+  tab.set_gpu_drawing(true)
+  wait(200ms)
+  colors = legs.map(at => color_at(tab, at))
+  tab.close()
+  colors
+}
+
 test "a fiber's cap and arrows show which way it was laid" {
   set_time_limit(12m)
   tab = open_microscope()
