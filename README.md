@@ -13,7 +13,7 @@ A nerve cell under a fluorescence microscope, drawn in the browser by WebGPU. It
 - **Paint** patches that loosen kinesin's grip or dynein's, and wash them off.
 - **Try an experiment,** such as severing the axon or coating it with tau. Each begins with a fresh cell.
 
-The keys 1 to 6 choose a tool, P pauses, and T hides the trails. With any tool, the right button or two fingers pan.
+The keys 1 to 6 choose a tool, P pauses, and T hides the trails. A drag keeps the tool that it began with. With any tool, the right button or two fingers pan.
 
 ## The rules
 Parcels, motors and fibers are kept in whole numbers in site/src/rules. The rest of the program proposes moves, and only `Transport`'s methods can make them.

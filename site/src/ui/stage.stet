@@ -7,7 +7,7 @@ import ../picture/marks { Ring }
 import ../world { World }
 import ./orders
 import ./toolbar
-import ./tools
+import ./tools { Tool }
 import ./viewport { Viewport }
 
 pub var canvas: HTMLCanvasElement? = none
@@ -15,8 +15,11 @@ pub var window = Viewport {}
 var pointers = Pointers()
 var hover: Vec2? = none
 
-// Where the tool was last used, while it's held down.
-var stroke: Vec2? = none
+// A drag keeps the tool that it began with. `at` is where that was last used.
+data Stroke { tool: Tool, at: Vec2 }
+
+var stroke: Stroke? = none
+live tool_in_hand = @stroke?.tool else toolbar.tool
 
 // The page calls this before each frame, since the layout may have changed.
 pub fn measure() {
@@ -30,8 +33,8 @@ pub fn rings(seen: World) -> List<Ring> {
   var all: List<Ring> = [
     Ring { at: seen.poses[seen.followed].at, radius: max(1.3, pixel * 9), color: white * 1.5 },
   ]
-  if toolbar.tool != :look and @hover is some(at) {
-    all.push(Ring { at, radius: toolbar.tool.radius(pixel), color: toolbar.tool.color * 0.7 })
+  if @tool_in_hand != :look and @hover is some(at) {
+    all.push(Ring { at, radius: @tool_in_hand.radius(pixel), color: @tool_in_hand.color * 0.7 })
   }
 
   all
@@ -43,7 +46,9 @@ fn place_of(event: PointerEvent) -> Vec2 { @window.place_under(event.x, event.y)
 fn press(event: PointerEvent) {
   end_stroke()
   @pointers.press(event)
-  if @pointers.count() == 1 and event.button == 0 { @stroke = place_of(event) }
+  if @pointers.count() == 1 and event.button == 0 {
+    @stroke = Stroke { tool: toolbar.tool, at: place_of(event) }
+  }
 }
 
 fn move(event: PointerEvent) {
@@ -65,9 +70,9 @@ fn cancel(event: PointerEvent) {
 
 // Returns whether there's a tool in use.
 fn use_tool(to: Vec2) -> Bool {
-  from = @stroke else return false
-  orders.give(toolbar.tool.order(from, to, @window.lens().pixel) else return false)
-  @stroke = to
+  held = @stroke else return false
+  orders.give(held.tool.order(held.at, to, @window.lens().pixel) else return false)
+  @stroke = Stroke { ..held, at: to }
   true
 }
 
@@ -82,7 +87,7 @@ pub view Stage(children: view()) {
       role="img"
       aria-label="A branching nerve cell under a fluorescence microscope, with parcels moving both ways along its fibers."
       on.mount={@canvas = element}
-      class.looking={toolbar.tool == :look}
+      class.looking={@tool_in_hand == :look}
       on.pointerdown={press(event)}
       on.pointermove={move(event)}
       on.pointerup={lift(event)}
