@@ -15,6 +15,14 @@ test "pieces cover a fiber from its minus end to its plus end, where the cap is"
   expect all.map(piece => piece.is_plus_end) == [false, false, false, true]
 }
 
+test "a site that cuts have left by itself is drawn, since a parcel can cross by it" {
+  var laid = Tracks()
+  sites = [0, 100, 200].map(x => laid.add(Point { x, y: 0 }, begins_fiber: false))
+  laid.remove(sites[0])
+  laid.remove(sites[2])
+  expect pieces(laid).size == 1
+}
+
 test "an arrow's barbs trail behind its point, which is toward the plus end" {
   piece = Piece { from: vec2(0, 0), to: vec2(0.6, 0), is_plus_end: false }
   brightness = [0.2, 0.77, 0.97].map(along => piece.light(vec2(F32(along), 0.8), close, 0.1).a)
