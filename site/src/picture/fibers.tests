@@ -1,4 +1,5 @@
 import shading { vec2 }
+import ../cell/places { distance_to_line }
 import ../rules/points { Point }
 
 const close: Lens = Lens.around(Vec2.zero(), vec2(100, 100), 0.01)
@@ -21,6 +22,21 @@ test "a site that cuts have left by itself is drawn, since a parcel can cross by
   laid.remove(sites[0])
   laid.remove(sites[2])
   expect pieces(laid).size == 1
+}
+
+test "however a fiber is cut, its sites are all drawn, and no cut one is" (is_cut: [Bool; 20]) {
+  var laid = Tracks()
+  points = List.filled_by(is_cut.size, k => Point { x: k * 100, y: 0 })
+  sites = points.map(at => laid.add(at, begins_fiber: false))
+  for k, site in sites {
+    if is_cut[k] { laid.remove(site) }
+  }
+
+  visible = pieces(laid).filter(piece => piece.from != piece.to)
+  for k, at in points {
+    is_drawn = visible.any(piece => distance_to_line(to_place(at), piece.from, piece.to) < 0.01)
+    expect is_drawn == not is_cut[k]
+  }
 }
 
 test "an arrow's barbs trail behind its point, which is toward the plus end" {
