@@ -1,7 +1,7 @@
 // Draws the fibers, with a bright cap on each plus end and, from close up, arrows that point to it.
 import gpu
 import graphics { RenderPass }
-import shading { Rgba, Vec2, abs, cos, mix, smoothstep }
+import shading { Rgba, Vec2, abs, cos, mix, smoothstep, vec2 }
 import ../cell/places { to_place }
 import ../rules/tracks { Tracks }
 import ./dyes
@@ -16,6 +16,10 @@ pub fn pieces(laid: Tracks) -> List<Piece> {
   var all = List<Piece>()
   for site, at in laid.sites {
     if site % sites_per_piece != 0 and laid.sites.has(site - 1) { continue }
+    if not laid.sites.has(site - 1) and not laid.sites.has(site + 1) {
+      all.push(stub(to_place(at)))
+    }
+
     end = laid.along(site, sites_per_piece - site % sites_per_piece)
     if end != site and laid.sites.get(end) is some(to) {
       all.push(Piece {
@@ -27,6 +31,11 @@ pub fn pieces(laid: Tracks) -> List<Piece> {
   }
 
   all
+}
+
+// A site with no neighbors has no length or direction, but a parcel can still hold on to it.
+fn stub(at: Vec2) -> Piece {
+  Piece { from: at - vec2(0.05, 0), to: at + vec2(0.05, 0), is_plus_end: true }
 }
 
 pub fn draw(edit pass: RenderPass, all: gpu.Buffer<Piece>, optics: Lens, gain: F32) {
