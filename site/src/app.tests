@@ -392,6 +392,17 @@ test "the census accounts for every parcel and motor, before and after a cut" {
   expect tab.texts(css(".account strong")) == ["420 parcels", "1,300 kinesins", "1,300 dyneins"]
 }
 
+test "the census's bars keep clear of its caption on a tablet" {
+  set_time_limit(12m)
+  tab = open_microscope(1024, 768)
+  expect gap_under_census(tab) >= 0.0
+}
+
+fn gap_under_census(tab: BrowserTab) -> F64 {
+  bar = tab.bounding_box(css(".account:last-child .bar"))
+  tab.bounding_box(css("#census .caption")).y - bar.y - bar.height
+}
+
 test "a tip glows only if it has had a delivery" {
   set_time_limit(12m)
   tab = open_microscope()
