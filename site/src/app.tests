@@ -398,6 +398,17 @@ test "the census's bars keep clear of its caption on a tablet" {
   expect gap_under_census(tab) >= 0.0
 }
 
+// The panels are at their lowest in a window of this height.
+test "the census's bars keep clear of its caption in a window of any width" {
+  set_time_limit(12m)
+  tab = open_microscope()
+  tab.set_gpu_drawing(false)
+  for width in 321..1400 by 40 {
+    tab.resize(width, 600)
+    expect gap_under_census(tab) >= 0.0
+  }
+}
+
 fn gap_under_census(tab: BrowserTab) -> F64 {
   bar = tab.bounding_box(css(".account:last-child .bar"))
   tab.bounding_box(css("#census .caption")).y - bar.y - bar.height
