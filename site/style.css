@@ -100,6 +100,8 @@ canvas { position: absolute; inset: 0; width: 100%; height: 100%; }
   gap: 0 0.6rem;
   margin: 0.3rem 0 0.2rem;
   font-size: 0.8rem;
+  /* This leaves room for all three accounts to take two lines. */
+  line-height: 1.1;
 }
 .account strong { margin-right: auto; }
 .bar { display: flex; gap: 2px; height: 7px; overflow: hidden; border-radius: 4px; }
