@@ -6,6 +6,13 @@ A nerve cell under a fluorescence microscope, drawn in the browser by WebGPU. It
     stet prove   # proves the rules
     stet test    # takes some minutes, since it runs whole experiments and draws in software
 
+## Open questions
+- **Should a student be asked before their work is thrown away?** An experiment or a reload discards every fiber, cut and patch, and there's no undo.
+- **Should a fiber that only just pokes out of the cell get a tip?** It does, so a bridge that overshoots the axon's wall takes loads that were meant for the far tips.
+- **Should the page say when the tubulin has run out?** Lay just stops working.
+- **Should the cell work without a pointer?** The keyboard can choose a tool, run an experiment and zoom in on the middle. It can't pan, follow a parcel, lay, cut or paint.
+- **May a parcel that's caught in a narrow cut leave by the far side?** It may if both sides are within its reach, so one sometimes seems to cross a cut that's 1 to 2 µm wide.
+
 ## What you can do
 - **Look.** Scroll or pinch to zoom in until you can see the motors walk, and drag to pan. Click a parcel to follow its tug of war in the close-up. A kymograph plots the traffic in the axon, and a census accounts for every parcel and motor.
 - **Lay** a fiber by dragging from inside the cell. Its plus end is where you stop. Drag out through the membrane to grow a new branch.
@@ -38,7 +45,7 @@ Parcels, motors and fibers are kept in whole numbers in site/src/rules. The rest
 - They cover calls that return, and end at `Cell`. That the page steps the cell, and shows what's in it, is tested. An experiment begins a new cell.
 - They say what a parcel may do, and not that it's ever asked to. A cell whose parcels all stood still would keep them.
 - They take as given the teams' forces, the sizes in rules/parcels.stet, and the floating-point sums that say whether a parcel is inside a disc. Tests try those on examples.
-- A hop is measured from where the motors last stood, even if that site has since been cut. So a parcel that's caught in the middle of a cut less than 2 µm wide may leave by either side.
+- A hop may go in any direction, whichever team is winning. It's measured from where the motors last stood, even if that site has since been cut.
 
 **These are checked as it runs,** and would stop the simulation: indexes and sums that the compiler couldn't prove safe, and that each site that a stroke is about to cut is still there.
 
@@ -54,11 +61,11 @@ Parcels, motors and fibers are kept in whole numbers in site/src/rules. The rest
 ## Where the brief was silent
 - A team's strength is its gripping motors times its force, which is 5 pN for kinesin and 4 for dynein. A parcel stalls unless one team leads by more than a fifth.
 - A hop takes the place of that tick's step, and so does gripping another fiber after a cut.
-- A free parcel only jiggles, so one that's left in a wide cut stays there until a fiber is laid within its reach. Cuts don't heal, and patches don't fade.
+- A free parcel only jiggles, so one that's left in a wide cut stays there until a fiber is laid within 1 µm of where its motors last stood. Cuts don't heal, and patches don't fade.
 - A parcel has at most one load. It gives that up at the first tip that it reaches, and gets another only in the cell body. A tip flashes only for a load. In a fresh cell, half of the parcels begin loaded.
 - A parcel favors kinesin when it leaves the cell body, and dynein once it has reached a tip.
 - A parcel's progress is measured every two seconds. One that has gone less than 0.8 µm changes sides, even in the cell body, unless more of the parcels within 4 µm are behind it than ahead. So a heap lasts as long as its cause does, and then comes apart from its edges.
-- A fiber that ends outside the cell gets a tip there. If it last left the cell through a tip, that tip moves to its end.
+- A fiber that ends outside the cell gets a tip there. If it last left the cell through a tip, that tip moves to its end. Where a new tip overlaps the cell body or an older tip, the overlap counts as the older part.
 - There's enough tubulin to about double the fibers. After that, Lay does nothing until some are cut.
 - Parcels are drawn a few ticks behind their true places, for smoothness, and from afar they're drawn larger than life. So two may seem to overlap when they don't.
 
