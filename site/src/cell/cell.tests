@@ -90,6 +90,46 @@ test "drawing on from a tip moves the tip" {
   expect 196 < neuron.membrane.tips[13].disc.at.x < 198
 }
 
+fn last_site(neuron: Cell) -> Vec2 {
+  sites = neuron.traffic.transport.tracks.sites
+  newest = sites.keys().max() else panic("no sites")
+  to_place(sites.get(newest) else panic("no site"))
+}
+
+// These end about 0.3 and 2.7 µm outside the axon's wall.
+test "a bridge that just overshoots the axon's wall is laid to its end, and gets no tip" {
+  var neuron = Cell(1)
+  end = each(vec2(105, 64.1), vec2(105, 66.5))
+  lay(edit neuron, [vec2(91, 60.5), end])
+  expect (last_site(neuron) - end).length() < 0.11 and neuron.membrane.has_room_for_fiber(end)
+  expect neuron.membrane.tips == Cell(1).membrane.tips
+}
+
+test "a fiber that ends 3.4 µm outside the axon's wall gets a tip" {
+  var neuron = Cell(1)
+  lay(edit neuron, [vec2(91, 60.5), vec2(105, 67.2)])
+  expect neuron.membrane.tips.size == 15 and neuron.membrane.tips[..14] == Cell(1).membrane.tips
+  expect (neuron.membrane.tips[14].disc.at - vec2(105, 67.2)).length() < 0.11
+}
+
+test "a tip stays for a fiber that ends 1.6 µm past its edge, and moves for a longer one" {
+  var short = Cell(1), long = Cell(1)
+  lay(edit short, [vec2(185, 64), vec2(190, 64)])
+  expect short.membrane.tips == Cell(1).membrane.tips
+
+  lay(edit long, [vec2(185, 64), vec2(194, 64)])
+  expect long.membrane.tips.size == 14
+  expect (long.membrane.tips[13].disc.at - vec2(194, 64)).length() < 0.11
+  expect long.membrane.tips.all(tip => tip.disc.at != vec2(185, 64))
+}
+
+test "a fiber that goes far out, but comes back to end beside the axon, gets no tip" {
+  var neuron = Cell(1)
+  lay(edit neuron, [vec2(100, 60), vec2(100, 80), vec2(104, 80), vec2(104, 65)])
+  expect (last_site(neuron) - vec2(104, 65)).length() < 0.11
+  expect neuron.membrane.tips == Cell(1).membrane.tips
+}
+
 test "a second fiber along a new branch leaves its tip, which goes on flashing" {
   set_time_limit(120s)
   var neuron = Cell(1)
@@ -116,6 +156,22 @@ test "a branch that runs out of tubulin has its tip where it stopped" {
   lay(edit neuron, [vec2(154, 90), vec2(110, 90)])
   expect neuron.membrane.tips.size == 14
   expect 133 < neuron.membrane.tips[13].disc.at.x < 141
+}
+
+// Lays fibers inside the cell body, until there's only enough tubulin for this many sites.
+fn use_up_tubulin(edit neuron: Cell, sparing: Int) {
+  while neuron.traffic.transport.tracks.sites.size < pen.most_sites - sparing {
+    neuron.traffic.lay(soma.at + vec2(0, 8), begins_fiber: true)
+  }
+}
+
+test "a fiber that runs out of tubulin just outside the cell gets no tip, however far it's dragged" {
+  set_time_limit(120s)
+  var neuron = Cell(1)
+  use_up_tubulin(edit neuron, sparing: 55)
+  lay(edit neuron, [vec2(100, 60), vec2(100, 90)])
+  expect (last_site(neuron) - vec2(100, 65.5)).length() < 0.01
+  expect neuron.membrane.tips == Cell(1).membrane.tips
 }
 
 // Each stroke begins in a tip, which may be one that an earlier stroke grew, and bends once.

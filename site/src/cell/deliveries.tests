@@ -1,8 +1,9 @@
 // A tip flashes only for a load that came from the cell body.
 import random
+import shading { vec2 }
 import ./branches { soma }
 import ./cell { Cell }
-import ./watching { from_menu, meddle, watch }
+import ./watching { from_menu, meddle, second_minute, watch }
 import ./traffic
 
 fn beyond_cut(neuron: Cell) -> List<Int> {
@@ -24,6 +25,21 @@ test "tips that are cut off get only the loads that were already beyond the cut"
   }
 
   expect flashes <= loads
+}
+
+// An untouched cell's far tips flash about 115 times a minute. One cell says little, so this
+// averages over five.
+test "a bridge that just overshoots the axon's wall leaves the far tips their loads" {
+  set_time_limit(10m)
+  var flashes = 0
+  for nth in 1..=5 {
+    var neuron = from_menu(nth, :healthy)
+    for at in [vec2(91, 60.5), vec2(105, 64.1)] { neuron.lay_toward(at) }
+    neuron.stop_laying()
+    flashes += second_minute(neuron).axon_flashes
+  }
+
+  expect flashes / 5 >= 85
 }
 
 // The model keeps its own account of the loads, from nothing but where the parcels have been.
