@@ -41,6 +41,25 @@ pub type Cell {
   }
   // Nothing leaves the cell with fewer tips.
   claim every pub method { @membrane.tips.size >= old @membrane.tips.size }
+  // A tool leaves every tip as it was, unless it makes a new one. That's 3 µm from all of the cell
+  // as it was before the stroke, and overlaps none of it.
+  claim every pub method except [step] {
+    identical(@membrane.tips, old @membrane.tips)
+      or (@membrane.has_new_tip_since(old @membrane) and every disc in old @discs_before_stroke() {
+        tip = @membrane.tips[@membrane.tips.size - 1].disc
+        disc.depth(tip.at) <= -3 and disc.depth(tip.at) < -tip.radius
+      })
+  }
+  // Until a stroke ends, nothing changes what it's measured against.
+  claim if @pen is some(held) { held.first_new_disc <= @membrane.discs.size }
+  claim every pub method except [stop_laying] {
+    identical(@discs_before_stroke(), old @discs_before_stroke())
+  }
+
+// The cell's outline, without what the stroke that's being laid has added to it.
+spec fn Cell.discs_before_stroke(self) -> [Disc] {
+  if @pen is some(held) { @membrane.discs[..held.first_new_disc] } else { @membrane.discs[..] }
+}
 
 pub fn Cell.new(seed: Int) -> Cell {
   claim result.journeys.size <= parcel_count
@@ -182,5 +201,7 @@ pub fn Cell.lay_toward(edit self, goal: Vec2) {
 }
 
 pub fn Cell.stop_laying(edit self) {
+  claim identical(@discs_before_stroke(), @membrane.discs[..])
+
   if @pen.take() is some(held) { held.lift(edit @membrane, edit @traffic) }
 }

@@ -175,7 +175,7 @@ test "a fiber that runs out of tubulin just outside the cell gets no tip, howeve
 }
 
 // Each stroke begins in a tip, which may be one that an earlier stroke grew, and bends once.
-test "whatever is laid, a new branch ends in a tip, and a tip is only ever moved there" (
+test "whatever is laid, a branch that ends 3 µm out gets a tip, and a tip is only moved there" (
   seed: u16,
 ) {
   set_time_limit(120s)
@@ -192,9 +192,12 @@ test "whatever is laid, a new branch ends in a tip, and a tip is only ever moved
     expect lost.size <= gained.size <= 1
 
     // The fiber may stop a site short of the pointer, and cuts the corner a little.
-    depth = before.discs.map(disc => disc.depth(end)).max() else panic("no discs")
-    if depth < -0.15 { expect gained.size == 1 }
-    for tip in gained { expect depth < 0.15 and (tip.disc.at - end).length() < 0.15 }
+    distance = distance_outside(before, end)
+    if distance > 3.15 { expect gained.size == 1 }
+    for tip in gained {
+      expect distance > 2.85 and (tip.disc.at - end).length() < 0.15
+    }
+
     for tip in lost {
       (first, second) = (
         places.distance_to_line(tip.disc.at, start, bend),
@@ -203,6 +206,33 @@ test "whatever is laid, a new branch ends in a tip, and a tip is only ever moved
       expect min(first, second) < tip.disc.radius + 1.5
     }
   }
+}
+
+// Each stroke begins anywhere in the cell, and bends once. Some run out of tubulin on the way.
+test "a stroke makes a tip just when its last site is 3 µm from the cell as it was" {
+  set_time_limit(120s)
+  var scarce = Cell(1), rng = random.new(each(1..=4))
+  use_up_tubulin(edit scarce, sparing: 200)
+  before = scarce.membrane
+  for _ in 0..100 {
+    var neuron = copy scarce
+    use_up_tubulin(edit neuron, sparing: rng.between(20, 200))
+    start = (rng.choice(before.discs.filter(disc => soma.depth(disc.at) < 0)) else panic("none")).at
+    bend = start + within(10, edit rng)
+    lay(edit neuron, [start, bend, bend + within(10, edit rng)])
+
+    // A site's place is rounded to a nanometer.
+    (end, tips) = (last_site(neuron), neuron.membrane.tips)
+    distance = distance_outside(before, end)
+    expect neuron.membrane.contains(end)
+    if distance < 2.999 { expect tips == before.tips }
+    if distance > 3.001 { expect (tips[tips.size - 1].disc.at - end).length() < 0.001 }
+  }
+}
+
+// It's negative for a place that's inside the cell.
+fn distance_outside(outline: Membrane, at: Vec2) -> F32 {
+  outline.discs.map(disc => (at - disc.at).length() - disc.radius).min() else panic("no discs")
 }
 
 fn within(distance: F32, edit rng: random.Rng) -> Vec2 {

@@ -37,6 +37,16 @@ pub spec fn Membrane.has_no_flash_since(self, before: Membrane) -> Bool {
   }
 }
 
+// Whether the last tip has never flashed, and the others are all as they were. A tip that has moved
+// counts as a new one.
+pub spec fn Membrane.has_new_tip_since(self, before: Membrane) -> Bool {
+  @tips.last() is some(newest)
+    and newest.last_delivery == long_ago
+    and every tip in @tips[..@tips.size - 1] {
+      any was in before.tips { identical(tip, was) }
+    }
+}
+
 // A tip that's grown beside the soma may overlap it, and the overlap counts as the cell body. Where
 // two tips overlap, it counts as the older one.
 pub fn Membrane.region_at(self, at: Vec2) -> Region {

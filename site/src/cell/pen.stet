@@ -15,7 +15,7 @@ pub const most_sites = 80_000
 pub unique type Pen {
   at: Vec2,
   goal: Vec2,
-  first_new_disc: Size,
+  pub readonly first_new_disc: Size,
   root: Vec2,
   branch_end: Vec2? = none,
   is_laying: Bool = false,
