@@ -8,14 +8,13 @@ A nerve cell under a fluorescence microscope, drawn in the browser by WebGPU. It
 
 ## Open questions
 - **Should a student be asked before their work is thrown away?** An experiment or a reload discards every fiber, cut and patch, and there's no undo.
-- **Should a fiber that only just pokes out of the cell get a tip?** It does, so a bridge that overshoots the axon's wall takes loads that were meant for the far tips.
 - **Should the page say when the tubulin has run out?** Lay just stops working.
 - **Should the cell work without a pointer?** The keyboard can choose a tool, run an experiment and zoom in on the middle. It can't pan, follow a parcel, lay, cut or paint.
 - **May a parcel that's caught in a narrow cut leave by the far side?** It may if both sides are within its reach, so one sometimes seems to cross a cut that's 1 to 2 µm wide.
 
 ## What you can do
 - **Look.** Scroll or pinch to zoom in until you can see the motors walk, and drag to pan. Click a parcel to follow its tug of war in the close-up. A kymograph plots the traffic in the axon, and a census accounts for every parcel and motor.
-- **Lay** a fiber by dragging from inside the cell. Its plus end is where you stop. Drag out through the membrane to grow a new branch.
+- **Lay** a fiber by dragging from inside the cell. Its plus end is where you stop. Drag out through the membrane to grow a new branch, which gets a tip if it ends at least 3 µm from the cell.
 - **Cut** fibers, and watch the cargo pile up.
 - **Paint** patches that loosen kinesin's grip or dynein's, and wash them off.
 - **Try an experiment,** such as severing the axon or coating it with tau. Each begins with a fresh cell.
@@ -40,6 +39,7 @@ Parcels, motors and fibers are kept in whole numbers in site/src/rules. The rest
 - After a tick, a parcel is loaded if it's in the cell body, empty if it's at a tip, and otherwise as it was. So no parcel delivers twice without being in the cell body in between, and turning back neither gains nor loses a load.
 - A tip flashes in a tick if a loaded parcel is there, and not otherwise.
 - No tool changes a load, flashes a tip or leaves the cell with fewer tips.
+- A tool either leaves every tip as it was, or makes one new tip, which may take the place of an old one. A new tip's middle is at least 3 µm from the cell as it was before the stroke, and the tip overlaps none of that.
 
 **Where the proofs stop:**
 - They cover calls that return, and end at `Cell`. That the page steps the cell, and shows what's in it, is tested. An experiment begins a new cell.
@@ -55,7 +55,8 @@ Parcels, motors and fibers are kept in whole numbers in site/src/rules. The rest
 - That a parcel which a cut has freed takes hold again, if a fiber is within its reach.
 - When a parcel counts as stuck, and which way leads out of its crowd.
 - That traffic comes back once the damage is mended. In the second minute after a full wash or three bridges, at least half as many parcels pass each way through the dashed box as in a healthy cell, and the heap has gone. One bridge carries some. It's a matter of chance, and a rare cell whose fibers mostly lead to one of the three bridges falls a little short.
-- Which sites a stroke lays or cuts, which tip it adds or moves, and what the experiments do. Each caption is checked against its experiment's second minute, in the first five cells that the menu gives. The heap on the near side of a cut is small, and swells and shrinks.
+- That a stroke which ends 3 µm out does get a tip, that the tip is at its last site, and which old tip it moves. That a bridge which just overshoots the axon's wall leaves the far tips most of their loads.
+- Which sites a stroke lays or cuts, and what the experiments do. Each caption is checked against its experiment's second minute, in the first five cells that the menu gives. The heap on the near side of a cut is small, and swells and shrinks.
 - The picture and the page's text. Tests look in the drawn picture for parcels, motors, the pool, fibers and which way they point, tails, trails, patches, tips and the kymograph's lines. They use a software GPU, and the page hasn't been tried on a real one.
 
 ## Where the brief was silent
@@ -65,7 +66,7 @@ Parcels, motors and fibers are kept in whole numbers in site/src/rules. The rest
 - A parcel has at most one load. It gives that up at the first tip that it reaches, and gets another only in the cell body. A tip flashes only for a load. In a fresh cell, half of the parcels begin loaded.
 - A parcel favors kinesin when it leaves the cell body, and dynein once it has reached a tip.
 - A parcel's progress is measured every two seconds. One that has gone less than 0.8 µm changes sides, even in the cell body, unless more of the parcels within 4 µm are behind it than ahead. So a heap lasts as long as its cause does, and then comes apart from its edges.
-- A fiber that ends outside the cell gets a tip there. If it last left the cell through a tip, that tip moves to its end. Where a new tip overlaps the cell body or an older tip, the overlap counts as the older part.
+- A stroke gets a tip at its last site only if that's at least 3 µm from every part of the cell as it was before the stroke, even if it stopped for lack of tubulin. If it last left the cell through a tip, that's the tip that moves there. Any other stroke still lays its fiber and bulges the membrane, and leaves every tip as it was. Earlier strokes' bulges count as part of the cell. The spines and fine threads on its outside are only drawn, and don't.
 - There's enough tubulin to about double the fibers. After that, Lay does nothing until some are cut.
 - Parcels are drawn a few ticks behind their true places, for smoothness, and from afar they're drawn larger than life. So two may seem to overlap when they don't.
 

@@ -15,6 +15,10 @@ pub data Tip { disc: Disc, last_delivery: Int = long_ago }
 
 const new_tip_radius: F32 = 2.8
 
+// A branch gets a tip only if it ends this far from the rest of the cell. A tip that reached back
+// into the cell would take the loads of parcels that were only passing.
+const least_tip_distance: F32 = 3
+
 // Discs are only ever added, at the end.
 pub type Membrane { pub readonly discs: List<Disc>, pub tips: List<Tip> }
 
@@ -47,8 +51,6 @@ pub spec fn Membrane.has_new_tip_since(self, before: Membrane) -> Bool {
     }
 }
 
-// A tip that's grown beside the soma may overlap it, and the overlap counts as the cell body. Where
-// two tips overlap, it counts as the older one.
 pub fn Membrane.region_at(self, at: Vec2) -> Region {
   claim (result == :body) == (soma.depth(at) > 0)
   claim if result == :between {
@@ -88,9 +90,10 @@ pub fn Membrane.make_room(edit self, at: Vec2) {
   if not @has_room_for_fiber(at) { @discs.push(Disc { at, radius: clearance + 0.45 }) }
 }
 
-// Ends a new branch, which left the rest of the cell at `root`. If it grew out of a tip, that tip
-// moves to its end.
-pub fn Membrane.end_branch(edit self, root: Vec2, end: Vec2) {
+// Ends a new branch, which left the discs before `first_new_disc` at `root`. It gets a tip if its
+// end is well clear of them all. If it grew out of a tip, that's the tip that it gets.
+pub fn Membrane.end_branch(edit self, root: Vec2, end: Vec2, first_new_disc: Size) {
+  if not @discs[..first_new_disc].all(disc => disc.depth(end) <= -least_tip_distance) { return }
   if @tips.find_where(tip => tip.disc.depth(root) > -0.6) is some(outgrown) {
     _ = @tips.remove(outgrown)
   }
