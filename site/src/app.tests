@@ -302,6 +302,55 @@ fn after_drags(presses_keys: Bool) -> List<TestColor> {
   colors
 }
 
+const no_tubulin = "The tubulin has run out. Cutting fibers gives some back."
+
+fn hint(tab: BrowserTab) -> Text { tab.texts(css(".hint")).join("") }
+
+fn begin_experiment(tab: BrowserTab, title: Str) {
+  tab.click("Experiments")
+  tab.click(title)
+  wait(100ms)
+}
+
+// Drags from the axon to and fro across the slide, and leaves the pointer down. A fresh cell's
+// tubulin lasts for about 21 lengths.
+fn scribble(tab: BrowserTab, lengths: Int) {
+  point_at(tab, vec2(100, 59))
+  tab.pointer_down()
+  for k in 0..lengths {
+    point_at(tab, vec2(if k % 2 == 0 { 190 } else { 10 }, 59))
+  }
+
+  wait(100ms)
+}
+
+test "Lay says when the tubulin has run out, until a cut gives some back" {
+  set_time_limit(12m)
+  tab = open_microscope()
+  tab.set_gpu_drawing(false)
+  tab.click("Lay")
+  begin_experiment(tab, "A fresh, healthy cell")
+  scribble(tab, 20)
+  tab.pointer_up()
+  expect hint(tab).starts_with("Every parcel is pulled both ways")
+
+  scribble(tab, 4)
+  expect hint(tab) == no_tubulin
+  tab.pointer_up()
+  tab.click("Cut")
+  expect hint(tab).starts_with("Drag across fibers to cut them.")
+  tab.click("Lay")
+  expect hint(tab) == no_tubulin
+
+  drag(tab, "Cut", [vec2(90, 52), vec2(90, 67)])
+  tab.click("Lay")
+  expect hint(tab).starts_with("Drag from inside the cell to lay a fiber")
+  drag(tab, "Lay", [vec2(100, 61), vec2(100, 80)])
+  tab.set_gpu_drawing(true)
+  wait(200ms)
+  expect color_at(tab, vec2(100, 72)).g > 65
+}
+
 test "a fiber's cap and arrows show which way it was laid" {
   set_time_limit(12m)
   tab = open_microscope()
@@ -432,9 +481,7 @@ test "an experiment begins with a fresh cell, and says what to watch for" {
   set_time_limit(12m)
   tab = open_microscope()
   drag(tab, "Lay", [vec2(100, 61), vec2(100, 85)])
-  tab.click("Experiments")
-  tab.click("Coat them with tau")
-  wait(100ms)
+  begin_experiment(tab, "Coat them with tau")
   expect tab.has_text(css(".hint"), "Tau loosens kinesin")
   patch = brightest_near(tab, vec2(98, 66.5))
   expect patch.g > patch.r + 40
