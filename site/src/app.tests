@@ -1,6 +1,7 @@
 import shading { Rgb, Vec2, vec2 }
 import test_tabs { BrowserTab, TestColor, css, open_blank_tab, open_tab, wait }
 import ./cell/branches { Disc, nucleus }
+import ./cell/experiments { Experiment }
 import ./cell/journeys { Errand }
 import ./cell/places
 import ./picture/dyes
@@ -8,6 +9,7 @@ import ./picture/film
 import ./picture/pool
 import ./picture/poses { Pose }
 import ./rules/motors { Team }
+import ./ui/tools { Tool }
 
 with test_tabs
 
@@ -349,6 +351,47 @@ test "Lay says when the tubulin has run out, until a cut gives some back" {
   tab.set_gpu_drawing(true)
   wait(200ms)
   expect color_at(tab, vec2(100, 72)).g > 65
+}
+
+type Running = paused | playing | without_gpu
+
+test "whatever was last done, the hint says that there's no tubulin just when Lay has none" {
+  set_time_limit(12m)
+  tab = open_microscope()
+  tab.set_gpu_drawing(false)
+  match each(Running.all) {
+    :paused => {}
+    :playing => tab.click("Play")
+    :without_gpu => tab.lose_gpu(missing_for: 1h)
+  }
+
+  expect_hints(tab, has_tubulin: true)
+  run_out_of_tubulin(tab)
+  for tool in Tool.all {
+    drag(tab, tool.label, [vec2(90, 59)])
+    expect_hints(tab, has_tubulin: tool == :cut)
+    if tool == :cut { run_out_of_tubulin(tab) }
+  }
+
+  for experiment in Experiment.all {
+    begin_experiment(tab, experiment.title)
+    expect hint(tab) == experiments.what_to_watch(experiment)
+    run_out_of_tubulin(tab)
+  }
+}
+
+fn run_out_of_tubulin(tab: BrowserTab) {
+  scribble(tab, 24)
+  expect hint(tab) == no_tubulin
+  tab.pointer_up()
+}
+
+// Chooses each tool in turn, and ends with Lay.
+fn expect_hints(tab: BrowserTab, has_tubulin: Bool) {
+  for tool in Tool.all[..] + [Tool.lay] {
+    tab.press("{Int(tool) + 1}")
+    expect hint(tab) == if tool == :lay and not has_tubulin { no_tubulin } else { tools.hint(tool) }
+  }
 }
 
 test "a fiber's cap and arrows show which way it was laid" {
