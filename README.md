@@ -8,7 +8,6 @@ A nerve cell under a fluorescence microscope, drawn in the browser by WebGPU. It
 
 ## Open questions
 - **Should a student be asked before their work is thrown away?** An experiment or a reload discards every fiber, cut and patch, and there's no undo.
-- **Should the page say when the tubulin has run out?** Lay just stops working.
 - **Should the cell work without a pointer?** The keyboard can choose a tool, run an experiment and zoom in on the middle. It can't pan, follow a parcel, lay, cut or paint.
 - **May a parcel that's caught in a narrow cut leave by the far side?** It may if both sides are within its reach, so one sometimes seems to cross a cut that's 1 to 2 µm wide.
 
@@ -33,6 +32,7 @@ Parcels, motors and fibers are kept in whole numbers in site/src/rules. The rest
 - A motor that joins, leaves, grabs on or lets go changes nothing in the other team's crew, or on any other parcel. A hop changes neither crew.
 - No motor grips a site that has been cut. Cutting a site frees just the parcels that stood on it, which keep their motors. Cutting or laying a site leaves every other site as it was.
 - No tool moves a parcel, and no tick changes a fiber or a patch.
+- A cell counts as out of tubulin just when it has 80,000 sites or more, and then Lay adds none.
 - A step, a hop, a drift or a grip that breaks none of the rules is never refused.
 
 **These are proved of loads,** in cell/journeys.stet, and for a whole tick in cell/cell.stet:
@@ -57,7 +57,7 @@ Parcels, motors and fibers are kept in whole numbers in site/src/rules. The rest
 - That traffic comes back once the damage is mended. In the second minute after a full wash or three bridges, at least half as many parcels pass each way through the dashed box as in a healthy cell, and the heap has gone. One bridge carries some. It's a matter of chance, and a rare cell whose fibers mostly lead to one of the three bridges falls a little short.
 - That a stroke which ends 3 µm out does get a tip, that the tip is at its last site, and which old tip it moves. That a bridge which just overshoots the axon's wall leaves the far tips most of their loads.
 - Which sites a stroke lays or cuts, and what the experiments do. Each caption is checked against its experiment's second minute, in the first five cells that the menu gives. The heap on the near side of a cut is small, and swells and shrinks.
-- The picture and the page's text. Tests look in the drawn picture for parcels, motors, the pool, fibers and which way they point, tails, trails, patches, tips and the kymograph's lines. They use a software GPU, and the page hasn't been tried on a real one.
+- The picture and the page's text, including when the hint says that the tubulin has run out. Tests look in the drawn picture for parcels, motors, the pool, fibers and which way they point, tails, trails, patches, tips and the kymograph's lines. They use a software GPU, and the page hasn't been tried on a real one.
 
 ## Where the brief was silent
 - A team's strength is its gripping motors times its force, which is 5 pN for kinesin and 4 for dynein. A parcel stalls unless one team leads by more than a fifth.
@@ -67,7 +67,7 @@ Parcels, motors and fibers are kept in whole numbers in site/src/rules. The rest
 - A parcel favors kinesin when it leaves the cell body, and dynein once it has reached a tip.
 - A parcel's progress is measured every two seconds. One that has gone less than 0.8 µm changes sides, even in the cell body, unless more of the parcels within 4 µm are behind it than ahead. So a heap lasts as long as its cause does, and then comes apart from its edges.
 - A stroke gets a tip at its last site only if that's at least 3 µm from every part of the cell as it was before the stroke, even if it stopped for lack of tubulin. If it last left the cell through a tip, that's the tip that moves there. Any other stroke still lays its fiber and bulges the membrane, and leaves every tip as it was. Earlier strokes' bulges count as part of the cell. The spines and fine threads on its outside are only drawn, and don't.
-- There's enough tubulin to about double the fibers. After that, Lay does nothing until some are cut.
+- There's enough tubulin to about double the fibers. After that, Lay does nothing until some are cut. While Lay is the chosen tool, the hint says so, in place of any other hint or caption.
 - Parcels are drawn a few ticks behind their true places, for smoothness, and from afar they're drawn larger than life. So two may seem to overlap when they don't.
 
 ## The code

@@ -39,6 +39,7 @@ task play {
     seconds = if toolbar.is_paused { 0.0 } else { min(now - last_frame, 100.0) / 1000.0 }
     last_frame = now
     for order in orders.collect() { specimen.obey(order) }
+    toolbar.update(specimen.neuron)
     if @has_gpu != true { continue }
 
     ticks_due += seconds * toolbar.speed.factor * ticks_per_second

@@ -55,6 +55,11 @@ pub type Cell {
   claim every pub method except [stop_laying] {
     identical(@discs_before_stroke(), old @discs_before_stroke())
   }
+  // When it's said to have no tubulin, no fiber can be laid.
+  claim every pub method except [brush] {
+    pen.has_tubulin(old @traffic)
+      or identical(@traffic.transport.tracks, old @traffic.transport.tracks)
+  }
 
 // The cell's outline, without what the stroke that's being laid has added to it.
 spec fn Cell.discs_before_stroke(self) -> [Disc] {

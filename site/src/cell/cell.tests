@@ -252,6 +252,17 @@ test "no fiber begins outside the cell, or goes through the nucleus" {
   expect neuron.membrane.tips.size == 14
 }
 
+test "there's said to be tubulin until the last site has been laid" {
+  set_time_limit(120s)
+  var neuron = Cell(1)
+  use_up_tubulin(edit neuron, sparing: 1)
+  expect pen.has_tubulin(neuron.traffic)
+
+  lay(edit neuron, [vec2(95, 59), vec2(105, 59)])
+  expect (last_site(neuron) - vec2(95.1, 59)).length() < 0.01
+  expect not pen.has_tubulin(neuron.traffic)
+}
+
 test "laying stops when the tubulin runs out, and cutting gives some back" {
   set_time_limit(120s)
   var neuron = Cell(1)

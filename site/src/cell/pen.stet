@@ -9,6 +9,12 @@ import ./traffic { Traffic }
 // The cell has only enough tubulin for this many sites, which is about twice what it begins with.
 pub const most_sites = 80_000
 
+pub fn has_tubulin(moving: Traffic) -> Bool {
+  claim result == (moving.transport.tracks.sites.size < 80_000)
+
+  moving.transport.tracks.sites.size < most_sites
+}
+
 // `first_new_disc` is the first of the membrane's discs that this stroke may have added. `root` is
 // where the fiber was last inside the older ones, and `branch_end` is its last site, if that's
 // outside them.
@@ -40,7 +46,7 @@ pub fn Pen.lift(take self, edit outline: Membrane, edit moving: Traffic) {
 fn Pen.advance(edit self, edit outline: Membrane, edit moving: Traffic) {
   @at = toward(@at, @goal, site_spacing)
   begins_fiber = not @is_laying
-  @is_laying = moving.transport.tracks.sites.size < most_sites
+  @is_laying = has_tubulin(moving)
     and membrane.is_clear_of_nucleus(@at)
     and (@is_laying or outline.contains(@at))
   if not @is_laying { return }

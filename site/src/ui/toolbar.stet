@@ -2,7 +2,9 @@
 import icons { Icon }
 import widgets/menus { Menu, MenuItem }
 import widgets/shortcuts { Command }
+import ../cell/cell { Cell }
 import ../cell/experiments { Experiment }
+import ../cell/pen
 import ./guide { Guide }
 import ./orders
 import ./tools { Tool }
@@ -18,10 +20,15 @@ pub var speed = Speed.normal
 pub var is_paused = false
 pub var shows_trails = true
 
-// The hint is about whichever was chosen last, an experiment or a tool.
+// The hint is about whichever was chosen last, an experiment or a tool, unless Lay can't work.
 var experiment: Experiment? = none
+var has_tubulin = true
 
-pub live hint: Text = if @experiment is some(chosen) {
+pub fn update(neuron: Cell) { @has_tubulin = pen.has_tubulin(neuron.traffic) }
+
+pub live hint: Text = if @tool == :lay and not @has_tubulin {
+  "The tubulin has run out. Cutting fibers gives some back."
+} else if @experiment is some(chosen) {
   experiments.what_to_watch(chosen)
 } else {
   tools.hint(@tool)
