@@ -531,6 +531,23 @@ test "an experiment begins with a fresh cell, and says what to watch for" {
   expect brightest_near(tab, vec2(100, 78)).b < 40
 }
 
+const fresh_cell_warning = "Each of these replaces this cell with a fresh one."
+
+test "the open Experiments menu says that a choice replaces the cell, and Escape leaves the cell" {
+  set_time_limit(12m)
+  tab = open_microscope()
+  drag(tab, "Lay", [vec2(100, 61), vec2(100, 85)])
+  census = tab.texts(css(".account span"))
+  expect not tab.is_visible(fresh_cell_warning)
+
+  tab.click("Experiments")
+  expect tab.is_visible(fresh_cell_warning)
+  tab.press("escape")
+  wait(100ms)
+  expect not tab.is_visible(fresh_cell_warning)
+  expect color_at(tab, vec2(100, 72)).g > 65 and tab.texts(css(".account span")) == census
+}
+
 test "the guide explains the two teams" {
   tab = open_tab("/")
   tab.click("What am I seeing?")
