@@ -1,5 +1,5 @@
 import shading { Rgb, Vec2, vec2 }
-import test_tabs { BrowserTab, TestColor, css, open_blank_tab, open_tab, wait }
+import test_tabs { BrowserTab, TestColor, css, open_blank_tab, open_tab, role, wait }
 import ./cell/branches { Disc, nucleus }
 import ./cell/experiments { Experiment }
 import ./cell/journeys { Errand }
@@ -546,6 +546,20 @@ test "the open Experiments menu says that a choice replaces the cell, and Escape
   wait(100ms)
   expect not tab.is_visible(fresh_cell_warning)
   expect color_at(tab, vec2(100, 72)).g > 65 and tab.texts(css(".account span")) == census
+}
+
+test "the warning is in view above every experiment, at any width, by pointer or by key" {
+  tab = open_tab("/")
+  width = each(320, 560, 960, 1400)
+  tab.resize(width, 600)
+  if each(true, false) { tab.click("Experiments") } else { tab.press_in("Experiments", "enter") }
+  warning = tab.bounding_box(css("p", text: fresh_cell_warning))
+  expect warning.y >= 0.0 and warning.x >= 0.0 and warning.x + warning.width <= F64(width)
+  expect not tab.overflows_horizontally(css("p", text: fresh_cell_warning))
+
+  choices = tab.bounding_boxes(role(:menuitem))
+  expect choices.size == Experiment.all.size
+  for choice in choices { expect choice.y >= warning.y + warning.height }
 }
 
 test "the guide explains the two teams" {
