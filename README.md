@@ -7,7 +7,6 @@ A nerve cell under a fluorescence microscope, drawn in the browser by WebGPU. It
     stet test    # takes some minutes, since it runs whole experiments and draws in software
 
 ## Open questions
-- **Should a student be asked before their work is thrown away?** An experiment or a reload discards every fiber, cut and patch, and there's no undo.
 - **Should the cell work without a pointer?** The keyboard can choose a tool, run an experiment and zoom in on the middle. It can't pan, follow a parcel, lay, cut or paint.
 - **May a parcel that's caught in a narrow cut leave by the far side?** It may if both sides are within its reach, so one sometimes seems to cross a cut that's 1 to 2 µm wide.
 
@@ -16,7 +15,7 @@ A nerve cell under a fluorescence microscope, drawn in the browser by WebGPU. It
 - **Lay** a fiber by dragging from inside the cell. Its plus end is where you stop. Drag out through the membrane to grow a new branch, which gets a tip if it ends at least 3 µm from the cell.
 - **Cut** fibers, and watch the cargo pile up.
 - **Paint** patches that loosen kinesin's grip or dynein's, and wash them off.
-- **Try an experiment,** such as severing the axon or coating it with tau. Each begins with a fresh cell.
+- **Try an experiment,** such as severing the axon or coating it with tau. Each replaces the cell with a fresh one, as the menu says. It asks no question and can't be undone, and nothing is saved over a reload.
 
 The keys 1 to 6 choose a tool, P pauses, and T hides the trails. A drag keeps the tool that it began with. With any tool, the right button or two fingers pan.
 

@@ -111,6 +111,15 @@ canvas { position: absolute; inset: 0; width: 100%; height: 100%; }
 .tools .loosen_kinesin svg { color: var(--kinesin); }
 .tools .loosen_dynein svg { color: var(--dynein); }
 
+#menu-warning {
+  max-width: 13rem;
+  margin: 0 0 0.25rem;
+  padding: 0.35rem 0.5rem 0.5rem;
+  border-bottom: 1px solid var(--border);
+  color: var(--stalled);
+  font-size: 0.8rem;
+}
+
 .guide { width: 40rem; }
 .guide h2 { outline: none; }
 .guide h2 + p { color: inherit; }

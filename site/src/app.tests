@@ -549,6 +549,7 @@ test "the open Experiments menu says that a choice replaces the cell, and Escape
 }
 
 test "the warning is in view above every experiment, at any width, by pointer or by key" {
+  set_time_limit(2m)
   tab = open_tab("/")
   width = each(320, 560, 960, 1400)
   tab.resize(width, 600)

@@ -102,8 +102,9 @@ view Experiments() {
     view label() {
       <Icon name={icons.flask_conical}/> <span class="wide-only">"Experiments"</span>
     }
+    <p id="menu-warning">"Each of these replaces this cell with a fresh one."</p>
     for choice in Experiment.all {
-      <MenuItem on.click={begin(choice)}>{choice.title}</MenuItem>
+      <MenuItem aria-describedby="menu-warning" on.click={begin(choice)}>{choice.title}</MenuItem>
     }
   </Menu>
 }
