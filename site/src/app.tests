@@ -1,5 +1,5 @@
 import shading { Rgb, Vec2, vec2 }
-import test_tabs { BrowserTab, TestColor, css, open_blank_tab, open_tab, role, wait }
+import test_tabs { BoundingBox, BrowserTab, TestColor, css, open_blank_tab, open_tab, role, wait }
 import ./cell/branches { Disc, nucleus }
 import ./cell/experiments { Experiment }
 import ./cell/journeys { Errand }
@@ -202,6 +202,37 @@ fn close_up_color(tab: BrowserTab, pose: Pose, at: Vec2) -> TestColor {
   box = tab.bounding_box(css("#close-up canvas"))
   offset = (at - pose.middle()) * F32(box.height / 2.0)
   tab.color_at(css("#close-up canvas"), box.width / 2.0 + offset.x, box.height / 2.0 + offset.y)
+}
+
+test "the score's three parts are apart and inside their panel, on a laptop and on a phone" {
+  set_time_limit(12m)
+  tab = open_microscope()
+  tab.set_gpu_drawing(false)
+  seen = World(1)
+  id = seen.poses.find_where(
+    pose => pose.gripping.kinesin == 4
+      and pose.gripping.dynein == 1
+      and is_like(pose.color, dyes.kinesin)
+  )
+  drag(tab, "Look", [seen.poses[id else panic("no such parcel")].at])
+  expect tab.texts(css(".score > *"))
+    == ["1 of 1 hold · 4 pN", "Kinesin is winning", "4 of 4 hold · 20 pN"]
+
+  (width, height) = each((1000, 760), (340, 700))
+  tab.resize(width, height)
+  expect_clear_caption(tab, css("#close-up"), css(".score > *"))
+}
+
+// Parts are apart if they're on different lines, or have the width of three spaces between them.
+fn expect_clear_caption(tab: BrowserTab, panel: Str, parts: Str) {
+  (frame, boxes) = (tab.bounding_box(panel), tab.bounding_boxes(parts))
+  expect not tab.overflows_horizontally(parts)
+  for k, box in boxes {
+    expect frame.x <= box.x and box.x + box.width <= frame.x + frame.width + 0.1
+    expect frame.y <= box.y and box.y + box.height <= frame.y + frame.height + 0.1
+    with_margins = BoundingBox { ..box, x: box.x - 10.0, width: box.width + 20.0 }
+    for other in boxes[..k] { expect not with_margins.overlaps(other) }
+  }
 }
 
 test "the close-up says whether its parcel has a load, and which way it's going" {
