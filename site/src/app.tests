@@ -4,11 +4,12 @@ import ./cell/branches { Disc, nucleus }
 import ./cell/experiments { Experiment }
 import ./cell/journeys { Errand }
 import ./cell/places
+import ./cell/traffic { Activity }
 import ./picture/dyes
 import ./picture/film
 import ./picture/pool
 import ./picture/poses { Pose }
-import ./rules/motors { Team }
+import ./rules/motors { Team, pull }
 import ./ui/tools { Tool }
 
 with test_tabs
@@ -221,6 +222,41 @@ test "the score's three parts are apart and inside their panel, on a laptop and 
   (width, height) = each((1000, 760), (340, 700))
   tab.resize(width, height)
   expect_clear_caption(tab, css("#close-up"), css(".score > *"))
+}
+
+// The layout changes after 560, 960 and 1279 pixels, and the panels are narrowest at 320 and 961.
+const widths: List<Int> = List.filled_by(19, k => 320 + k * 60) + [561, 960, 961, 1279]
+
+// Digits are all as wide as each other, so the widest score has two for each team's force.
+test "at any width and with any score, every caption is clear and the panels stay put" {
+  set_time_limit(12m)
+  tab = open_microscope()
+  tab.set_gpu_drawing(false)
+  seen = World(1)
+  (moving, ids) = (seen.neuron.traffic, List.filled_by(420, id => id))
+  var layouts = Map<Int, List<BoundingBox>>()
+  for activity in [Activity.hauled(:kinesin), :hauled(:dynein), :deadlocked, :blocked, :free] {
+    widest = ids
+      .filter(id => moving.activity(id) == activity)
+      .max_by(id => Team.all.count(team => pull(moving.transport.parcels[id].crews, team) >= 10))
+    tab.resize(1000, 760)
+    wait(100ms)
+    drag(tab, "Look", [seen.poses[widest else panic("no such parcel")].at])
+    if activity == :hauled(:kinesin) {
+      expect tab.texts(css(".score > *"))
+        == ["3 of 3 hold · 12 pN", "Kinesin is winning", "4 of 5 hold · 20 pN"]
+    }
+
+    for width in widths {
+      tab.resize(width, 700)
+      for panel in ["#close-up", "#kymograph", "#census"] {
+        expect_clear_caption(tab, css(panel), css("{panel} .caption > *"))
+      }
+
+      layout = tab.bounding_boxes(css(".stage, .instrument, .screen"))
+      expect layout == layouts.get_or_insert(width, layout)
+    }
+  }
 }
 
 // Parts are apart if they're on different lines, or have the width of three spaces between them.
