@@ -73,7 +73,7 @@ canvas { position: absolute; inset: 0; width: 100%; height: 100%; }
 .instrument {
   contain: layout;
   display: grid;
-  grid-template: auto clamp(8.5rem, 19vh, 15rem) 1.2rem / minmax(0, 1fr);
+  grid-template: auto clamp(8.5rem, 19vh, 15rem) var(--caption-height, 1.2rem) / minmax(0, 1fr);
   gap: 0.3rem;
 }
 .instrument h2 { margin: 0; font-size: 0.85rem; }
@@ -84,7 +84,13 @@ canvas { position: absolute; inset: 0; width: 100%; height: 100%; }
   border-radius: 6px;
   outline: 1px solid var(--rule);
 }
-.caption { display: flex; justify-content: space-between; font-size: 0.8rem; white-space: nowrap; }
+.caption {
+  display: flex;
+  justify-content: space-between;
+  gap: 0.15rem 0.75rem;
+  font-size: 0.8rem;
+  white-space: nowrap;
+}
 .score span { flex: 1; }
 .score span:last-child { text-align: right; }
 .kinesin { color: var(--kinesin); }
@@ -123,6 +129,13 @@ canvas { position: absolute; inset: 0; width: 100%; height: 100%; }
 .guide { width: 40rem; }
 .guide h2 { outline: none; }
 .guide h2 + p { color: inherit; }
+
+/* Here the longest score may not fit on one line. Every score takes two, so that nothing jumps. */
+@media (width < 80rem) {
+  .instrument { --caption-height: 2.15rem; }
+  .caption { flex-wrap: wrap; line-height: 1rem; }
+  .score strong { order: 1; width: 100%; text-align: center; }
+}
 
 /* On a narrow screen, the instruments are a row that scrolls sideways. */
 @media (max-width: 960px) {
