@@ -17,7 +17,7 @@ A nerve cell under a fluorescence microscope, drawn in the browser by WebGPU. It
 - **Paint** patches that loosen kinesin's grip or dynein's, and wash them off.
 - **Try an experiment,** such as severing the axon or coating it with tau. Each replaces the cell with a fresh one, as the menu says. It asks no question and can't be undone, and nothing is saved over a reload.
 
-The keys 1 to 6 choose a tool, P pauses, and T hides the trails. A drag keeps the tool that it began with. With any tool, the right button or two fingers pan.
+The keys 1 to 6 choose a tool, P pauses, and T hides the trails. A drag keeps the tool that it began with. With any tool, the right button or two fingers pan. The right button never lays, cuts, paints or washes, and a click with it only follows the nearest parcel.
 
 ## The rules
 Parcels, motors and fibers are kept in whole numbers in site/src/rules. The rest of the program proposes moves, and only `Transport`'s methods can make them.

@@ -500,6 +500,48 @@ test "patches show in their team's color, until they're washed off" {
   expect brightest_near(tab, vec2(100, 35)).g < 30
 }
 
+fn right_click(tab: BrowserTab, at: Vec2) {
+  point_at(tab, at)
+  tab.right_click(css("#cell"))
+  tab.hover("Look")
+  wait(100ms)
+}
+
+test "a right-click with Loosen kinesin paints no patch, where a left click does" {
+  set_time_limit(12m)
+  tab = open_microscope()
+  middle = vec2(100, 50)
+  tab.click("Loosen kinesin")
+  right_click(tab, middle)
+  expect brightest_near(tab, middle).g < 30
+
+  drag(tab, "Loosen kinesin", [middle])
+  expect brightest_near(tab, middle).g > brightest_near(tab, middle).r + 40
+}
+
+// The place has a fiber for Cut to take, and a patch for Wash to remove or a brush to change.
+test "a right-click changes nothing in the cell, whichever tool is chosen" {
+  set_time_limit(12m)
+  tab = open_microscope()
+  tab.set_gpu_drawing(false)
+  at = vec2(100, 78)
+  drag(tab, "Lay", [vec2(100, 61), vec2(100, 85)])
+  for tool in Tool.all {
+    drag(tab, if tool == :loosen_dynein { "Loosen kinesin" } else { "Loosen dynein" }, [at])
+    tab.click(tool.label)
+    tab.set_gpu_drawing(true)
+    wait(100ms)
+    before = color_at(tab, at)
+    tab.set_gpu_drawing(false)
+    right_click(tab, at)
+    tab.set_gpu_drawing(true)
+    wait(100ms)
+    expect color_at(tab, at) == before
+    tab.set_gpu_drawing(false)
+    drag(tab, "Wash", [at])
+  }
+}
+
 test "the kymograph plots place across and time down" {
   set_time_limit(12m)
   tab = open_microscope()
