@@ -55,7 +55,7 @@ Parcels, motors and fibers are kept in whole numbers in site/src/rules. The rest
 - When a parcel counts as stuck, and which way leads out of its crowd.
 - That traffic comes back once the damage is mended. In the second minute after a full wash or three bridges, at least half as many parcels pass each way through the dashed box as in a healthy cell, and the heap has gone. One bridge carries some. It's a matter of chance, and a rare cell whose fibers mostly lead to one of the three bridges falls a little short.
 - That a stroke which ends 3 µm out does get a tip, that the tip is at its last site, and which old tip it moves. That a bridge which just overshoots the axon's wall leaves the far tips most of their loads.
-- Which sites a stroke lays or cuts, and what the experiments do. Each caption is checked against its experiment's second minute, in the first five cells that the menu gives. The heap on the near side of a cut is small, and swells and shrinks.
+- Which sites a stroke lays or cuts, and what the experiments do. Each caption is checked against its experiment's second minute, in the first five cells that the menu gives. The heap on the near side of a cut is small, and swells and shrinks, so its size is also averaged over that minute and those cells. At least 11 parcels have to stand in the 3 µm before the cut, where a healthy axon has 5 or 6.
 - The picture and the page's text, including when the hint says that the tubulin has run out. Tests look in the drawn picture for parcels, motors, the pool, fibers and which way they point, tails, trails, patches, tips and the kymograph's lines. They use a software GPU, and the page hasn't been tried on a real one.
 
 ## Where the brief was silent

@@ -1,5 +1,5 @@
 import ./traffic { ticks_per_second }
-import ./watching { from_menu, run, watch }
+import ./watching { from_menu, run, second_minute, watch }
 
 fn after(experiment: Experiment, seconds: Int) -> Cell {
   var neuron = Cell(2)
@@ -37,6 +37,14 @@ test "twenty seconds after severing, each of the menu's first cells has a heap o
 
   // The near heap swells and shrinks from second to second, so one look says little about it.
   expect watch(edit neuron, 20).has_heap(96, 97)
+}
+
+// A healthy axon has 5 or 6 parcels there. The heap differs from cell to cell, so this averages
+// over five.
+test "in the second minute after severing, 11 parcels or more stand in the 3 µm before the cut" {
+  set_time_limit(10m)
+  heaps = List.filled_by(5, k => second_minute(from_menu(k + 1, :severed)).crowding[94..97].sum())
+  expect heaps.sum() / 5.0 >= 11.0
 }
 
 test "a backward stretch traps parcels at both of its ends" {
