@@ -6,10 +6,6 @@ A nerve cell under a fluorescence microscope, drawn in the browser by WebGPU. It
     stet prove   # proves the rules
     stet test    # takes some minutes, since it runs whole experiments and draws in software
 
-## Open questions
-- **Should the cell work without a pointer?** The keyboard can choose a tool, run an experiment and zoom in on the middle. It can't pan, follow a parcel, lay, cut or paint.
-- **May a parcel that's caught in a narrow cut leave by the far side?** It may if both sides are within its reach, so one sometimes seems to cross a cut that's 1 to 2 µm wide.
-
 ## What you can do
 - **Look.** Scroll or pinch to zoom in until you can see the motors walk, and drag to pan. Click a parcel to follow its tug of war in the close-up. A kymograph plots the traffic in the axon, and a census accounts for every parcel and motor.
 - **Lay** a fiber by dragging from inside the cell. Its plus end is where you stop. Drag out through the membrane to grow a new branch, which gets a tip if it ends at least 3 µm from the cell.
@@ -56,17 +52,20 @@ Parcels, motors and fibers are kept in whole numbers in site/src/rules. The rest
 - That traffic comes back once the damage is mended. In the second minute after a full wash or three bridges, at least half as many parcels pass each way through the dashed box as in a healthy cell, and the heap has gone. One bridge carries some. It's a matter of chance, and a rare cell whose fibers mostly lead to one of the three bridges falls a little short.
 - That a stroke which ends 3 µm out does get a tip, that the tip is at its last site, and which old tip it moves. That a bridge which just overshoots the axon's wall leaves the far tips most of their loads.
 - Which sites a stroke lays or cuts, and what the experiments do. Each caption is checked against its experiment's second minute, in the first five cells that the menu gives. The heap on the near side of a cut is small, and swells and shrinks, so its size is also averaged over that minute and those cells. At least 11 parcels have to stand in the 3 µm before the cut, where a healthy axon has 5 or 6.
-- The picture and the page's text, including when the hint says that the tubulin has run out. Tests look in the drawn picture for parcels, motors, the pool, fibers and which way they point, tails, trails, patches, tips and the kymograph's lines. They use a software GPU, and the page hasn't been tried on a real one.
+- The picture and the page's text, including when the hint says that the tubulin has run out. Tests look in the drawn picture for parcels, motors, the pool, fibers and which way they point, tails, trails, patches, tips and the kymograph's lines. They check that the panels' captions fit, at widths from 320 to 1400 pixels. They use a software GPU, and the page hasn't been tried on a real one.
 
-## Where the brief was silent
+## Rules and limits where the brief was silent
 - A team's strength is its gripping motors times its force, which is 5 pN for kinesin and 4 for dynein. A parcel stalls unless one team leads by more than a fifth.
 - A hop takes the place of that tick's step, and so does gripping another fiber after a cut.
 - A free parcel only jiggles, so one that's left in a wide cut stays there until a fiber is laid within 1 µm of where its motors last stood. Cuts don't heal, and patches don't fade.
+- A parcel that's caught in a narrow cut may leave by either side that's within its reach. So one sometimes seems to cross a cut that's 1 to 2 µm wide.
 - A parcel has at most one load. It gives that up at the first tip that it reaches, and gets another only in the cell body. A tip flashes only for a load. In a fresh cell, half of the parcels begin loaded.
 - A parcel favors kinesin when it leaves the cell body, and dynein once it has reached a tip.
 - A parcel's progress is measured every two seconds. One that has gone less than 0.8 µm changes sides, even in the cell body, unless more of the parcels within 4 µm are behind it than ahead. So a heap lasts as long as its cause does, and then comes apart from its edges.
 - A stroke gets a tip at its last site only if that's at least 3 µm from every part of the cell as it was before the stroke, even if it stopped for lack of tubulin. If it last left the cell through a tip, that's the tip that moves there. Any other stroke still lays its fiber and bulges the membrane, and leaves every tip as it was. Earlier strokes' bulges count as part of the cell. The spines and fine threads on its outside are only drawn, and don't.
 - There's enough tubulin to about double the fibers. After that, Lay does nothing until some are cut. While Lay is the chosen tool, the hint says so, in place of any other hint or caption.
+- A caption, and the promise about three bridges, describe the usual cell. A rare one may fall a little short.
+- Panning, following a parcel and using a tool need a pointer. The keyboard can choose a tool, run an experiment and zoom in on the middle.
 - Parcels are drawn a few ticks behind their true places, for smoothness, and from afar they're drawn larger than life. So two may seem to overlap when they don't.
 
 ## The code
