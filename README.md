@@ -39,7 +39,7 @@ Parcels, motors and fibers are kept in whole numbers in site/src/rules. The rest
 **Where the proofs stop:**
 - They cover calls that return, and end at `Cell`. That the page steps the cell, and shows what's in it, is tested. An experiment begins a new cell.
 - They say what a parcel may do, and not that it's ever asked to. A cell whose parcels all stood still would keep them.
-- They take as given the teams' forces, the sizes in rules/parcels.stet, and the floating-point sums that say whether a parcel is inside a disc. Tests try those on examples.
+- They take as given the teams' forces, the sizes in rules/parcels.stet, and the floating-point sums that say whether a parcel is inside a disc, or how far a tip is from one. Tests try those on examples.
 - A hop may go in any direction, whichever team is winning. It's measured from where the motors last stood, even if that site has since been cut.
 
 **These are checked as it runs,** and would stop the simulation: indexes and sums that the compiler couldn't prove safe, and that each site that a stroke is about to cut is still there.

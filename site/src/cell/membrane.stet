@@ -41,14 +41,14 @@ pub spec fn Membrane.has_no_flash_since(self, before: Membrane) -> Bool {
   }
 }
 
-// Whether the last tip has never flashed, and the others are all as they were. A tip that has moved
-// counts as a new one.
+// Whether the tips are as they were, less at most one, and then one that has never flashed. So a
+// tip that has moved counts as a new one.
 pub spec fn Membrane.has_new_tip_since(self, before: Membrane) -> Bool {
-  @tips.last() is some(newest)
-    and newest.last_delivery == long_ago
-    and every tip in @tips[..@tips.size - 1] {
-      any was in before.tips { identical(tip, was) }
-    }
+  newest = @tips.last() else return false
+  (others, were) = (@tips[..@tips.size - 1], before.tips[..])
+  newest.last_delivery == long_ago
+    and (identical(others, were)
+      or any moved in 0..were.size { identical(others, were[..moved] + were[moved + 1..]) })
 }
 
 pub fn Membrane.region_at(self, at: Vec2) -> Region {
