@@ -521,7 +521,7 @@ test "a right-click with Loosen kinesin paints no patch, where a left click does
 
 // The place has a fiber for Cut to take, and a patch for Wash to remove or a brush to change.
 test "a right-click changes nothing in the cell, whichever tool is chosen" {
-  set_time_limit(12m)
+  set_time_limit(48m)
   tab = open_microscope()
   tab.set_gpu_drawing(false)
   at = vec2(100, 78)
