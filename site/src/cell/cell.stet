@@ -41,6 +41,10 @@ pub type Cell {
   }
   // Nothing leaves the cell with fewer tips.
   claim every pub method { @membrane.tips.size >= old @membrane.tips.size }
+  // The axon neither gains a tip nor loses one, wherever they're moved.
+  claim every pub method {
+    @membrane.tips.count(tip => tip.is_axon) == old @membrane.tips.count(tip => tip.is_axon)
+  }
   // A tool leaves every tip as it was, unless it makes a new one. That's 3 µm from all of the cell
   // as it was before the stroke, and overlaps none of it.
   claim every pub method except [step] {

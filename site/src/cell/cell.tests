@@ -90,6 +90,24 @@ test "drawing on from a tip moves the tip" {
   expect 196 < neuron.membrane.tips[13].disc.at.x < 198
 }
 
+test "the axon's six tips stay its own wherever they're moved, and no other tip joins them" {
+  var neuron = Cell(1)
+  expect neuron.membrane.tips.count(tip => tip.is_axon) == 6
+  for tip in neuron.membrane.tips { expect tip.is_axon == (tip.disc.at.x > 150) }
+
+  // An axon tip moves twice, and ends among the dendrites. A dendrite's moves among the axon's.
+  lay(edit neuron, [vec2(154, 90), vec2(120, 92)])
+  lay(edit neuron, [vec2(120, 92), vec2(80, 80)])
+  lay(edit neuron, [vec2(91, 16), vec2(140, 10)])
+
+  // A tip is added to the axon, and then moved.
+  lay(edit neuron, [vec2(110, 59), vec2(110, 40)])
+  lay(edit neuron, [vec2(110, 40), vec2(120, 30)])
+  expect neuron.membrane.tips[12..].map(tip => (tip.disc.at.x.round(), tip.is_axon))
+    == [(80, true), (140, false), (120, false)]
+  expect neuron.membrane.tips.count(tip => tip.is_axon) == 6
+}
+
 fn last_site(neuron: Cell) -> Vec2 {
   sites = neuron.traffic.transport.tracks.sites
   newest = sites.keys().max() else panic("no sites")

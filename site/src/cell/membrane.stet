@@ -11,7 +11,7 @@ pub const clearance: F32 = micrometers(parcels.reach + parcels.radius)
 const long_ago = -10_000
 
 // The end of a branch, where parcels are delivered. `last_delivery` is a tick.
-pub data Tip { disc: Disc, last_delivery: Int = long_ago }
+pub data Tip { disc: Disc, is_axon: Bool, last_delivery: Int = long_ago }
 
 const new_tip_radius: F32 = 2.8
 
@@ -23,7 +23,7 @@ const least_tip_distance: F32 = 3
 pub type Membrane { pub readonly discs: List<Disc>, pub tips: List<Tip> }
 
 pub fn Membrane.new(plan: [Branch]) -> Membrane {
-  tips = plan.filter_map(branch => Tip { disc: try branch.discs.last() })
+  tips = plan.filter_map(branch => Tip { disc: try branch.discs.last(), is_axon: branch.is_axon })
   Membrane { discs: [soma] + plan.flat_map(branch => branch.discs), tips }
 }
 
@@ -31,7 +31,9 @@ pub fn Membrane.new(plan: [Branch]) -> Membrane {
 pub spec fn Membrane.has_outline_of(self, before: Membrane) -> Bool {
   identical(@discs, before.discs)
     and @tips.size == before.tips.size
-    and every k in 0..@tips.size { identical(@tips[k].disc, before.tips[k].disc) }
+    and every k in 0..@tips.size {
+      identical(@tips[k].disc, before.tips[k].disc) and @tips[k].is_axon == before.tips[k].is_axon
+    }
 }
 
 // Whether each tip is just as it was, or else has never flashed.
@@ -94,11 +96,12 @@ pub fn Membrane.make_room(edit self, at: Vec2) {
 // end is well clear of them all. If it grew out of a tip, that's the tip that it gets.
 pub fn Membrane.end_branch(edit self, root: Vec2, end: Vec2, first_new_disc: Size) {
   if not @discs[..first_new_disc].all(disc => disc.depth(end) <= -least_tip_distance) { return }
+  var is_axon = false
   if @tips.find_where(tip => tip.disc.depth(root) > -0.6) is some(outgrown) {
-    _ = @tips.remove(outgrown)
+    is_axon = @tips.remove(outgrown).is_axon
   }
 
   disc = Disc { at: end, radius: new_tip_radius }
   @discs.push(disc)
-  @tips.push(Tip { disc })
+  @tips.push(Tip { disc, is_axon })
 }
