@@ -4,6 +4,8 @@ import shading { Vec2, vec2 }
 import ./cell/cell { Brush, Cell }
 import ./cell/experiments { Experiment }
 import ./cell/traffic { ticks_per_second }
+import ./lab/readings { Reading }
+import ./lab/trial { Trial }
 import ./picture/film { Film }
 import ./picture/poses { Pose }
 
@@ -22,6 +24,7 @@ pub type Order =
   | brush(kind: Brush, from: Vec2, to: Vec2, radius: F32)
 
 // `followed` is the parcel in the close-up, and `gaze` is where the close-up is centered.
+// `notebook` has the readings of this cell and of all that came before it, oldest first.
 pub type World {
   pub readonly seed: Int,
   pub readonly neuron: Cell,
@@ -29,13 +32,31 @@ pub type World {
   pub readonly record: Film,
   pub readonly followed: Size = 0,
   pub readonly gaze: Vec2 = first_look,
+  pub readonly trial: Trial,
+  pub readonly notebook: List<Reading>,
 }
+  // Whatever is done to the cell, its meter misses no tick and no load.
+  claim @trial.cell_meter.is_abreast_of(@neuron)
+  // A reading never changes once it's taken, and is never lost.
+  claim every pub method {
+    @notebook.size >= old @notebook.size
+      and identical(@notebook[..old @notebook.size], old @notebook[..])
+  }
 
-pub fn World.new(seed: Int) -> World {
-  neuron = Cell(seed)
-  first = List.filled_by(neuron.journeys.size, id => Pose(neuron.place_of(id)))
-  var fresh = World { seed, neuron, record: Film(first), poses: first }
-  for _ in 0..warm_up_ticks { fresh.step() }
+// A cell's number is its seed.
+pub fn World.new(
+  seed: Int,
+  experiment: Experiment = :healthy,
+  take notebook: List<Reading> = [],
+) -> World {
+  var neuron = Cell(seed)
+  var poses = List.filled_by(neuron.journeys.size, id => Pose(neuron.place_of(id)))
+  var record = Film(poses)
+  for _ in 0..warm_up_ticks { advance(edit neuron, edit poses, edit record) }
+
+  trial = Trial(seed, experiment, neuron)
+  experiment.perform(edit neuron)
+  var fresh = World { seed, neuron, poses, record, trial, notebook }
   fresh.follow_nearest(first_look)
   fresh
 }
@@ -43,21 +64,27 @@ pub fn World.new(seed: Int) -> World {
 pub fn World.seconds(self) -> F32 { F32(@neuron.tick) / ticks_per_second }
 
 pub fn World.step(edit self) {
-  @neuron.step()
-  for id, edit pose in @poses {
-    pose.approach(@neuron.traffic.transport.parcels[id], @neuron.traffic.activity(id))
+  advance(edit @neuron, edit @poses, edit @record)
+  @gaze = @gaze.mix(@poses[@followed].middle(), 0.2)
+  if @trial.step(@neuron) is some(reading) { @notebook.push(reading) }
+}
+
+fn advance(edit neuron: Cell, edit poses: List<Pose>, edit record: Film) {
+  neuron.step()
+  for id, edit pose in poses {
+    pose.approach(neuron.traffic.transport.parcels[id], neuron.traffic.activity(id))
   }
 
-  @record.record(@poses)
-  @gaze = @gaze.mix(@poses[@followed].middle(), 0.2)
+  record.record(poses)
 }
 
 pub fn World.obey(edit self, order: Order) {
+  // Nothing that a student does to a cell changes its control, or takes a reading.
+  claim order is :begin(_) or identical(@trial.control, old @trial.control)
+  claim identical(@notebook, old @notebook)
+
   match order {
-    :begin(experiment) => {
-      self = World(@seed + 1)
-      experiment.perform(edit @neuron)
-    }
+    :begin(experiment) => self = World(@seed + 1, experiment, @notebook)
     :follow_nearest(at) => @follow_nearest(at)
     :lay(from, to) => {
       @neuron.lay_toward(from)

@@ -18,7 +18,7 @@ pub fn has_tubulin(moving: Traffic) -> Bool {
 // `first_new_disc` is the first of the membrane's discs that this stroke may have added. `root` is
 // where the fiber was last inside the older ones, and `branch_end` is its last site, if that's
 // outside them.
-pub unique type Pen {
+pub type Pen {
   at: Vec2,
   goal: Vec2,
   pub readonly first_new_disc: Size,

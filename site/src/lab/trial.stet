@@ -1,0 +1,68 @@
+// Measures one cell against its control. The control is kept here, where no tool can reach it, and
+// the cell itself is only ever read.
+import ../cell/cell { Cell }
+import ../cell/experiments { Experiment }
+import ../cell/traffic { ticks_per_second }
+import ./meter { Meter }
+import ./readings { Reading, seconds_apart }
+
+// `number` is the cell's, and `ticks` is how long it's been shown.
+pub type Trial {
+  pub readonly number: Int,
+  pub readonly experiment: Experiment,
+  pub readonly ticks: Int = 0,
+  pub readonly control: Cell,
+  pub readonly cell_meter: Meter,
+  pub readonly control_meter: Meter,
+}
+  // The two cells keep the same time.
+  claim @control_meter.is_abreast_of(@control) and @cell_meter.tick == @control.tick
+
+// The cell mustn't have had its experiment yet.
+pub fn Trial.new(number: Int, experiment: Experiment, neuron: Cell) -> Trial {
+  claim identical(result.control, neuron) and result.cell_meter.is_abreast_of(neuron)
+
+  Trial {
+    number,
+    experiment,
+    control: neuron,
+    cell_meter: Meter(neuron),
+    control_meter: Meter(neuron),
+  }
+}
+
+pub fn Trial.seconds(self) -> Int { @ticks / ticks_per_second }
+
+// This is called after each of the cell's ticks. It returns a reading if one is due.
+pub fn Trial.step(edit self, neuron: Cell) -> Reading? {
+  proved require neuron.tick == @cell_meter.tick + 1
+    and neuron.journeys.size == @cell_meter.is_loaded.size
+  claim @cell_meter.is_abreast_of(neuron)
+
+  // The control has an ordinary tick, whatever the cell is like.
+  claim identical(@control, after_a_tick(old @control))
+
+  // There's a reading every 10 seconds.
+  claim @ticks == old @ticks + 1 and (result is none) == (@ticks % 600 != 0)
+  claim if result is some(taken) { taken.seconds * 60 == @ticks and taken.cell == @number }
+
+  @ticks += 1
+  @control.step()
+  @cell_meter.watch(neuron)
+  @control_meter.watch(@control)
+  if @ticks % (seconds_apart * ticks_per_second) != 0 { return none }
+
+  Reading {
+    cell: @number,
+    experiment: @experiment,
+    seconds: @seconds(),
+    figures: @cell_meter.take_figures(),
+    control: @control_meter.take_figures(),
+  }
+}
+
+spec fn after_a_tick(neuron: Cell) -> Cell {
+  var later = neuron
+  later.step()
+  later
+}

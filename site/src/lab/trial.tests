@@ -1,0 +1,118 @@
+// Whole cells and their controls, as the page runs them. The figures were counted by the owner, in
+// cells that had no meter.
+import random
+import shading { Vec2, vec2 }
+import ../cell/cell { Brush }
+import ../cell/watching
+import ../world { Order, World }
+import ./measures { Figures }
+
+fn from_menu(experiment: Experiment) -> World {
+  var seen = World(1)
+  seen.obey(:begin(experiment))
+  seen
+}
+
+fn play(edit seen: World, seconds: Int) {
+  for _ in 0..seconds * ticks_per_second { seen.step() }
+}
+
+fn listed(it: Figures) -> List<Int> { [it.out, it.home, it.far, it.axon_loads, it.other_loads] }
+
+fn total(all: [Figures]) -> List<Int> {
+  List.filled_by(5, k => if k == 2 { all[all.size - 1].far } else { all.sum(it => listed(it)[k]) })
+}
+
+const first_two: List<List<Int>> = [[13, 32, 180, 34, 24], [19, 36, 163, 32, 19]]
+
+test "an untouched cell has a reading every 10 seconds, and its control's are the same" {
+  set_time_limit(120s)
+  var seen = from_menu(:healthy)
+  for tick in 1..=1200 {
+    seen.step()
+    expect seen.notebook.size == tick / 600
+  }
+
+  expect seen.notebook.map(it => (it.cell, it.seconds)) == [(2, 10), (2, 20)]
+  expect seen.notebook.map(it => listed(it.figures)) == first_two
+  expect seen.notebook.map(it => listed(it.control)) == first_two
+}
+
+fn expect_healthy_control(notebook: [Reading]) {
+  expect notebook[..2].map(it => listed(it.control)) == first_two
+  expect total(notebook[6..].map(it => it.control)) == [163, 156, 139, 121, 149]
+}
+
+test "a severed axon has no passes, and its control isn't severed" {
+  set_time_limit(5m)
+  var seen = from_menu(:severed)
+  play(edit seen, 120)
+  for reading in seen.notebook { expect listed(reading.figures)[..3] == [0, 0, 199] }
+  expect total(seen.notebook[6..].map(it => it.figures)) == [0, 0, 199, 6, 107]
+  expect_healthy_control(seen.notebook)
+}
+
+test "parcels that go around the box are counted, and the far ones change by just the passes" {
+  set_time_limit(5m)
+  var seen = from_menu(:severed)
+  way = [vec2(76, 59), vec2(80, 61), vec2(84, 70), vec2(110, 70), vec2(116, 60), vec2(121, 58)]
+  for k in 1..way.size { seen.obey(:lay(way[k - 1], way[k])) }
+  seen.obey(:stop_laying)
+  play(edit seen, 120)
+
+  var far = 199
+  for reading in seen.notebook {
+    far += reading.figures.out - reading.figures.home
+    expect reading.figures.far == far
+  }
+
+  expect seen.notebook.sum(it => it.figures.out) == 26
+  expect_healthy_control(seen.notebook)
+}
+
+test "whatever is done, a cell is as it would be unmeasured, and its control as if left alone" {
+  set_time_limit(5m)
+  experiment = each(Experiment.all)
+  var seen = from_menu(experiment), rng = random.new(Int(experiment)), left_alone = Cell(2)
+  watching.run(edit left_alone, 3)
+  var unmeasured = copy left_alone
+  experiment.perform(edit unmeasured)
+
+  for brush in [Brush.cut, :loosen(:kinesin), :loosen(:dynein), :wash] {
+    from = unmeasured.place_of(rng.below(420))
+    to = from + vec2(5, 9)
+    for order in [Order.brush(brush, from, to, 2), :lay(from, to), :stop_laying] {
+      seen.obey(order)
+    }
+
+    seen.obey(:follow_nearest(from))
+    unmeasured.brush(brush, from, to, 2)
+    for at in [from, to] { unmeasured.lay_toward(at) }
+    unmeasured.stop_laying()
+
+    play(edit seen, 3)
+    watching.run(edit unmeasured, 3)
+    watching.run(edit left_alone, 3)
+    expect_same(seen.neuron, unmeasured)
+    expect_same(seen.trial.control, left_alone)
+  }
+}
+
+fn expect_same(one: Cell, other: Cell) {
+  expect one.traffic.transport.parcels == other.traffic.transport.parcels
+  expect one.membrane == other.membrane and one.tick == other.tick
+}
+
+test "a replaced cell's finished readings are kept, and nothing else of it is" {
+  set_time_limit(120s)
+  var seen = World(1)
+  play(edit seen, 25)
+  seen.obey(:begin(:tau))
+  seen.obey(:begin(:severed))
+  play(edit seen, 10)
+  expect seen.notebook.map(it => (it.cell, it.experiment, it.seconds))
+    == [(1, :healthy, 10), (1, :healthy, 20), (3, :severed, 10)]
+  expect seen.notebook.map(it => listed(it.figures))
+    == [[16, 19, 179, 29, 36], [27, 42, 164, 27, 25], [0, 0, 204, 37, 19]]
+  expect listed(seen.notebook[2].control) == [20, 25, 199, 41, 15]
+}
