@@ -10,7 +10,7 @@ import ./picture/film
 import ./picture/pool
 import ./picture/poses { Pose }
 import ./rules/motors { Team, pull }
-import ./ui/tools { Tool }
+import ./tools { Tool }
 
 with test_tabs
 

@@ -8,6 +8,7 @@ import ./lab/readings { Reading }
 import ./lab/trial { Trial }
 import ./picture/film { Film }
 import ./picture/poses { Pose }
+import ./tools { Tool }
 
 // The cell has run for this long when it's first seen, so that its parcels are already under way.
 const warm_up_ticks = 3 * ticks_per_second
@@ -87,12 +88,27 @@ pub fn World.obey(edit self, order: Order) {
     :begin(experiment) => self = World(@seed + 1, experiment, @notebook)
     :follow_nearest(at) => @follow_nearest(at)
     :lay(from, to) => {
+      @trial.note(:lay)
       @neuron.lay_toward(from)
       @neuron.lay_toward(to)
     }
-    :stop_laying => @neuron.stop_laying()
-    :brush(kind, from, to, radius) => @neuron.brush(kind, from, to, radius)
+    :stop_laying => {
+      // Every drag ends with this order, whichever tool it had.
+      if @neuron.is_laying() { @trial.note(:lay) }
+      @neuron.stop_laying()
+    }
+    :brush(kind, from, to, radius) => {
+      @trial.note(tool_with(kind))
+      @neuron.brush(kind, from, to, radius)
+    }
   }
+}
+
+table tool_with(brush: Brush) -> Tool {
+  :cut              => :cut
+  :loosen(:kinesin) => :loosen_kinesin
+  :loosen(:dynein)  => :loosen_dynein
+  :wash             => :wash
 }
 
 fn World.follow_nearest(edit self, at: Vec2) {

@@ -209,8 +209,11 @@ pub fn Cell.lay_toward(edit self, goal: Vec2) {
   }
 }
 
+pub fn Cell.is_laying(self) -> Bool { @pen is not none }
+
 pub fn Cell.stop_laying(edit self) {
   claim identical(@discs_before_stroke(), @membrane.discs[..])
 
-  if @pen.take() is some(held) { held.lift(edit @membrane, edit @traffic) }
+  if edit @pen is some(held) { held.lift(edit @membrane, edit @traffic) }
+  @pen = none
 }

@@ -29,11 +29,9 @@ pub fn Membrane.new(plan: [Branch]) -> Membrane {
 
 // Whether the only differences are in when the tips last flashed.
 pub spec fn Membrane.has_outline_of(self, before: Membrane) -> Bool {
-  identical(@discs, before.discs)
-    and @tips.size == before.tips.size
-    and every k in 0..@tips.size {
-      identical(@tips[k].disc, before.tips[k].disc) and @tips[k].is_axon == before.tips[k].is_axon
-    }
+  identical(@discs, before.discs) and @tips.size == before.tips.size and every k in 0..@tips.size {
+    identical(@tips[k].disc, before.tips[k].disc) and @tips[k].is_axon == before.tips[k].is_axon
+  }
 }
 
 // Whether each tip is just as it was, or else has never flashed.

@@ -38,7 +38,7 @@ pub fn Pen.drag(edit self, goal: Vec2, edit outline: Membrane, edit moving: Traf
   while (@goal - @at).length() > 0.8 { @advance(edit outline, edit moving) }
 }
 
-pub fn Pen.lift(take self, edit outline: Membrane, edit moving: Traffic) {
+pub fn Pen.lift(edit self, edit outline: Membrane, edit moving: Traffic) {
   while (@goal - @at).length() > site_spacing { @advance(edit outline, edit moving) }
   if @branch_end is some(end) { outline.end_branch(@root, end, @first_new_disc) }
 }

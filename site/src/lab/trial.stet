@@ -3,6 +3,7 @@
 import ../cell/cell { Cell }
 import ../cell/experiments { Experiment }
 import ../cell/traffic { ticks_per_second }
+import ../tools { Tool }
 import ./meter { Meter }
 import ./readings { Reading, seconds_apart }
 
@@ -14,9 +15,12 @@ pub type Trial {
   pub readonly control: Cell,
   pub readonly cell_meter: Meter,
   pub readonly control_meter: Meter,
+  tools_used: Set<Tool> = Set(),
 }
   // The two cells keep the same time.
   claim @control_meter.is_abreast_of(@control) and @cell_meter.tick == @control.tick
+  // Only time changes the control.
+  claim every pub method except [step] { identical(@control, old @control) }
 
 // The cell mustn't have had its experiment yet.
 pub fn Trial.new(number: Int, experiment: Experiment, neuron: Cell) -> Trial {
@@ -32,6 +36,8 @@ pub fn Trial.new(number: Int, experiment: Experiment, neuron: Cell) -> Trial {
 }
 
 pub fn Trial.seconds(self) -> Int { @ticks / ticks_per_second }
+
+pub fn Trial.note(edit self, tool: Tool) { _ = @tools_used.add(tool) }
 
 // This is called after each of the cell's ticks. It returns a reading if one is due.
 pub fn Trial.step(edit self, neuron: Cell) -> Reading? {
@@ -52,10 +58,12 @@ pub fn Trial.step(edit self, neuron: Cell) -> Reading? {
   @control_meter.watch(@control)
   if @ticks % (seconds_apart * ticks_per_second) != 0 { return none }
 
+  used = replace(edit @tools_used, Set())
   Reading {
     cell: @number,
     experiment: @experiment,
     seconds: @seconds(),
+    tools: Tool.all.filter(tool => used.has(tool)),
     figures: @cell_meter.take_figures(),
     control: @control_meter.take_figures(),
   }

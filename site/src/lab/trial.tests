@@ -103,6 +103,54 @@ fn expect_same(one: Cell, other: Cell) {
   expect one.membrane == other.membrane and one.tick == other.tick
 }
 
+// Clicks as the page does, at a place that's outside the cell.
+fn click(edit seen: World, tool: Tool) {
+  at = vec2(110, 90)
+  seen.obey(tool.order(at, at, 0.2) else :follow_nearest(at))
+  seen.obey(:stop_laying)
+}
+
+test "the next reading notes any tool but Look, though it did nothing" {
+  set_time_limit(120s)
+  tool = each(Tool.all)
+  var seen = World(1)
+  click(edit seen, tool)
+  play(edit seen, 10)
+  expect seen.notebook[0].tools == [tool].filter(it => it != :look)
+}
+
+test "a tool is noted once, in the toolbar's order, and only by the next reading" {
+  set_time_limit(120s)
+  var seen = World(1)
+  for tool in [Tool.wash, :loosen_dynein, :lay, :wash, :cut] { click(edit seen, tool) }
+  play(edit seen, 10)
+  click(edit seen, :loosen_kinesin)
+  play(edit seen, 20)
+  expect seen.notebook.map(it => it.tools)
+    == [[:lay, :cut, :loosen_dynein, :wash], [:loosen_kinesin], []]
+}
+
+test "letting go of Lay is a use of it, since that's when a branch gets its tip" {
+  set_time_limit(120s)
+  var seen = World(1)
+  seen.obey(:lay(vec2(100, 60), vec2(100, 80)))
+  play(edit seen, 10)
+  seen.obey(:stop_laying)
+  play(edit seen, 10)
+  expect seen.notebook.map(it => it.tools) == [[:lay], [:lay]]
+}
+
+test "a reading notes neither the experiment's own strokes, nor those in the cell before" {
+  set_time_limit(120s)
+  var seen = World(1)
+  click(edit seen, :wash)
+  seen.obey(:lay(vec2(100, 60), vec2(100, 80)))
+  seen.obey(:begin(each(Experiment.severed, :tau, :backward)))
+  seen.obey(:stop_laying)
+  play(edit seen, 10)
+  expect seen.notebook[0].tools == []
+}
+
 test "a replaced cell's finished readings are kept, and nothing else of it is" {
   set_time_limit(120s)
   var seen = World(1)

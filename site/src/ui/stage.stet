@@ -4,10 +4,10 @@ import shading { Vec2, white }
 import extra/gestures { Motion, Pointers }
 import extra/zoomable/buttons { Buttons }
 import ../picture/marks { Ring }
+import ../tools { Tool }
 import ../world { World }
 import ./orders
 import ./toolbar
-import ./tools { Tool }
 import ./viewport { Viewport }
 
 pub var canvas: HTMLCanvasElement? = none

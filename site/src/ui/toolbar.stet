@@ -5,9 +5,9 @@ import widgets/shortcuts { Command }
 import ../cell/cell { Cell }
 import ../cell/experiments { Experiment }
 import ../cell/pen
+import ../tools { Tool }
 import ./guide { Guide }
 import ./orders
-import ./tools { Tool }
 
 pub table Speed | label: Str | factor: F64 {
   slow          | "¼×"       | 0.25

@@ -1,8 +1,8 @@
 // What the pointer can do to the cell.
 import icons
 import shading { Rgb, Vec2, white }
-import ../picture/dyes
-import ../world { Order }
+import ./picture/dyes
+import ./world { Order }
 
 pub table Tool   | label: Str       | icon: icons.Drawing | color: Rgb {
   look           | "Look"           | icons.microscope    | white
