@@ -1,5 +1,5 @@
 import shading { Rgb, Vec2, vec2 }
-import test_tabs { BoundingBox, BrowserTab, TestColor, css, open_blank_tab, open_tab, role, wait }
+import test_tabs { BoundingBox, BrowserTab, TestColor, css, open_tab, role, wait }
 import ./cell/branches { Disc, nucleus }
 import ./cell/experiments { Experiment }
 import ./cell/journeys { Errand }
@@ -10,48 +10,10 @@ import ./picture/film
 import ./picture/pool
 import ./picture/poses { Pose }
 import ./rules/motors { Team, pull }
+import ./student { begin_experiment, color_at, drag, open_microscope, pixel_of, point_at }
 import ./tools { Tool }
 
 with test_tabs
-
-// The page is paused from the start, so it shows just what `World(1)` holds.
-fn open_microscope(width: Int = 1000, height: Int = 760) -> BrowserTab {
-  tab = open_blank_tab()
-  tab.add_gpu()
-  tab.resize(width, height)
-  tab.visit("/")
-  tab.set_frame_rate(10)
-  tab.click("Pause")
-  wait(200ms)
-  tab
-}
-
-// Where a place is drawn while the whole slide is in view.
-fn pixel_of(tab: BrowserTab, at: Vec2) -> (F64, F64) {
-  box = tab.bounding_box(css("#cell"))
-  scale = min(box.width / 200.0, box.height / 100.0)
-  (box.width / 2.0 + (at.x - 100.0) * scale, box.height / 2.0 + (at.y - 50.0) * scale)
-}
-
-fn color_at(tab: BrowserTab, at: Vec2) -> TestColor {
-  (x, y) = pixel_of(tab, at)
-  tab.color_at(css("#cell"), x, y)
-}
-
-fn point_at(tab: BrowserTab, at: Vec2) {
-  (x, y) = pixel_of(tab, at)
-  tab.point_at(css("#cell"), x, y)
-}
-
-fn drag(tab: BrowserTab, tool: Str, stroke: [Vec2]) {
-  tab.click(tool)
-  point_at(tab, stroke[0])
-  tab.pointer_down()
-  for at in stroke[1..] { point_at(tab, at) }
-  tab.pointer_up()
-  tab.hover(tool)
-  wait(100ms)
-}
 
 fn is_green(color: TestColor) -> Bool {
   color.g > 140 and color.g > color.r + 30 and color.g > color.b
@@ -374,12 +336,6 @@ fn after_drags(presses_keys: Bool) -> List<TestColor> {
 const no_tubulin = "The tubulin has run out. Cutting fibers gives some back."
 
 fn hint(tab: BrowserTab) -> Text { tab.texts(css(".hint")).join("") }
-
-fn begin_experiment(tab: BrowserTab, title: Str) {
-  tab.click("Experiments")
-  tab.click(title)
-  wait(100ms)
-}
 
 // Drags from the axon to and fro across the slide, and leaves the pointer down. A fresh cell's
 // tubulin lasts for about 21 lengths.

@@ -1,0 +1,48 @@
+// What a student does with the page, for the tests that open it.
+import shading { Vec2 }
+import test_tabs { BrowserTab, TestColor, css, open_blank_tab, wait }
+
+// The page is paused from the start, so it shows just what `World(1)` holds.
+pub fn open_microscope(width: Int = 1000, height: Int = 760) -> BrowserTab {
+  tab = open_blank_tab()
+  tab.add_gpu()
+  tab.resize(width, height)
+  tab.visit("/")
+  tab.set_frame_rate(10)
+  tab.click("Pause")
+  wait(200ms)
+  tab
+}
+
+// Where a place is drawn while the whole slide is in view.
+pub fn pixel_of(tab: BrowserTab, at: Vec2) -> (F64, F64) {
+  box = tab.bounding_box(css("#cell"))
+  scale = min(box.width / 200.0, box.height / 100.0)
+  (box.width / 2.0 + (at.x - 100.0) * scale, box.height / 2.0 + (at.y - 50.0) * scale)
+}
+
+pub fn color_at(tab: BrowserTab, at: Vec2) -> TestColor {
+  (x, y) = pixel_of(tab, at)
+  tab.color_at(css("#cell"), x, y)
+}
+
+pub fn point_at(tab: BrowserTab, at: Vec2) {
+  (x, y) = pixel_of(tab, at)
+  tab.point_at(css("#cell"), x, y)
+}
+
+pub fn drag(tab: BrowserTab, tool: Str, stroke: [Vec2]) {
+  tab.click(tool)
+  point_at(tab, stroke[0])
+  tab.pointer_down()
+  for at in stroke[1..] { point_at(tab, at) }
+  tab.pointer_up()
+  tab.hover(tool)
+  wait(100ms)
+}
+
+pub fn begin_experiment(tab: BrowserTab, title: Str) {
+  tab.click("Experiments")
+  tab.click(title)
+  wait(100ms)
+}
