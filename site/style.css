@@ -17,9 +17,11 @@
 html, body { margin: 0; height: 100%; background: var(--slide); }
 main {
   display: grid;
-  grid-template: auto minmax(14rem, 1fr) auto / minmax(0, 1fr);
+  grid-template: auto minmax(14rem, 1fr) auto / minmax(0, 1fr) auto;
   height: 100dvh;
 }
+.toolbar, .instruments { grid-column: 1 / -1; }
+.panels { display: contents; }
 canvas { position: absolute; inset: 0; width: 100%; height: 100%; }
 
 .toolbar {
@@ -114,6 +116,30 @@ canvas { position: absolute; inset: 0; width: 100%; height: 100%; }
 .bar div { background: currentColor; }
 .bar .faint, .bar .free { opacity: 0.35; }
 
+/* Its size never depends on the readings, so the picture stays put under a tool. */
+#results {
+  display: grid;
+  grid-template: auto minmax(10.5rem, 1fr) auto / minmax(0, 1fr);
+  gap: 0.4rem 1.5rem;
+  width: clamp(21rem, 30vw, 26rem);
+  padding: 0.55rem 1rem;
+  overflow-y: auto;
+  background: var(--panel);
+  border-left: 1px solid var(--rule);
+  font-size: 0.8rem;
+  font-variant-numeric: tabular-nums;
+}
+#results header { display: flex; gap: 0.5rem; }
+#results select { flex: 1; min-width: 0; text-overflow: ellipsis; }
+#results select, #results button { font-size: inherit; }
+#results button { padding-inline: 0.4rem; }
+.results-button[aria-pressed=true] { box-shadow: inset 0 0 0 1px var(--primary); }
+.coverage { margin: 0; color: var(--muted-foreground); }
+.last-minute table { font-size: inherit; line-height: 1rem; }
+.last-minute :is(div, table, tr, th, td) { background: var(--panel); }
+.last-minute :is(th, td) { height: auto; padding: 0.15rem 0 0.15rem 0.5rem; white-space: nowrap; }
+.last-minute :is(th, td):first-child { padding-left: 0; }
+
 .tools .loosen_kinesin svg { color: var(--kinesin); }
 .tools .loosen_dynein svg { color: var(--dynein); }
 
@@ -141,9 +167,38 @@ canvas { position: absolute; inset: 0; width: 100%; height: 100%; }
 @media (max-width: 960px) {
   .instruments { grid-template-columns: repeat(3, min(85vw, 24rem)); overflow-x: auto; }
   .hint { inset: 0.6rem 0.6rem auto; }
+
+  /* The results go under the picture, and scroll up to show the instruments. */
+  main { --results-height: 13rem; }
+  main:has(#results) {
+    grid-template-rows: auto minmax(12rem, 1fr) minmax(8rem, var(--results-height));
+  }
+  .panels:has(#results) { display: block; grid-column: 1 / -1; overflow-y: auto; }
+  #results {
+    grid-template: auto minmax(0, 1fr) / minmax(0, 1fr) minmax(0, 18rem);
+    width: auto;
+    height: var(--results-height);
+    border-left: 0;
+    border-top: 1px solid var(--rule);
+  }
+  #results header, .last-minute { grid-column: 2; }
 }
 
 @media (max-width: 560px) {
   .toolbar { justify-content: center; }
   .toolbar h1 { width: 100%; text-align: center; }
+
+  /* Only the title's row has room for this. */
+  .results-button {
+    position: absolute;
+    inset: 0.4rem 0.4rem auto auto;
+    gap: 0.25rem;
+    height: 1.6rem;
+    min-height: 0;
+    padding: 0 0.35rem;
+    font-size: 0.8rem;
+  }
+  main { --results-height: 24.25rem; }
+  #results { grid-template: auto minmax(0, 1fr) auto / minmax(0, 1fr); padding: 0.4rem 0.6rem; }
+  #results header, .last-minute { grid-column: 1; }
 }

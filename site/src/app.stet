@@ -5,6 +5,7 @@ import ./picture/microscope { Microscope, Options }
 import ./ui/close_up { CloseUp }
 import ./ui/history { History }
 import ./ui/orders
+import ./ui/results { Results }
 import ./ui/stage { Stage }
 import ./ui/tally { Tally }
 import ./ui/toolbar { Toolbar }
@@ -40,6 +41,7 @@ task play {
     last_frame = now
     for order in orders.collect() { specimen.obey(order) }
     toolbar.update(specimen.neuron)
+    results.update(specimen)
     if @has_gpu != true { continue }
 
     ticks_due += seconds * toolbar.speed.factor * ticks_per_second
@@ -81,10 +83,13 @@ view Page() {
     <Stage>
       if @has_gpu == false { <p class="notice">"This page needs WebGPU."</p> }
     </Stage>
-    <div class="instruments">
-      <CloseUp/>
-      <History/>
-      <Tally/>
+    <div class="panels">
+      <Results/>
+      <div class="instruments">
+        <CloseUp/>
+        <History/>
+        <Tally/>
+      </div>
     </div>
   </main>
 }

@@ -3,9 +3,10 @@ import shading { Vec2 }
 import test_tabs { BrowserTab, TestColor, css, open_blank_tab, wait }
 
 // The page is paused from the start, so it shows just what `World(1)` holds.
-pub fn open_microscope(width: Int = 1000, height: Int = 760) -> BrowserTab {
+pub fn open_microscope(width: Int = 1000, height: Int = 760, is_drawn: Bool = true) -> BrowserTab {
   tab = open_blank_tab()
   tab.add_gpu()
+  tab.set_gpu_drawing(is_drawn)
   tab.resize(width, height)
   tab.visit("/")
   tab.set_frame_rate(10)

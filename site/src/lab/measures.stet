@@ -11,11 +11,11 @@ pub data Figures {
 
 // These are in the order of the panel's rows and the file's columns.
 pub table Measure | label: Str {
-  out | "Passes out"
-  home | "Passes home"
-  far | "Far parcels"
-  axon_loads | "Loads to axon tips"
-  other_loads | "Loads to other tips"
+  out             | "Passes out"
+  home            | "Passes home"
+  far             | "Far parcels"
+  axon_loads      | "Loads to axon tips"
+  other_loads     | "Loads to other tips"
 }
 
 pub fn Figures.of(self, measure: Measure) -> Int {

@@ -8,6 +8,7 @@ import ../cell/pen
 import ../tools { Tool }
 import ./guide { Guide }
 import ./orders
+import ./results { ResultsButton }
 
 pub table Speed | label: Str | factor: F64 {
   slow          | "¼×"       | 0.25
@@ -76,6 +77,7 @@ pub view Toolbar() {
     <div class="row">
       <Playback/>
       <label><input type="checkbox" role="switch" checked={edit @shows_trails}/>"Trails"</label>
+      <ResultsButton/>
       <Help/>
     </div>
   </header>
