@@ -138,10 +138,52 @@ canvas { position: absolute; inset: 0; width: 100%; height: 100%; }
 .last-minute table { font-size: inherit; line-height: 1rem; }
 .last-minute :is(div, table, tr, th, td) { background: var(--panel); }
 .last-minute :is(th, td) { height: auto; padding: 0.15rem 0 0.15rem 0.5rem; white-space: nowrap; }
-.last-minute :is(th, td):first-child { padding-left: 0; }
+.last-minute :is(th, td):first-child { padding-left: 0.2rem; }
+.last-minute label { display: flex; align-items: center; gap: 0.4rem; font: inherit; }
+.last-minute input { width: 0.8rem; height: 0.8rem; margin: 0; }
 
-.tools .loosen_kinesin svg { color: var(--kinesin); }
-.tools .loosen_dynein svg { color: var(--dynein); }
+/* The plot takes what the rows of marks leave. The right margin is for half of the last time. */
+.graph {
+  display: grid;
+  grid-template: auto minmax(0, 1fr) / 5.25rem minmax(0, 1fr);
+  margin: 0 1rem 0 0;
+  color: var(--muted-foreground);
+  font-size: 0.7rem;
+  line-height: 0.8rem;
+}
+.graph svg { overflow: visible; }
+.graph > svg { grid-column: 2; width: 100%; height: 0.8rem; }
+.graph figcaption {
+  display: flex;
+  grid-column: 1 / -1;
+  gap: 0.75rem;
+  margin: 0.1rem -1rem 0.7rem 0;
+  font-size: 0.8rem;
+}
+.graph strong { margin-right: auto; color: var(--foreground); }
+.graph .key { display: flex; gap: 0.25rem; }
+.graph .key svg { width: 26px; height: 12px; }
+.graph .count-title { align-self: center; width: 3.2rem; }
+.graph .tool-name { white-space: nowrap; }
+.graph .plot { height: calc(100% - 0.5rem); }
+.graph .times { height: 1rem; }
+.graph .time-title { grid-column: 2; text-align: center; }
+.graph text { fill: currentColor; text-anchor: middle; }
+.graph .count { text-anchor: end; dominant-baseline: central; }
+.graph .rule { stroke: #33406a; }
+.graph .mark { stroke: currentColor; stroke-width: 3; }
+.graph polyline { fill: none; stroke: currentColor; vector-effect: non-scaling-stroke; }
+
+/* The control is thin, dashed and on top, so both lines show when they're the same. */
+.of-cell { color: #4f9dff; stroke-width: 3; stroke-linejoin: round; }
+.of-cell circle { fill: currentColor; }
+.of-control { color: white; stroke-width: 1.25; }
+.of-control polyline { stroke-dasharray: 3 3; }
+.of-control circle { fill: none; stroke: currentColor; }
+.marks { color: var(--foreground); }
+
+.tools .loosen_kinesin svg, .marks.loosen_kinesin { color: var(--kinesin); }
+.tools .loosen_dynein svg, .marks.loosen_dynein { color: var(--dynein); }
 
 #menu-warning {
   max-width: 13rem;
@@ -169,7 +211,7 @@ canvas { position: absolute; inset: 0; width: 100%; height: 100%; }
   .hint { inset: 0.6rem 0.6rem auto; }
 
   /* The results go under the picture, and scroll up to show the instruments. */
-  main { --results-height: 13rem; }
+  main { --results-height: 15rem; }
   main:has(#results) {
     grid-template-rows: auto minmax(12rem, 1fr) minmax(8rem, var(--results-height));
   }
@@ -182,6 +224,7 @@ canvas { position: absolute; inset: 0; width: 100%; height: 100%; }
     border-top: 1px solid var(--rule);
   }
   #results header, .last-minute { grid-column: 2; }
+  .graph { grid-area: 1 / 1 / 3; }
 }
 
 @media (max-width: 560px) {
@@ -200,5 +243,5 @@ canvas { position: absolute; inset: 0; width: 100%; height: 100%; }
   }
   main { --results-height: 24.25rem; }
   #results { grid-template: auto minmax(0, 1fr) auto / minmax(0, 1fr); padding: 0.4rem 0.6rem; }
-  #results header, .last-minute { grid-column: 1; }
+  #results header, .last-minute, .graph { grid-area: auto; }
 }

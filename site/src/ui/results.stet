@@ -8,6 +8,7 @@ import ../lab/measures { Measure }
 import ../lab/readings { Reading, seconds_apart }
 import ../lab/report
 import ../world { World }
+import ./graph { Graph }
 
 data Choice { key number: Int, experiment: Experiment }
 
@@ -16,6 +17,7 @@ var notebook: List<Reading> = []
 var present = Choice { number: 1, experiment: :healthy }
 var present_seconds = 0
 var chosen_cell = 1
+var graphed = Measure.axon_loads
 
 // Every cell that has been kept has a first reading.
 live choices = @notebook
@@ -56,6 +58,7 @@ pub view Results() {
         </select>
         <button disabled={@notebook.is_empty()} on.click={save()}>"Save results"</button>
       </header>
+      <Graph taken={@taken} measure={@graphed}/>
       <LastMinute/>
     </section>
   }
@@ -92,8 +95,26 @@ view LastMinute() {
     <p class="coverage">{@coverage}</p>
     <data_table.Table table={@figures} label="The last minute" cards={false}>
       view cell(row, field) {
-        if field == "measure" { {row.measure.label} } else { {@figures.cell_text(row, field)} }
+        if field == "measure" {
+          <Chooser measure={row.measure}/>
+        } else {
+          {@figures.cell_text(row, field)}
+        }
       }
     </data_table.Table>
   </div>
+}
+
+// Each measure's name in the table also puts it in the graph.
+view Chooser(measure: Measure) {
+  <label>
+    <input
+      type="radio"
+      name="graphed"
+      aria-label="Graph {measure.label}"
+      checked={@graphed == measure}
+      on.change={@graphed = measure}
+    />
+    {measure.label}
+  </label>
 }

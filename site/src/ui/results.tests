@@ -1,8 +1,9 @@
 // The figures were counted by the owner, in cells that had no meter.
 import csv
 import shading { vec2 }
-import test_tabs { BrowserTab, css, wait }
+import test_tabs { BoundingBox, BrowserTab, css, wait }
 import ../student { begin_experiment, drag, open_microscope }
+import ../tools { Tool }
 
 with test_tabs
 
@@ -27,6 +28,27 @@ fn covered(tab: BrowserTab) -> Text { tab.texts(css(".coverage")).join("") }
 // The table's columns are numbered from 1.
 fn column(tab: BrowserTab, n: Int) -> Text {
   tab.texts(css("#results tbody td:nth-child({n})")).join(", ")
+}
+
+fn number(text: Str) -> F64 { text.to_float() else panic("not a number") }
+
+fn rounded(x: F64) -> Int { x.round().to_int() else panic("not a number") }
+
+// Reads the times and counts off a line, by the labels on the axes.
+fn graphed_points(tab: BrowserTab, line: Str) -> List<(Int, Int)> {
+  counts = tab.texts(css(".graph .count"))
+  expect counts[0] == "0" and tab.texts(css(".times text")) == ["0", "100", "200", "300"]
+  points = tab.attribute(css(".plot .of-{line} polyline"), "points") else panic("no line")
+  points.split(' ').list().map(point => {
+    (x, y) = point.cut(',')
+    (rounded(number(x) * 3.0), rounded((1.0 - number(y else "") / 100.0) * number(counts[2])))
+  })
+}
+
+// The time that's under the middle of something, on a graph that begins at 0.
+fn seconds_at(tab: BrowserTab, box: BoundingBox) -> Int {
+  axis = tab.bounding_box(css(".times"))
+  rounded((box.x + box.width / 2.0 - axis.x) / axis.width * 300.0)
 }
 
 // The saved file's lines, after its header.
@@ -69,6 +91,16 @@ test "a severed axon's last minute is set against its control's, and the file ag
   expect rows.size == 12 and rows.all(row => row[3..7] == ["", "0", "0", "199"])
   expect [4, 5, 7, 8, 9, 10, 12, 13].map(k => rows[6..].sum(row => row[k].to_int() else -999))
     == [0, 0, 6, 107, 163, 156, 121, 149]
+
+  expect tab.texts(css(".graph strong")) == ["Loads to axon tips"]
+  for k, measure in Measure.all {
+    tab.click("Graph {measure.label}")
+    expect tab.texts(css(".graph strong")) == [measure.label]
+    for (line, first) in [("cell", 4), ("control", 9)] {
+      expect graphed_points(tab, line).map(((seconds, count)) => "{seconds} {count}")
+        == rows.map(row => "{row[2]} {row[first + k]}")
+    }
+  }
 }
 
 test "tools that were used in vain, while paused, are noted in the next reading alone" {
@@ -79,6 +111,12 @@ test "tools that were used in vain, while paused, are noted in the next reading 
   for tool in ["Wash", "Loosen kinesin", "Wash", "Look"] { drag(tab, tool, [vec2(110, 90)]) }
   tab.click("Cut")
   play(tab, 15s)
+  expect tab.texts(css(".tool-name")) == ["Loosen kinesin", "Wash"]
+  expect tab.count(css(".mark")) == 2
+  for tool in ["loosen_kinesin", "wash"] {
+    expect seconds_at(tab, tab.bounding_box(css(".{tool} .mark"))) == 10
+  }
+
   expect saved(tab) == [
     `2,"A fresh, healthy cell",10,Loosen kinesin+Wash,13,32,180,34,24,13,32,180,34,24`,
     `2,"A fresh, healthy cell",20,,19,36,163,32,19,19,36,163,32,19`,
@@ -97,6 +135,7 @@ test "an earlier cell can be chosen while the present one runs on, until the nex
 
   tab.type("Cell", first)
   expect column(tab, 2) == "43, 61, 164, 56, 61"
+    and graphed_points(tab, "cell") == [(10, 29), (20, 27)]
   expect tab.has_text(css(".hint"), "Parcels pile up on both sides")
   expect saved(tab) == [
     `1,"A fresh, healthy cell",10,,16,19,179,29,36,16,19,179,29,36`,
@@ -123,4 +162,100 @@ test "a figure whose control is 0 has a dash for its percentage" {
   reading = Reading { ..report.nth_reading(3), control: measures.Figures {} }
   expect row_for([reading], :out)
     == Row { measure: :out, figure: "3", control: "0", percentage: "–" }
+}
+
+test "the panel works by keyboard, and leaves the tools their keys" {
+  set_time_limit(12m)
+  tab = open_microscope(is_drawn: false)
+  play(tab, 10s)
+  begin_experiment(tab, "Coat them with tau")
+  tab.press_in("Results", "enter")
+  for _ in 0..6 {
+    if not tab.is_focused("Cell") { tab.press("tab") }
+  }
+
+  tab.press("up")
+  expect column(tab, 2) == "16, 19, 179, 29, 36"
+
+  for key in ["tab", "enter"] { tab.press(key) }
+  expect tab.downloads().size == 1
+
+  // Tab stops at the table itself first.
+  for key in ["tab", "tab", "up"] { tab.press(key) }
+  expect tab.texts(css(".graph strong")) == ["Far parcels"]
+  tab.press("3")
+  expect tab.attribute("Cut", "aria-pressed") == "true"
+
+  tab.press_in("Results", "enter")
+  expect tab.count(css("#results")) == 0
+}
+
+const words = ".graph strong, .graph span, .graph text, .coverage, #results th, #results td"
+
+// The layout changes after 560 and 960 pixels. With every tool marked, the plot is at its lowest.
+test "at any width, the labels and figures are whole and apart, and no reading moves the picture" {
+  set_time_limit(12m)
+  tab = open_results()
+  sizes = [(1400, 860), (1000, 760), (340, 700)]
+    + (List.filled_by(19, k => 320 + k * 60) + [561, 960, 961]).map(width => (width, 700))
+  for tool in Tool.all { drag(tab, tool.label, [vec2(110, 90)]) }
+  tab.hover("Look")
+  before = sizes.map(((width, height)) => expect_clear_panel(tab, width, height))
+  play(tab, 10s)
+  tab.click("Graph Far parcels")
+  expect tab.count(css(".mark")) == 5
+  expect sizes.map(((width, height)) => expect_clear_panel(tab, width, height)) == before
+}
+
+// Returns where the picture is.
+fn expect_clear_panel(tab: BrowserTab, width: Int, height: Int) -> BoundingBox {
+  tab.resize(width, height)
+  (panel, picture) = (tab.bounding_box(css("#results")), tab.bounding_box(css("#cell")))
+  expect is_inside(panel, BoundingBox { x: 0.0, y: 0.0, width: F64(width), height: F64(height) })
+  expect not shrunk(panel).overlaps(picture) and picture.height >= 190.0
+  expect not tab.overflows_horizontally(
+    css("html, #results, .graph span, .last-minute div, #results td")
+  )
+  expect not tab.bounding_box("Results").overlaps(tab.bounding_box("Experiments"))
+
+  boxes = tab.bounding_boxes(css("{words}, #results header > *"))
+  for k, box in boxes {
+    expect is_inside(box, panel)
+    for other in boxes[..k] { expect not shrunk(box).overlaps(other) }
+  }
+
+  picture
+}
+
+// Boxes that only share an edge may seem to overlap, by rounding.
+fn shrunk(box: BoundingBox) -> BoundingBox {
+  BoundingBox { x: box.x + 0.1, y: box.y + 0.1, width: box.width - 0.2, height: box.height - 0.2 }
+}
+
+fn is_inside(box: BoundingBox, frame: BoundingBox) -> Bool {
+  it = shrunk(box)
+  frame.x <= it.x
+    and it.x + it.width <= frame.x + frame.width
+    and frame.y <= it.y
+    and it.y + it.height <= frame.y + frame.height
+}
+
+test "with the results showing, a student can cut the axon in the dashed box" {
+  set_time_limit(12m)
+  (width, height) = each((1400, 860), (1000, 760), (340, 700))
+  tab = open_results(width, height)
+
+  // A phone begins zoomed in on x = 26 µm, which stays 44.2 pixels from the left.
+  box = tab.bounding_box(css("#cell"))
+  scale = tab.bounding_box(css(".scale-bar")).width / 20.0
+  x = if width == 340 { 44.2 + (98.0 - 26.0) * scale } else { box.width / 2.0 - 2.0 * scale }
+  tab.click("Cut")
+  tab.point_at(css("#cell"), x, box.height / 2.0 + 3.0 * scale)
+  tab.pointer_down()
+  tab.point_at(css("#cell"), x, box.height / 2.0 + 16.0 * scale)
+  tab.pointer_up()
+
+  // Parcels that were already past the cut may still pass at first.
+  play(tab, 30s)
+  expect csv.rows(saved(tab)[2], ',')[0][4..6] == ["0", "0"]
 }
