@@ -5,6 +5,7 @@ import ./cell/experiments { Experiment }
 import ./cell/journeys { Errand }
 import ./cell/places
 import ./cell/traffic { Activity }
+import ./lab/measures { Measure }
 import ./picture/dyes
 import ./picture/film
 import ./picture/pool
@@ -596,7 +597,8 @@ test "an experiment begins with a fresh cell, and says what to watch for" {
   expect brightest_near(tab, vec2(100, 78)).b < 40
 }
 
-const fresh_cell_warning = "Each of these replaces this cell with a fresh one."
+const fresh_cell_warning = "Each of these replaces this cell with a fresh one. "
+  + "Its finished readings are kept in Results until you reload."
 
 test "the open Experiments menu says that a choice replaces the cell, and Escape leaves the cell" {
   set_time_limit(12m)
@@ -637,6 +639,15 @@ test "the guide explains the two teams" {
   )
   tab.click("Back to the cell")
   expect tab.count(css("dialog")) == 0
+}
+
+test "the guide explains the measures, the control and what chance can do" {
+  tab = open_tab("/")
+  tab.click("What am I seeing?")
+  explained = tab.texts(css("dialog li strong")).map(name => name.lower_ascii())
+  expect explained == Measure.all.map(measure => measure.label.lower_ascii())
+  expect tab.has_text(css("dialog"), "control, an unseen twin that begins identical")
+  expect tab.has_text(css("dialog"), "a fifth either way can be chance")
 }
 
 test "on a phone the page fits, and a pinch zooms without using the tool" {

@@ -25,6 +25,38 @@ pub view Guide(on.close, children: view()) {
       "So a losing team tends to fall off all at once, and the parcel runs until that team grabs on again. "
       "Loose motors are swapped with a pool that all the parcels share."
     </p>
+    <h3>"Measuring it"</h3>
+    <p>
+      "Even an untouched cell's traffic changes as it settles, so don't compare before with after. "
+      "Results compares the cell with its "
+      <strong>"control"</strong>
+      ", an unseen twin that begins identical, has the same luck and keeps the same time. "
+      "No tool touches it, and neither does the experiment. "
+      "Every 10 seconds of the cell's own time, both give a reading of five measures."
+    </p>
+    <ul>
+      <li>
+        <strong>"Passes out"</strong>
+        " counts the near parcels that got beyond the dashed box's right end in those 10 seconds, and so became far. "
+        <strong>"Passes home"</strong>
+        " counts the far ones that got beyond its left end, and became near. Going around the box counts too."
+      </li>
+      <li>
+        <strong>"Far parcels"</strong>
+        " is how many are far at that moment. Those to the right of the box's middle begin far."
+      </li>
+      <li>
+        <strong>"Loads to axon tips"</strong>
+        " and "
+        <strong>"loads to other tips"</strong>
+        " count the deliveries in those 10 seconds. "
+        "The axon's six tips stay its own wherever you move them, and tips that you add count as others."
+      </li>
+    </ul>
+    <p>
+      "Choose a measure in the table to graph it. The marks under the graph show which tools you used, and when. "
+      "Once a cell is changed, its luck parts from its twin's, so a fifth either way can be chance."
+    </p>
     <p class="muted">
       "This is a cartoon. Real motors are far smaller, take steps of 8 nanometers, and travel several times slower."
     </p>

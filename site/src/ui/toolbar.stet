@@ -104,7 +104,10 @@ view Experiments() {
     view label() {
       <Icon name={icons.flask_conical}/> <span class="wide-only">"Experiments"</span>
     }
-    <p id="menu-warning">"Each of these replaces this cell with a fresh one."</p>
+    <p id="menu-warning">
+      "Each of these replaces this cell with a fresh one. "
+      "Its finished readings are kept in Results until you reload."
+    </p>
     for choice in Experiment.all {
       <MenuItem aria-describedby="menu-warning" on.click={begin(choice)}>{choice.title}</MenuItem>
     }
