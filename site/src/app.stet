@@ -71,7 +71,9 @@ fn draw(edit scope: Microscope, seen: World) {
   }
 
   if close_up.canvas is some(canvas) {
-    scope.show(canvas, seen, close_up.lens_for(canvas, seen), Options {})
+    scope.show(canvas, seen, close_up.lens_for(canvas, seen), Options {
+      rings: [close_up.ring(seen)],
+    })
   }
 
   if history.canvas is some(canvas) { scope.plot(canvas, seen) }

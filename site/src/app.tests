@@ -168,6 +168,54 @@ fn close_up_color(tab: BrowserTab, pose: Pose, at: Vec2) -> TestColor {
   tab.color_at(css("#close-up canvas"), box.width / 2.0 + offset.x, box.height / 2.0 + offset.y)
 }
 
+test "in a heap, the close-up rings the followed parcel and no other, and its motors show" {
+  set_time_limit(12m)
+  tab = open_microscope()
+  begin_experiment(tab, "Sever the axon's fibers")
+  tab.set_gpu_drawing(false)
+  tab.click("3×")
+  tab.click("Play")
+  wait(5s)
+  tab.click("Pause")
+  var seen = World(2, :severed)
+  for _ in 0..900 { seen.step() }
+
+  (pose, neighbors) = heaped_parcel(seen)
+  drag(tab, "Look", [pose.at])
+  tab.set_gpu_drawing(true)
+  wait(200ms)
+  expect whites_in(tab, pose, pose.at) == 6
+  for other in neighbors { expect whites_in(tab, pose, other.at) == 0 }
+
+  // Its first kinesin stands this far along the fiber, and this far above it.
+  parcel = seen.neuron.traffic.transport.parcels[seen.poses.find(pose) else panic("no parcel")]
+  next = seen.neuron.traffic.transport.tracks.sites.get(parcel.site + 2) else panic("no fiber")
+  plusward = places.to_place(next) - places.to_place(parcel.foothold)
+  sideways = plusward.perpendicular()
+  height = (sideways * sideways.dot(pose.at - pose.foothold)).normalize_or_zero() * 0.1
+  expect is_green(close_up_color(tab, pose, pose.foothold + height + plusward))
+}
+
+// A parcel beside the cut whose kinesin grips, and the two or more others that crowd its close-up.
+fn heaped_parcel(seen: World) -> (Pose, List<Pose>) {
+  for pose in seen.poses {
+    neighbors =
+      seen.poses.filter(other => other != pose and (other.at - pose.middle()).length() < 0.8)
+    if (pose.at.x - 98).abs() < 6 and pose.gripping.kinesin >= 1 and neighbors.size >= 2 {
+      return (pose, neighbors)
+    }
+  }
+
+  panic("no heap")
+}
+
+// How many of six places are white, about halfway from a parcel's middle to its edge.
+fn whites_in(tab: BrowserTab, followed: Pose, middle: Vec2) -> Int {
+  List
+    .filled_by(6, k => close_up_color(tab, followed, middle + shading.direction(F32(k)) * 0.14))
+    .count(color => min(color.r, min(color.g, color.b)) > 190)
+}
+
 test "the score's three parts are apart and inside their panel, on a laptop and on a phone" {
   set_time_limit(12m)
   tab = open_microscope()

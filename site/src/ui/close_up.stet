@@ -1,9 +1,11 @@
 // The panel that follows one parcel, and keeps the score of its tug of war.
 import browser
-import shading { vec2 }
+import shading { vec2, white }
 import ../cell/journeys { Errand, Journey }
 import ../cell/traffic { Activity }
+import ../picture/cargo
 import ../picture/lens { Lens }
+import ../picture/marks { Ring }
 import ../rules/motors { ByTeam, Crew, Team, pull }
 import ../world { World }
 
@@ -27,6 +29,11 @@ pub fn update(seen: World) {
 pub fn lens_for(element: HTMLCanvasElement, seen: World) -> Lens {
   window = vec2(F32(max(element.client_width, 1)), F32(max(element.client_height, 1)))
   Lens.around(seen.gaze, window, field / window.y)
+}
+
+// The ring is inside the parcel, where it can't hide a motor or take in a neighbor.
+pub fn ring(seen: World) -> Ring {
+  Ring { at: seen.poses[seen.followed].at, radius: cargo.radius * 0.55, color: white * 5 }
 }
 
 table describe(activity: Activity) -> Str {
