@@ -5,7 +5,7 @@ import ./cell/cell { Brush, Cell }
 import ./cell/experiments { Experiment }
 import ./cell/traffic { ticks_per_second }
 import ./lab/readings { Reading }
-import ./lab/trial { Trial }
+import ./lab/trial { Trial, after_a_tick }
 import ./picture/film { Film }
 import ./picture/poses { Pose }
 import ./tools { Tool }
@@ -65,6 +65,11 @@ pub fn World.new(
 pub fn World.seconds(self) -> F32 { F32(@neuron.tick) / ticks_per_second }
 
 pub fn World.step(edit self) {
+  // Measuring changes nothing, and the control never hears of the cell.
+  claim identical(@neuron, after_a_tick(old @neuron))
+  claim identical(@trial.control, after_a_tick(old @trial.control))
+  claim @notebook.size == old @notebook.size + if @trial.ticks % 600 == 0 { 1 } else { 0 }
+
   advance(edit @neuron, edit @poses, edit @record)
   @gaze = @gaze.mix(@poses[@followed].middle(), 0.2)
   if @trial.step(@neuron) is some(reading) { @notebook.push(reading) }

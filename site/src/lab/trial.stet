@@ -4,6 +4,7 @@ import ../cell/cell { Cell }
 import ../cell/experiments { Experiment }
 import ../cell/traffic { ticks_per_second }
 import ../tools { Tool }
+import ./measures { Figures }
 import ./meter { Meter }
 import ./readings { Reading, seconds_apart }
 
@@ -19,8 +20,10 @@ pub type Trial {
 }
   // The two cells keep the same time.
   claim @control_meter.is_abreast_of(@control) and @cell_meter.tick == @control.tick
-  // Only time changes the control.
-  claim every pub method except [step] { identical(@control, old @control) }
+  // Only time changes the control, or what's been counted.
+  claim every pub method except [step] {
+    identical(self, Trial { ..old self, tools_used: @tools_used })
+  }
 
 // The cell mustn't have had its experiment yet.
 pub fn Trial.new(number: Int, experiment: Experiment, neuron: Cell) -> Trial {
@@ -52,6 +55,10 @@ pub fn Trial.step(edit self, neuron: Cell) -> Reading? {
   claim @ticks == old @ticks + 1 and (result is none) == (@ticks % 600 != 0)
   claim if result is some(taken) { taken.seconds * 60 == @ticks and taken.cell == @number }
 
+  // All that's counted goes into the next reading, and into no other.
+  claim has_counted(@cell_meter, old @cell_meter, neuron, result?.figures)
+  claim has_counted(@control_meter, old @control_meter, @control, result?.control)
+
   @ticks += 1
   @control.step()
   @cell_meter.watch(neuron)
@@ -69,7 +76,21 @@ pub fn Trial.step(edit self, neuron: Cell) -> Reading? {
   }
 }
 
-spec fn after_a_tick(neuron: Cell) -> Cell {
+spec fn has_counted(now: Meter, before: Meter, neuron: Cell, given: Figures?) -> Bool {
+  if neuron.tick != before.tick + 1 or neuron.journeys.size != before.is_loaded.size {
+    return false
+  }
+
+  var watched = before
+  watched.watch(neuron)
+  figures = given else return identical(now, watched)
+  figures == watched.counted
+    and figures.far == before.far_before + figures.out - figures.home
+    and now.counted == Figures { far: figures.far }
+    and now.is_far == watched.is_far
+}
+
+pub spec fn after_a_tick(neuron: Cell) -> Cell {
   var later = neuron
   later.step()
   later
