@@ -49,13 +49,20 @@ Parcels, motors and fibers are kept in whole numbers in site/src/rules. The rest
 - No tool changes a load, flashes a tip or leaves the cell with fewer tips.
 - A tool either leaves every tip as it was, or makes one new tip, which may take the place of an old one. A new tip's middle is at least 3 µm from the cell as it was before the stroke, and the tip overlaps none of that.
 
+**These are proved of measuring,** in lab/ and world.stet:
+- A measured cell has just the tick that it would have had unmeasured. So does its control, in step with it, and no tool changes the control.
+- Parcels begin far or near by the rule above. In every tick, each pass and each load that a parcel gives up is counted once, and a load counts for the axon just when it's given up at an axon tip. No tool changes how many axon tips there are.
+- There's a reading every 10 seconds, which has all that was counted since the last. In both cells, the far parcels change by passes out less passes home.
+- No tick, tool or experiment changes or loses a reading.
+- Given a cell's readings, the last minute's figures and their percentages follow the rules above. The graph takes just the last five minutes, and its scale reaches every count in them.
+
 **Where the proofs stop:**
-- They cover calls that return, and end at `Cell`. That the page steps the cell, and shows what's in it, is tested. An experiment begins a new cell.
+- They cover calls that return, and end at `World` and the sums on its readings. That the page steps the cell, and shows what's in it, is tested. An experiment begins a new cell.
 - They say what a parcel may do, and not that it's ever asked to. A cell whose parcels all stood still would keep them.
 - They take as given the teams' forces, the sizes in rules/parcels.stet, and the floating-point sums that say whether a parcel is inside a disc, or how far a tip is from one. Tests try those on examples.
 - A hop may go in any direction, whichever team is winning. It's measured from where the motors last stood, even if that site has since been cut.
 
-**These are checked as it runs,** and would stop the simulation: indexes and sums that the compiler couldn't prove safe, and that each site that a stroke is about to cut is still there.
+**These are checked as it runs,** and would stop the simulation: indexes and sums that the compiler couldn't prove safe, that each site that a stroke is about to cut is still there, and that each load that's counted was given up at a tip.
 
 **These are only tested:**
 - The chances of grabbing, letting go and swapping, and what strain and patches do to them. That a parcel stalls in a close contest, and that every parcel has its turn.
@@ -65,7 +72,9 @@ Parcels, motors and fibers are kept in whole numbers in site/src/rules. The rest
 - That traffic comes back once the damage is mended. In the second minute after a full wash or three bridges, at least half as many parcels pass each way through the dashed box as in a healthy cell, and the heap has gone. One bridge carries some. It's a matter of chance, and a rare cell whose fibers mostly lead to one of the three bridges falls a little short.
 - That a stroke which ends 3 µm out does get a tip, that the tip is at its last site, and which old tip it moves. That a bridge which just overshoots the axon's wall leaves the far tips most of their loads.
 - Which sites a stroke lays or cuts, and what the experiments do. Each caption is checked against its experiment's second minute, in the first five cells that the menu gives. The heap on the near side of a cut is small, and swells and shrinks, so its size is also averaged over that minute and those cells. At least 11 parcels have to stand in the 3 µm before the cut, where a healthy axon has 5 or 6.
-- The picture and the page's text, including when the hint says that the tubulin has run out. Tests look in the drawn picture for parcels, motors, the pool, fibers and which way they point, tails, trails, patches, tips and the kymograph's lines. They check that the panels' captions fit, at widths from 320 to 1400 pixels. They use a software GPU, and the page hasn't been tried on a real one.
+- That the control is copied before the experiment is done, which tips are the axon's, and which tools a reading notes.
+- That the panel shows the chosen cell's readings, and that its table, its graph and the file agree. That it works by keyboard, and that its labels and figures are whole and apart at widths from 320 to 1400 pixels.
+- The picture and the page's text, including when the hint says that the tubulin has run out. Tests look in the drawn picture for parcels, motors, the pool, fibers and which way they point, tails, trails, patches, tips, the close-up's ring and the kymograph's lines. They check that the panels' captions fit, at widths from 320 to 1400 pixels. They use a software GPU, and the page hasn't been tried on a real one.
 
 ## Rules and limits where the brief was silent
 - A team's strength is its gripping motors times its force, which is 5 pN for kinesin and 4 for dynein. A parcel stalls unless one team leads by more than a fifth.
@@ -80,12 +89,13 @@ Parcels, motors and fibers are kept in whole numbers in site/src/rules. The rest
 - There's enough tubulin to about double the fibers. After that, Lay does nothing until some are cut. While Lay is the chosen tool, the hint says so, in place of any other hint or caption.
 - A tool counts as used when it's clicked or dragged on the picture, and not when it's only chosen or held still. Letting go of Lay counts too, since that ends the fiber and may make a tip.
 - The graph ends at the latest reading, and includes the one that's just five minutes older. Until there are five minutes, it spans 0 to 300 seconds.
-- The Results panel begins closed, and readings are taken whether or not it's open. In a window up to 960 pixels wide, it goes above the other instruments, which are then reached by scrolling.
+- The Results panel begins closed, and readings are taken whether or not it's open. In a window up to 960 pixels wide, it goes above the other instruments, which are then reached by scrolling. While its list of cells has the focus, keys go to that list and aren't shortcuts.
+- The control takes as long to run as the cell does, so a slow computer may fall behind at 3×. That changes no reading.
 - A caption, and the promise about three bridges, describe the usual cell. A rare one may fall a little short.
 - Panning, following a parcel and using a tool need a pointer. The keyboard can choose a tool, run an experiment and zoom in on the middle.
 - Parcels are drawn a few ticks behind their true places, for smoothness, and from afar they're drawn larger than life. So two may seem to overlap when they don't.
 
 ## The code
-In site/src, rules/ has the proved state, cell/ has the cell's shape and the dice that drive it, picture/ draws it, and ui/ has the controls and panels. Start with world.stet, and then rules/transport.stet. `stet prove` keeps its longest proofs in proofs/.
+In site/src, rules/ has the proved state, cell/ has the cell's shape and the dice that drive it, lab/ measures it against its control, picture/ draws it, and ui/ has the controls and panels. Start with world.stet, and then rules/transport.stet. `stet prove` keeps its longest proofs in proofs/.
 
-The page uses Stet's look, icons, menus, dialog and shortcuts, extra/gestures, and the zoom rules and buttons of extra/zoomable. It leaves out the `Zoomable` view, which would enlarge the canvas's pixels and take the drags that the tools need. It also leaves out extra/data_table, since the census is three bars with nothing to sort, and extra/panes, since the instruments have to become a scrolling row on a phone.
+The page uses Stet's look, icons, menus, dialog and shortcuts, extra/gestures, extra/data_table for the results, and the zoom rules and buttons of extra/zoomable. It leaves out the `Zoomable` view, which would enlarge the canvas's pixels and take the drags that the tools need. The census is three bars, and not a table. It also leaves out extra/panes, since the instruments have to become a scrolling row on a phone, and the results have to move from beside the picture to under it. Stet has no part for graphs, so ui/graph.stet draws its own.
