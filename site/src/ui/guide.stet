@@ -25,6 +25,9 @@ pub view Guide(on.close, children: view()) {
       "So a losing team tends to fall off all at once, and the parcel runs until that team grabs on again. "
       "Loose motors are swapped with a pool that all the parcels share."
     </p>
+    <p class="muted">
+      "This is a cartoon. Real motors are far smaller, take steps of 8 nanometers, and travel several times slower."
+    </p>
     <h3>"Measuring it"</h3>
     <p>
       "Even an untouched cell's traffic changes as it settles, so don't compare before with after. "
@@ -56,9 +59,6 @@ pub view Guide(on.close, children: view()) {
     <p>
       "Choose a measure in the table to graph it. The marks under the graph show which tools you used, and when. "
       "Once a cell is changed, its luck parts from its twin's, so a fifth either way can be chance."
-    </p>
-    <p class="muted">
-      "This is a cartoon. Real motors are far smaller, take steps of 8 nanometers, and travel several times slower."
     </p>
     children()
     <footer><button class="primary" on.click={on.close()}>"Back to the cell"</button></footer>
