@@ -2,6 +2,7 @@
 import random
 import shading { Vec2 }
 import ../rules/motors { ByTeam, Team }
+import ../rules/transport
 import ./branches { Disc }
 import ./journeys { Errand, Journey }
 import ./membrane { Membrane, same_regions }
@@ -13,6 +14,7 @@ import ./traffic { Traffic }
 
 pub const parcel_count = 420
 pub const motors_per_team = 1300
+pub const motors_per_dose = 100
 
 // A parcel that gets nowhere for this long turns back, as cargo does at a real blockage. If it
 // waited much longer, newcomers would wall a heap in faster than they left it.
@@ -199,6 +201,12 @@ pub fn Cell.brush(edit self, brush: Brush, from: Vec2, to: Vec2, radius: F32) {
     }
   }
 }
+
+pub fn Cell.drug(edit self, team: Team) { @traffic.drug(team, motors_per_dose) }
+
+pub fn Cell.clear_drug(edit self) { @traffic.clear_drug() }
+
+pub fn Cell.is_drugged(self) -> Bool { @traffic.transport.drugged != transport.no_motors }
 
 // The first call of a stroke says where it begins.
 pub fn Cell.lay_toward(edit self, goal: Vec2) {

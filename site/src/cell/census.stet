@@ -4,7 +4,7 @@ import ./traffic { Traffic }
 
 pub data ParcelCount { by_kinesin: Int = 0, by_dynein: Int = 0, stalled: Int = 0, adrift: Int = 0 }
 
-pub data MotorCount { gripping: Int, dangling: Int, pooled: Int }
+pub data MotorCount { gripping: Int, dangling: Int, pooled: Int, drugged: Int }
 
 pub fn count_parcels(moving: Traffic) -> ParcelCount {
   claim result.by_kinesin + result.by_dynein + result.stalled + result.adrift
@@ -27,11 +27,12 @@ pub fn count_parcels(moving: Traffic) -> ParcelCount {
 }
 
 pub fn count_motors(moving: Traffic, team: Team) -> MotorCount {
-  claim result.gripping + result.dangling + result.pooled == moving.transport.stock.motors.of(team)
+  claim result.gripping + result.dangling + result.pooled + result.drugged == moving.transport.stock.motors.of(team)
 
   MotorCount {
     gripping: moving.transport.parcels.sum(parcel => Int(parcel.crews.of(team).gripping)),
     dangling: moving.transport.parcels.sum(parcel => Int(parcel.crews.of(team).dangling())),
     pooled: moving.transport.pool.of(team),
+    drugged: moving.transport.drugged.of(team),
   }
 }

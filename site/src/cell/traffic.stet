@@ -86,6 +86,10 @@ pub fn Traffic.cut(edit self, disc: Disc) {
   }
 }
 
+pub fn Traffic.drug(edit self, team: Team, dose: Size) { @transport.drug(team, dose) }
+
+pub fn Traffic.clear_drug(edit self) { @transport.clear_drug() }
+
 // Moves one parcel on by a tick. It makes at most one move, since a hop and a step together could
 // take its motors further than their reach.
 pub fn Traffic.advance(edit self, id: Size, favored: Team) {

@@ -5,20 +5,26 @@ import ./parcels { Parcel, keeps_clear, max_move, never_passes_through, reach, s
 import ./points { Point }
 import ./tracks { Site, Tracks }
 
+pub const no_motors: ByTeam<Size> = ByTeam { kinesin: 0, dynein: 0 }
+
 // What the cell began with.
 pub data Stock { parcels: Size, motors: ByTeam<Size> }
 
-// `pool` counts the motors that are on no parcel.
+// A motor that's on no parcel is counted in `pool` if a parcel may take it, and otherwise in
+// `drugged`.
 pub type Transport {
   pub readonly stock: Stock,
   pub readonly parcels: List<Parcel>,
   pub readonly pool: ByTeam<Size>,
+  pub readonly drugged: ByTeam<Size> = no_motors,
   pub readonly tracks: Tracks,
 }
   // Parcels and motors are conserved.
   claim @parcels.size == @stock.parcels
-  claim @pool.kinesin + @parcels.sum(p => p.crews.kinesin.carried) == @stock.motors.kinesin
-  claim @pool.dynein + @parcels.sum(p => p.crews.dynein.carried) == @stock.motors.dynein
+  claim @pool.kinesin + @drugged.kinesin + @parcels.sum(p => p.crews.kinesin.carried)
+    == @stock.motors.kinesin
+  claim @pool.dynein + @drugged.dynein + @parcels.sum(p => p.crews.dynein.carried)
+    == @stock.motors.dynein
   // No two parcels touch.
   claim every i in 0..@parcels.size {
     every j in 0..@parcels.size {
@@ -39,6 +45,7 @@ pub type Transport {
   // These cover any method that's added later, too.
   claim every method { @stock == old @stock }
   claim every method { @has_moved_lawfully(old self) }
+  claim every method except [drug, clear_drug] { @drugged == old @drugged }
 
 pub spec fn Transport.has_moved_lawfully(self, before: Transport) -> Bool {
   @parcels.size == before.parcels.size
@@ -66,7 +73,7 @@ pub fn Transport.new(
   pool: ByTeam<Size>,
 ) -> Transport {
   claim result.stock.motors == pool and result.pool == pool and identical(result.tracks, tracks)
-  claim result.parcels.size <= most_parcels
+  claim result.parcels.size <= most_parcels and result.drugged == no_motors
   claim every parcel in result.parcels {
     sites.has(parcel.site)
       and tracks.sites.get(parcel.site) == parcel.at
@@ -157,6 +164,40 @@ pub fn Transport.release(edit self, id: Size, team: Team) {
   if @parcels[id].crews.of(team).dangling() == 0 { return }
   @parcels[id].crews.of(team).carried -= 1
   @pool.of(team) += 1
+}
+
+// ## Drugging the pool
+
+// Puts this many of the pool's motors out of action, or all that it has if that's fewer.
+pub fn Transport.drug(edit self, team: Team, dose: Size) {
+  claim every other: Team {
+    @drugged.of(other)
+      == old @drugged.of(other) + if other == team { min(dose, old @pool.of(team)) } else { 0 }
+  }
+
+  claim @differs_only_in_drug(old self)
+
+  taken = min(dose, @pool.of(team))
+  @pool.of(team) -= taken
+  @drugged.of(team) += taken
+}
+
+pub fn Transport.clear_drug(edit self) {
+  claim @drugged == no_motors and @differs_only_in_drug(old self)
+
+  @pool.kinesin += @drugged.kinesin
+  @pool.dynein += @drugged.dynein
+  @drugged = no_motors
+}
+
+// Whether the only difference is that motors have gone between the pool and the drugged.
+pub spec fn Transport.differs_only_in_drug(self, before: Transport) -> Bool {
+  @stock == before.stock
+    and identical(@tracks, before.tracks)
+    and identical(@parcels, before.parcels)
+    and every team: Team {
+      @pool.of(team) + @drugged.of(team) == before.pool.of(team) + before.drugged.of(team)
+    }
 }
 
 // ## Holding on and letting go

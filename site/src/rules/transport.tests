@@ -35,6 +35,30 @@ test "parcels compete for a limited pool" {
   expect transport.parcels.map(parcel => Int(parcel.crews.dynein.carried)) == [4, 3]
 }
 
+test "no parcel gets a drugged motor until the drug is cleared" {
+  var transport = line([(0, 3000)], [0], motors_each: 7)
+  transport.drug(:dynein, 5)
+  for _ in 0..9 { transport.recruit(0, :dynein) }
+  expect transport.parcels[0].crews.dynein.carried == 2
+
+  transport.clear_drug()
+  for _ in 0..9 { transport.recruit(0, :dynein) }
+  expect transport.parcels[0].crews.dynein.carried == 5
+  expect transport.pool == ByTeam { kinesin: 7, dynein: 2 }
+}
+
+test "a dose that's more than the pool takes what's there, and nothing that comes back later" {
+  var transport = line([(0, 3000)], [0], motors_each: 7)
+  for _ in 0..3 { transport.recruit(0, :kinesin) }
+  for _ in 0..2 { transport.drug(:kinesin, 100) }
+  transport.release(0, :kinesin)
+  expect transport.drugged == ByTeam { kinesin: 4, dynein: 0 }
+  expect transport.pool == ByTeam { kinesin: 1, dynein: 7 }
+
+  transport.clear_drug()
+  expect transport.pool == ByTeam { kinesin: 5, dynein: 7 }
+}
+
 fn hold_on(edit transport: Transport, id: Size, kinesin: Int, dynein: Int) {
   for team in Team.all {
     for _ in 0..ByTeam { kinesin, dynein }.of(team) {
