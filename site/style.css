@@ -182,8 +182,8 @@ canvas { position: absolute; inset: 0; width: 100%; height: 100%; }
 .of-control circle { fill: none; stroke: currentColor; }
 .marks { color: var(--foreground); }
 
-.tools .loosen_kinesin svg, .marks.loosen_kinesin { color: var(--kinesin); }
-.tools .loosen_dynein svg, .marks.loosen_dynein { color: var(--dynein); }
+.tools .loosen_kinesin svg, .marks:is(.loosen_kinesin, .drug_kinesin) { color: var(--kinesin); }
+.tools .loosen_dynein svg, .marks:is(.loosen_dynein, .drug_dynein) { color: var(--dynein); }
 
 #menu-warning {
   max-width: 13rem;

@@ -4,11 +4,11 @@ import shading { Vec2, vec2 }
 import ./cell/cell { Brush, Cell }
 import ./cell/experiments { Experiment }
 import ./cell/traffic { ticks_per_second }
-import ./lab/readings { Reading }
+import ./lab/readings { Note, Reading }
 import ./lab/trial { Trial, after_a_tick }
 import ./picture/film { Film }
 import ./picture/poses { Pose }
-import ./tools { Tool }
+import ./rules/motors { Team }
 
 // The cell has run for this long when it's first seen, so that its parcels are already under way.
 const warm_up_ticks = 3 * ticks_per_second
@@ -23,6 +23,8 @@ pub type Order =
   | lay(from: Vec2, to: Vec2)
   | stop_laying
   | brush(kind: Brush, from: Vec2, to: Vec2, radius: F32)
+  | drug(Team)
+  | clear_drug
 
 // `followed` is the parcel in the close-up, and `gaze` is where the close-up is centered.
 // `notebook` has the readings of this cell and of all that came before it, oldest first.
@@ -103,17 +105,30 @@ pub fn World.obey(edit self, order: Order) {
       @neuron.stop_laying()
     }
     :brush(kind, from, to, radius) => {
-      @trial.note(tool_with(kind))
+      @trial.note(brush_note(kind))
       @neuron.brush(kind, from, to, radius)
+    }
+    :drug(team) => {
+      @trial.note(dose_note(team))
+      @neuron.drug(team)
+    }
+    :clear_drug => {
+      @trial.note(:clear_drug)
+      @neuron.clear_drug()
     }
   }
 }
 
-table tool_with(brush: Brush) -> Tool {
+table brush_note(brush: Brush) -> Note {
   :cut              => :cut
   :loosen(:kinesin) => :loosen_kinesin
   :loosen(:dynein)  => :loosen_dynein
   :wash             => :wash
+}
+
+table dose_note(team: Team) -> Note {
+  :kinesin => :drug_kinesin
+  :dynein => :drug_dynein
 }
 
 fn World.follow_nearest(edit self, at: Vec2) {

@@ -1,7 +1,6 @@
 // What the graph shows of one cell's readings.
-import ../tools { Tool }
 import ./measures { Measure }
-import ./readings { Reading }
+import ./readings { Note, Reading }
 
 const seconds_shown = 300
 
@@ -43,7 +42,7 @@ pub fn Chart.across(self, seconds: Int) -> F64 {
 
 pub fn Chart.down(self, count: Int) -> F64 { F64(@top - count) * 100.0 / F64(@top) }
 
-// The times of the readings that noted this tool.
-pub fn Chart.uses_of(self, tool: Tool) -> List<Int> {
-  @shown.filter(it => it.tools.has(tool)).map(it => it.seconds)
+// The times of the readings that have this note.
+pub fn Chart.uses_of(self, note: Note) -> List<Int> {
+  @shown.filter(it => it.notes.has(note)).map(it => it.seconds)
 }

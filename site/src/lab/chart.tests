@@ -3,7 +3,7 @@ import ./report { first_readings }
 test "at 400 seconds the graph spans 100 to 400, and leaves out what came before" {
   var taken = first_readings(40)
   taken[8].figures.out = 500
-  for k in [8, 9, 39] { taken[k].tools = [:cut] }
+  for k in [8, 9, 39] { taken[k].notes = [:cut] }
   plot = Chart(taken, :out)
   expect plot.labeled_times() == [100, 200, 300, 400] and plot.labeled_counts() == [0, 25, 50]
   expect plot.across(100) == 0.0 and plot.across(400) == 100.0

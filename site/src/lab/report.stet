@@ -61,7 +61,7 @@ pub fn to_csv(notebook: [Reading]) -> Text {
     file.write_cell("{reading.cell}")
     file.write_cell(reading.experiment.title)
     file.write_cell("{reading.seconds}")
-    file.write_cell(reading.tools.map(tool => tool.label).join("+"))
+    file.write_cell(reading.notes.map(note => note.label).join("+"))
     for figures in [reading.figures, reading.control] {
       for measure in Measure.all { file.write_cell("{figures.of(measure)}") }
     }

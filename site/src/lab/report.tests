@@ -1,4 +1,3 @@
-import ../tools { Tool }
 import ./measures { Figures }
 
 // No two of its figures are the same, and each tells which reading it's from.
@@ -7,7 +6,7 @@ pub fn nth_reading(n: Int) -> Reading {
     cell: 1,
     experiment: :healthy,
     seconds: n * 10,
-    tools: [],
+    notes: [],
     figures: Figures { out: n, home: n + 1, far: n + 2, axon_loads: n + 3, other_loads: n + 4 },
     control: Figures { out: n + 5, home: n + 6, far: n + 7, axon_loads: n + 8, other_loads: n + 9 },
   }
@@ -44,12 +43,7 @@ const header = "cell,experiment,seconds,tools,out,home,far,axon_loads,other_load
   + "control_out,control_home,control_far,control_axon_loads,control_other_loads"
 
 test "the file has a line for each reading, and quotes only a field that needs it" {
-  later = Reading {
-    ..nth_reading(2),
-    cell: 3,
-    experiment: :severed,
-    tools: [Tool.lay, :loosen_dynein],
-  }
+  later = Reading { ..nth_reading(2), cell: 3, experiment: :severed, notes: [:lay, :loosen_dynein] }
 
   expect to_csv([nth_reading(1), later]).lines() == [
     header,

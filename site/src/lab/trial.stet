@@ -3,10 +3,9 @@
 import ../cell/cell { Cell }
 import ../cell/experiments { Experiment }
 import ../cell/traffic { ticks_per_second }
-import ../tools { Tool }
 import ./measures { Figures }
 import ./meter { Meter }
-import ./readings { Reading, seconds_apart }
+import ./readings { Note, Reading, seconds_apart }
 
 // `number` is the cell's, and `ticks` is how long it's been shown.
 pub type Trial {
@@ -16,14 +15,12 @@ pub type Trial {
   pub readonly control: Cell,
   pub readonly cell_meter: Meter,
   pub readonly control_meter: Meter,
-  tools_used: Set<Tool> = Set(),
+  noted: Set<Note> = Set(),
 }
   // The two cells keep the same time.
   claim @control_meter.is_abreast_of(@control) and @cell_meter.tick == @control.tick
   // Only time changes the control, or what's been counted.
-  claim every pub method except [step] {
-    identical(self, Trial { ..old self, tools_used: @tools_used })
-  }
+  claim every pub method except [step] { identical(self, Trial { ..old self, noted: @noted }) }
 
 // The cell mustn't have had its experiment yet.
 pub fn Trial.new(number: Int, experiment: Experiment, neuron: Cell) -> Trial {
@@ -40,7 +37,7 @@ pub fn Trial.new(number: Int, experiment: Experiment, neuron: Cell) -> Trial {
 
 pub fn Trial.seconds(self) -> Int { @ticks / ticks_per_second }
 
-pub fn Trial.note(edit self, tool: Tool) { _ = @tools_used.add(tool) }
+pub fn Trial.note(edit self, done: Note) { _ = @noted.add(done) }
 
 // This is called after each of the cell's ticks. It returns a reading if one is due.
 pub fn Trial.step(edit self, neuron: Cell) -> Reading? {
@@ -65,12 +62,12 @@ pub fn Trial.step(edit self, neuron: Cell) -> Reading? {
   @control_meter.watch(@control)
   if @ticks % (seconds_apart * ticks_per_second) != 0 { return none }
 
-  used = replace(edit @tools_used, Set())
+  noted = replace(edit @noted, Set())
   Reading {
     cell: @number,
     experiment: @experiment,
     seconds: @seconds(),
-    tools: Tool.all.filter(tool => used.has(tool)),
+    notes: Note.all.filter(it => noted.has(it)),
     figures: @cell_meter.take_figures(),
     control: @control_meter.take_figures(),
   }

@@ -4,6 +4,8 @@ import random
 import shading { Vec2, vec2 }
 import ../cell/cell { Brush }
 import ../cell/watching
+import ../rules/motors { ByTeam, Team }
+import ../tools { Tool }
 import ../world { Order, World }
 import ./measures { Figures }
 
@@ -116,7 +118,8 @@ test "the next reading notes any tool but Look, though it did nothing" {
   var seen = World(1)
   click(edit seen, tool)
   play(edit seen, 10)
-  expect seen.notebook[0].tools == [tool].filter(it => it != :look)
+  expect seen.notebook[0].notes.map(it => it.label)
+    == [tool].filter(it => it != :look).map(it => it.label)
 }
 
 test "a tool is noted once, in the toolbar's order, and only by the next reading" {
@@ -126,7 +129,7 @@ test "a tool is noted once, in the toolbar's order, and only by the next reading
   play(edit seen, 10)
   click(edit seen, :loosen_kinesin)
   play(edit seen, 20)
-  expect seen.notebook.map(it => it.tools)
+  expect seen.notebook.map(it => it.notes)
     == [[:lay, :cut, :loosen_dynein, :wash], [:loosen_kinesin], []]
 }
 
@@ -137,7 +140,7 @@ test "letting go of Lay is a use of it, since that's when a branch gets its tip"
   play(edit seen, 10)
   seen.obey(:stop_laying)
   play(edit seen, 10)
-  expect seen.notebook.map(it => it.tools) == [[:lay], [:lay]]
+  expect seen.notebook.map(it => it.notes) == [[:lay], [:lay]]
 }
 
 test "a reading notes neither the experiment's own strokes, nor those in the cell before" {
@@ -148,7 +151,7 @@ test "a reading notes neither the experiment's own strokes, nor those in the cel
   seen.obey(:begin(each(Experiment.severed, :tau, :backward)))
   seen.obey(:stop_laying)
   play(edit seen, 10)
-  expect seen.notebook[0].tools == []
+  expect seen.notebook[0].notes == []
 }
 
 test "a replaced cell's finished readings are kept, and nothing else of it is" {
@@ -163,4 +166,51 @@ test "a replaced cell's finished readings are kept, and nothing else of it is" {
   expect seen.notebook.map(it => listed(it.figures))
     == [[16, 19, 179, 29, 36], [27, 42, 164, 27, 25], [0, 0, 204, 37, 19]]
   expect listed(seen.notebook[2].control) == [20, 25, 199, 41, 15]
+}
+
+test "the drug's items are noted once each, in the menu's order and after any tools" {
+  set_time_limit(120s)
+  var seen = World(1)
+  for order in [Order.drug(:dynein), :clear_drug, :drug(:kinesin), :drug(:dynein)] {
+    seen.obey(order)
+  }
+
+  click(edit seen, :wash)
+  play(edit seen, 10)
+  seen.obey(:drug(:dynein))
+  play(edit seen, 20)
+  expect seen.notebook.map(it => it.notes)
+    == [[:wash, :drug_kinesin, :drug_dynein, :clear_drug], [:drug_dynein], []]
+}
+
+// A healthy cell at 120 seconds, which had a dose at 0, 10, 20 and 30.
+fn after_four_doses(team: Team) -> World {
+  var seen = from_menu(:healthy)
+  for _ in 0..4 {
+    seen.obey(:drug(team))
+    play(edit seen, 10)
+  }
+
+  play(edit seen, 80)
+  seen
+}
+
+test "short of kinesin, the far axon goes short, and it recovers once the drug is cleared" {
+  set_time_limit(10m)
+  var seen = after_four_doses(:kinesin)
+  expect seen.neuron.traffic.transport.drugged == ByTeam { kinesin: 400, dynein: 0 }
+  expect total(seen.notebook[6..].map(it => it.figures)) == [104, 122, 87, 47, 96]
+  expect_healthy_control(seen.notebook)
+
+  seen.obey(:clear_drug)
+  play(edit seen, 120)
+  expect total(seen.notebook[18..].map(it => it.figures)) == [145, 155, 127, 121, 151]
+  expect total(seen.notebook[18..].map(it => it.control)) == [165, 161, 137, 121, 133]
+}
+
+test "short of dynein, parcels gather in the far axon" {
+  set_time_limit(5m)
+  seen = after_four_doses(:dynein)
+  expect total(seen.notebook[6..].map(it => it.figures)) == [168, 153, 191, 136, 153]
+  expect_healthy_control(seen.notebook)
 }

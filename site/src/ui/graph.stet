@@ -1,9 +1,8 @@
-// The graph of one measure, cell against control, with a row of marks for each tool that was used.
+// The graph of one measure, cell against control, with a row of marks for each thing that was done.
 // Places are percentages, so its text keeps its size however the plot is stretched.
 import ../lab/chart { Chart }
 import ../lab/measures { Measure }
-import ../lab/readings { Reading }
-import ../tools { Tool }
+import ../lab/readings { Note, Reading }
 
 table unit(measure: Measure) -> Str {
   :out or :home               => "Passes in 10 s"
@@ -34,7 +33,7 @@ pub view Graph(taken: List<Reading>, measure: Measure) {
       <Line class="of-cell" plot={@plot} counts={@plot.shown.map(it => it.figures.of(measure))}/>
       <Line class="of-control" plot={@plot} counts={@plot.shown.map(it => it.control.of(measure))}/>
     </svg>
-    for tool in Tool.all { <Marks plot={@plot} tool={tool}/> }
+    for note in Note.all { <Marks plot={@plot} note={note}/> }
     <svg class="times">
       for seconds in @plot.labeled_times() {
         x = @plot.across(seconds)
@@ -68,15 +67,15 @@ view Key(class: Literal, name: Str) {
   </span>
 }
 
-view Marks(plot: Chart, tool: Tool) {
-  live times = plot.uses_of(tool)
+view Marks(plot: Chart, note: Note) {
+  live times = plot.uses_of(note)
 
   if not @times.is_empty() {
-    <span class="tool-name">{tool.label}</span>
+    <span class="tool-name">{note.label}</span>
     <svg
-      class="marks {tool.name}"
+      class="marks {note.name}"
       role="img"
-      aria-label="{tool.label}, noted at {@times.map(it => "{it}").join(", ")} seconds"
+      aria-label="{note.label}, noted at {@times.map(it => "{it}").join(", ")} seconds"
     >
       <line class="rule" x1="0" x2="100%" y1="50%" y2="50%"/>
       for seconds in @times {
