@@ -8,6 +8,7 @@
   --dynein: #ff6ad2;
   --stalled: #ffce6f;
   --free: #bcc3ce;
+  --drugged: #ff8a70;
   --slide: #020309;
   --panel: #070b16;
   --rule: #1a2440;
@@ -99,6 +100,7 @@ canvas { position: absolute; inset: 0; width: 100%; height: 100%; }
 .dynein { color: var(--dynein); }
 .stalled { color: var(--stalled); }
 .free { color: var(--free); }
+.drugged { color: var(--drugged); }
 .faint { opacity: 0.7; }
 
 .accounts { display: grid; align-content: space-between; padding-bottom: 0.4rem; }
@@ -205,8 +207,12 @@ canvas { position: absolute; inset: 0; width: 100%; height: 100%; }
   .score strong { order: 1; width: 100%; text-align: center; }
 }
 
-/* On a narrow screen, the instruments are a row that scrolls sideways. */
 @media (max-width: 960px) {
+  /* This keeps both menus on the tools' row. */
+  .toolbar { padding-inline: 0.25rem; }
+  .toolbar .row:has(.tools) { gap: 0.25rem; }
+
+  /* On a narrow screen, the instruments are a row that scrolls sideways. */
   .instruments { grid-template-columns: repeat(3, min(85vw, 24rem)); overflow-x: auto; }
   .hint { inset: 0.6rem 0.6rem auto; }
 

@@ -11,7 +11,9 @@ import ./picture/film
 import ./picture/pool
 import ./picture/poses { Pose }
 import ./rules/motors { Team, pull }
-import ./student { begin_experiment, color_at, drag, open_microscope, pixel_of, point_at }
+import ./student {
+  begin_experiment, color_at, drag, open_microscope, pixel_of, point_at, use_drug_menu,
+}
 import ./tools { Tool }
 
 with test_tabs
@@ -725,6 +727,20 @@ test "the motors in the pool are drawn as specks, and no others are" {
   pooled = seen.neuron.traffic.transport.pool.of(team)
   expect speck_brightness(tab, seen, specks[..pooled], team) > 80
   expect speck_brightness(tab, seen, specks[pooled..], team) < 60
+}
+
+test "a drugged motor has no speck, until the drug is cleared" {
+  set_time_limit(12m)
+  tab = open_microscope()
+  seen = World(1)
+  team = each(Team.kinesin, Team.dynein)
+  specks = speck_places(seen, team)
+  pooled = seen.neuron.traffic.transport.pool.of(team)
+  use_drug_menu(tab, "Drug 100 {team.name}s")
+  expect speck_brightness(tab, seen, specks[..pooled - 100], team) > 80
+  expect speck_brightness(tab, seen, specks[pooled - 100..pooled], team) < 60
+  use_drug_menu(tab, "Clear the drug")
+  expect speck_brightness(tab, seen, specks[pooled - 100..pooled], team) > 80
 }
 
 // Looks through the close-up at one of these places that has nothing else drawn on it.

@@ -143,10 +143,11 @@ test "letting go of Lay is a use of it, since that's when a branch gets its tip"
   expect seen.notebook.map(it => it.notes) == [[:lay], [:lay]]
 }
 
-test "a reading notes neither the experiment's own strokes, nor those in the cell before" {
+test "a reading notes neither the experiment's own strokes, nor what was done to the cell before" {
   set_time_limit(120s)
   var seen = World(1)
   click(edit seen, :wash)
+  seen.obey(:drug(:kinesin))
   seen.obey(:lay(vec2(100, 60), vec2(100, 80)))
   seen.obey(:begin(each(Experiment.severed, :tau, :backward)))
   seen.obey(:stop_laying)

@@ -2,7 +2,10 @@
 import csv
 import shading { vec2 }
 import test_tabs { BoundingBox, BrowserTab, css, wait }
-import ../student { begin_experiment, drag, open_microscope }
+import ../student {
+  begin_experiment, drag, expect_whole_and_apart, is_inside, open_microscope, shrunk, use_drug_menu,
+  window_sizes,
+}
 import ../tools { Tool }
 
 with test_tabs
@@ -123,6 +126,24 @@ test "tools that were used in vain, while paused, are noted in the next reading 
   ]
 }
 
+test "a drug that's given and cleared while paused is noted and marked, and changes no figure" {
+  set_time_limit(12m)
+  tab = open_results()
+  begin_experiment(tab, "A fresh, healthy cell")
+  for item in ["Drug 100 kinesins", "Drug 100 kinesins", "Drug 100 dyneins", "Clear the drug"] {
+    use_drug_menu(tab, item)
+  }
+
+  drag(tab, "Wash", [vec2(110, 90)])
+  play(tab, 20s)
+  expect tab.texts(css(".tool-name")) == ["Wash", "Drug kinesin", "Drug dynein", "Clear drug"]
+  expect tab.bounding_boxes(css(".mark")).map(mark => seconds_at(tab, mark)) == [10, 10, 10, 10]
+  expect saved(tab) == [
+    `2,"A fresh, healthy cell",10,Wash+Drug kinesin+Drug dynein+Clear drug,13,32,180,34,24,13,32,180,34,24`,
+    `2,"A fresh, healthy cell",20,,19,36,163,32,19,19,36,163,32,19`,
+  ]
+}
+
 test "an earlier cell can be chosen while the present one runs on, until the next experiment" {
   set_time_limit(12m)
   tab = open_microscope(is_drawn: false)
@@ -192,19 +213,17 @@ test "the panel works by keyboard, and leaves the tools their keys" {
 
 const words = ".graph strong, .graph span, .graph text, .coverage, #results th, #results td"
 
-// The layout changes after 560 and 960 pixels. With every tool marked, the plot is at its lowest.
+// With every tool marked, the plot is at its lowest.
 test "at any width, the labels and figures are whole and apart, and no reading moves the picture" {
   set_time_limit(12m)
   tab = open_results()
-  sizes = [(1400, 860), (1000, 760), (340, 700)]
-    + (List.filled_by(19, k => 320 + k * 60) + [561, 960, 961]).map(width => (width, 700))
   for tool in Tool.all { drag(tab, tool.label, [vec2(110, 90)]) }
   tab.hover("Look")
-  before = sizes.map(((width, height)) => expect_clear_panel(tab, width, height))
+  before = window_sizes.map(((width, height)) => expect_clear_panel(tab, width, height))
   play(tab, 10s)
   tab.click("Graph Far parcels")
   expect tab.count(css(".mark")) == 5
-  expect sizes.map(((width, height)) => expect_clear_panel(tab, width, height)) == before
+  expect window_sizes.map(((width, height)) => expect_clear_panel(tab, width, height)) == before
 }
 
 // Returns where the picture is.
@@ -218,26 +237,8 @@ fn expect_clear_panel(tab: BrowserTab, width: Int, height: Int) -> BoundingBox {
   )
   expect not tab.bounding_box("Results").overlaps(tab.bounding_box("Experiments"))
 
-  boxes = tab.bounding_boxes(css("{words}, #results header > *"))
-  for k, box in boxes {
-    expect is_inside(box, panel)
-    for other in boxes[..k] { expect not shrunk(box).overlaps(other) }
-  }
-
+  expect_whole_and_apart(tab.bounding_boxes(css("{words}, #results header > *")), panel)
   picture
-}
-
-// Boxes that only share an edge may seem to overlap, by rounding.
-fn shrunk(box: BoundingBox) -> BoundingBox {
-  BoundingBox { x: box.x + 0.1, y: box.y + 0.1, width: box.width - 0.2, height: box.height - 0.2 }
-}
-
-fn is_inside(box: BoundingBox, frame: BoundingBox) -> Bool {
-  it = shrunk(box)
-  frame.x <= it.x
-    and it.x + it.width <= frame.x + frame.width
-    and frame.y <= it.y
-    and it.y + it.height <= frame.y + frame.height
 }
 
 test "with the results showing, a student can cut the axon in the dashed box" {

@@ -2,8 +2,9 @@
 import ../cell/cell { Cell }
 import ../cell/census { count_motors, count_parcels }
 import ../rules/motors { Team }
+import ../rules/transport { no_motors }
 
-// Numbers that changed more often than this would be a blur.
+// Numbers that changed more often than this would be a blur, but the drug shows at once.
 const ticks_per_count = 20
 
 // `tone` is a class in style.css.
@@ -12,9 +13,12 @@ data Account { key title: Text, shares: List<Share> }
 
 var accounts: List<Account> = []
 var counted_at = 0
+var drugged = no_motors
 
 pub fn update(neuron: Cell, is_paused: Bool) {
-  if not is_paused and (neuron.tick - @counted_at).abs() < ticks_per_count { return }
+  is_recent = (neuron.tick - @counted_at).abs() < ticks_per_count
+  if not is_paused and is_recent and neuron.traffic.transport.drugged == @drugged { return }
+  @drugged = neuron.traffic.transport.drugged
   @counted_at = neuron.tick
   @accounts = [
     parcel_account(neuron),
@@ -38,18 +42,17 @@ fn parcel_account(neuron: Cell) -> Account {
 
 fn motor_account(neuron: Cell, team: Team) -> Account {
   count = count_motors(neuron.traffic, team)
-  Account {
-    title: "{team.name}s",
-    shares: [
-      Share { label: "hold", count: count.gripping, tone: team.name },
-      Share {
-        label: "dangle",
-        count: count.dangling,
-        tone: if team == :kinesin { "kinesin faint" } else { "dynein faint" },
-      },
-      Share { label: "in the pool", count: count.pooled, tone: "free" },
-    ],
-  }
+  var shares: List<Share> = [
+    Share { label: "hold", count: count.gripping, tone: team.name },
+    Share {
+      label: "dangle",
+      count: count.dangling,
+      tone: if team == :kinesin { "kinesin faint" } else { "dynein faint" },
+    },
+    Share { label: "in the pool", count: count.pooled, tone: "free" },
+  ]
+  if count.drugged > 0 { shares.push(Share { label: "drugged", count: count.drugged, tone: "drugged" }) }
+  Account { title: "{team.name}s", shares }
 }
 
 pub view Tally() {

@@ -2,9 +2,10 @@
 import icons { Icon }
 import widgets/menus { Menu, MenuItem }
 import widgets/shortcuts { Command }
-import ../cell/cell { Cell }
+import ../cell/cell { Cell, motors_per_dose }
 import ../cell/experiments { Experiment }
 import ../cell/pen
+import ../rules/motors { Team }
 import ../tools { Tool }
 import ./guide { Guide }
 import ./orders
@@ -25,7 +26,12 @@ pub var shows_trails = true
 var experiment: Experiment? = none
 var has_tubulin = true
 
-pub fn update(neuron: Cell) { @has_tubulin = pen.has_tubulin(neuron.traffic) }
+var is_drugged = false
+
+pub fn update(neuron: Cell) {
+  @has_tubulin = pen.has_tubulin(neuron.traffic)
+  @is_drugged = neuron.is_drugged()
+}
 
 pub live hint: Text = if @tool == :lay and not @has_tubulin {
   "The tubulin has run out. Cutting fibers gives some back."
@@ -73,6 +79,7 @@ pub view Toolbar() {
     <div class="row">
       <Tools/>
       <Experiments/>
+      <Drug/>
     </div>
     <div class="row">
       <Playback/>
@@ -111,6 +118,20 @@ view Experiments() {
     for choice in Experiment.all {
       <MenuItem aria-describedby="menu-warning" on.click={begin(choice)}>{choice.title}</MenuItem>
     }
+  </Menu>
+}
+
+view Drug() {
+  <Menu aria-label="Drug">
+    view label() {
+      <Icon name={icons.pill}/> <span class="wide-only">"Drug"</span>
+    }
+    for team in Team.all {
+      <MenuItem on.click={orders.give(:drug(team))}>"Drug {motors_per_dose} {team.name}s"</MenuItem>
+    }
+    <MenuItem disabled={not @is_drugged} on.click={orders.give(:clear_drug)}>
+      "Clear the drug"
+    </MenuItem>
   </Menu>
 }
 

@@ -1,0 +1,154 @@
+// The Drug menu, and what the census shows of it. The figures were counted by the owner.
+import shading { vec2 }
+import test_tabs { BoundingBox, BrowserTab, css, role, wait }
+import ../student {
+  begin_experiment, color_at, drag, expect_whole_and_apart, open_microscope, use_drug_menu,
+  window_sizes,
+}
+
+with test_tabs
+
+// A cell's outline is only drawn as it begins, so a test that looks at the picture needs that
+// frame.
+fn open_healthy_cell(is_drawn: Bool = false) -> BrowserTab {
+  tab = open_microscope(is_drawn: false)
+  tab.set_gpu_drawing(is_drawn)
+  begin_experiment(tab, "A fresh, healthy cell")
+  tab.set_gpu_drawing(false)
+  tab
+}
+
+// The kinesins' figures, and then the dyneins'.
+fn census(tab: BrowserTab) -> List<Text> {
+  [2, 3].map(row => tab.texts(css(".account:nth-child({row}) p > *")).join(", "))
+}
+
+fn expect_fresh_crews_and(tab: BrowserTab, kinesins: Str, dyneins: Str) {
+  expect census(tab) == [
+    "1,300 kinesins, 592 hold, 461 dangle, {kinesins}",
+    "1,300 dyneins, 720 hold, 343 dangle, {dyneins}",
+  ]
+}
+
+fn drugged(tab: BrowserTab) -> List<Text> { tab.texts(css(".account span.drugged")) }
+
+fn can_clear(tab: BrowserTab) -> Bool {
+  tab.click("Drug")
+  is_enabled = tab.is_enabled("Clear the drug")
+  tab.press("escape")
+  is_enabled
+}
+
+test "the census shows each dose while paused, and the pools come back when the drug is cleared" {
+  set_time_limit(12m)
+  tab = open_healthy_cell()
+  expect_fresh_crews_and(tab, "247 in the pool", "237 in the pool")
+  expect not can_clear(tab)
+
+  use_drug_menu(tab, "Drug 100 kinesins")
+  expect_fresh_crews_and(tab, "147 in the pool, 100 drugged", "237 in the pool")
+  expect can_clear(tab)
+  use_drug_menu(tab, "Drug 100 kinesins")
+  expect_fresh_crews_and(tab, "47 in the pool, 200 drugged", "237 in the pool")
+  use_drug_menu(tab, "Drug 100 dyneins")
+  expect_fresh_crews_and(tab, "47 in the pool, 200 drugged", "137 in the pool, 100 drugged")
+
+  use_drug_menu(tab, "Clear the drug")
+  expect_fresh_crews_and(tab, "247 in the pool", "237 in the pool")
+  expect not can_clear(tab)
+
+  for _ in 0..4 { use_drug_menu(tab, "Drug 100 dyneins") }
+  expect_fresh_crews_and(tab, "247 in the pool", "0 in the pool, 237 drugged")
+  expect can_clear(tab)
+}
+
+// At this speed, the census is otherwise taken less than once a second.
+test "while the cell runs slowly, the census shows the drug by the next frame" {
+  set_time_limit(12m)
+  tab = open_healthy_cell()
+  tab.click("¼×")
+  tab.click("Play")
+  use_drug_menu(tab, "Drug 100 kinesins")
+  expect drugged(tab) == ["100 drugged"]
+  use_drug_menu(tab, "Clear the drug")
+  expect drugged(tab) == []
+  use_drug_menu(tab, "Drug 100 dyneins")
+  expect drugged(tab) == ["100 drugged"]
+  begin_experiment(tab, "A fresh, healthy cell")
+  expect drugged(tab) == []
+}
+
+// This place is just below the dashed box, where nothing else is drawn.
+fn shows_patch(tab: BrowserTab) -> Bool {
+  tab.set_gpu_drawing(true)
+  wait(100ms)
+  color = color_at(tab, vec2(98, 67))
+  tab.set_gpu_drawing(false)
+  color.r > color.g + 20
+}
+
+test "the drug leaves the tool and the patches alone, Wash leaves the drug, and an experiment has none" {
+  set_time_limit(12m)
+  tab = open_healthy_cell(is_drawn: true)
+  stroke = [vec2(98, 56), vec2(98, 65)]
+  drag(tab, "Loosen dynein", stroke)
+  use_drug_menu(tab, "Drug 100 kinesins")
+  expect tab.attribute("Loosen dynein", "aria-pressed") == "true"
+  use_drug_menu(tab, "Clear the drug")
+  expect shows_patch(tab) and tab.attribute("Loosen dynein", "aria-pressed") == "true"
+
+  use_drug_menu(tab, "Drug 100 kinesins")
+  drag(tab, "Wash", stroke)
+  expect not shows_patch(tab) and drugged(tab) == ["100 drugged"]
+
+  for choice in Experiment.all {
+    use_drug_menu(tab, "Drug 100 dyneins")
+    begin_experiment(tab, choice.title)
+    expect drugged(tab) == [] and not can_clear(tab)
+  }
+}
+
+test "the Drug menu works by keyboard, and typing an item's name sets off no shortcut" {
+  set_time_limit(12m)
+  tab = open_healthy_cell()
+  tab.press("3")
+  tab.press_in("Experiments", "tab")
+  expect tab.is_focused("Drug")
+  press_all(tab, ["enter", "enter"])
+  expect_fresh_crews_and(tab, "147 in the pool, 100 drugged", "237 in the pool")
+  press_all(tab, ["enter", "down", "enter"])
+  expect drugged(tab) == ["100 drugged", "100 drugged"]
+
+  press_all(tab, ["enter", "d", "r", "u", "g", "space", "1", "0", "0", "space", "d", "enter"])
+  expect drugged(tab) == ["100 drugged", "200 drugged"]
+  press_all(tab, ["enter", "c", "l", "e", "a", "r", "space", "t", "enter"])
+  expect drugged(tab) == [] and tab.is_focused("Drug")
+  expect tab.attribute("Cut", "aria-pressed") == "true" and tab.is_checked("Trails")
+}
+
+fn press_all(tab: BrowserTab, keys: [Str]) {
+  for key in keys { tab.press(key) }
+  wait(100ms)
+}
+
+test "at any width, the toolbar's controls, the menu and a drugged census are whole and apart" {
+  set_time_limit(12m)
+  tab = open_healthy_cell()
+  for item in ["Drug 100 kinesins", "Drug 100 dyneins"] { use_drug_menu(tab, item) }
+  for (width, height) in window_sizes {
+    tab.resize(width, height)
+    window = BoundingBox { x: 0.0, y: 0.0, width: F64(width), height: F64(height) }
+    expect not tab.overflows_horizontally(css("html, .toolbar button, .account p"))
+    expect_whole_and_apart(tab.bounding_boxes(css(".toolbar :is(button, label)")), window)
+    expect tab.bounding_box("Drug").y == tab.bounding_box("Experiments").y
+    expect_whole_and_apart(
+      tab.bounding_boxes(css("#census :is(h2, p > *, .bar, .caption)")),
+      tab.bounding_box(css("#census")),
+    )
+
+    tab.click("Drug")
+    expect tab.count(role(:menuitem)) == 3
+    expect_whole_and_apart(tab.bounding_boxes(role(:menuitem)), window)
+    tab.press("escape")
+  }
+}
