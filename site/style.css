@@ -121,7 +121,7 @@ canvas { position: absolute; inset: 0; width: 100%; height: 100%; }
 /* Its size never depends on the readings, so the picture stays put under a tool. */
 #results {
   display: grid;
-  grid-template: auto minmax(10.5rem, 1fr) auto / minmax(0, 1fr);
+  grid-template: auto minmax(min-content, 1fr) auto / minmax(0, 1fr);
   gap: 0.4rem 1.5rem;
   width: clamp(21rem, 30vw, 26rem);
   padding: 0.55rem 1rem;
@@ -144,10 +144,12 @@ canvas { position: absolute; inset: 0; width: 100%; height: 100%; }
 .last-minute label { display: flex; align-items: center; gap: 0.4rem; font: inherit; }
 .last-minute input { width: 0.8rem; height: 0.8rem; margin: 0; }
 
-/* The plot takes what the rows of marks leave. The right margin is for half of the last time. */
+/* The plot takes what the rows of marks leave, until it's too low to read, and then the panel
+   scrolls. The right margin is for half of the last time. */
 .graph {
   display: grid;
-  grid-template: auto minmax(0, 1fr) / 5.25rem minmax(0, 1fr);
+  grid-template: auto minmax(3.5rem, 1fr) / 5.25rem minmax(0, 1fr);
+  min-height: 10.5rem;
   margin: 0 1rem 0 0;
   color: var(--muted-foreground);
   font-size: 0.7rem;
@@ -167,7 +169,7 @@ canvas { position: absolute; inset: 0; width: 100%; height: 100%; }
 .graph .key svg { width: 26px; height: 12px; }
 .graph .count-title { align-self: center; width: 3.2rem; }
 .graph .tool-name { white-space: nowrap; }
-.graph .plot { height: calc(100% - 0.5rem); }
+.graph .plot { contain: size; height: calc(100% - 0.5rem); }
 .graph .times { height: 1rem; }
 .graph .time-title { grid-column: 2; text-align: center; }
 .graph text { fill: currentColor; text-anchor: middle; }
@@ -223,9 +225,9 @@ canvas { position: absolute; inset: 0; width: 100%; height: 100%; }
   }
   .panels:has(#results) { display: block; grid-column: 1 / -1; overflow-y: auto; }
   #results {
-    grid-template: auto minmax(0, 1fr) / minmax(0, 1fr) minmax(0, 18rem);
+    grid-template: auto 1fr / minmax(0, 1fr) minmax(0, 18rem);
     width: auto;
-    height: var(--results-height);
+    min-height: var(--results-height);
     border-left: 0;
     border-top: 1px solid var(--rule);
   }
@@ -248,6 +250,6 @@ canvas { position: absolute; inset: 0; width: 100%; height: 100%; }
     font-size: 0.8rem;
   }
   main { --results-height: 24.25rem; }
-  #results { grid-template: auto minmax(0, 1fr) auto / minmax(0, 1fr); padding: 0.4rem 0.6rem; }
+  #results { grid-template: auto 1fr auto / minmax(0, 1fr); padding: 0.4rem 0.6rem; }
   #results header, .last-minute, .graph { grid-area: auto; }
 }

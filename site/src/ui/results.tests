@@ -213,7 +213,7 @@ test "the panel works by keyboard, and leaves the tools their keys" {
 
 const words = ".graph strong, .graph span, .graph text, .coverage, #results th, #results td"
 
-// With every tool marked, the plot is at its lowest.
+// With every tool marked, the whole panel still fits.
 test "at any width, the labels and figures are whole and apart, and no reading moves the picture" {
   set_time_limit(12m)
   tab = open_results()
@@ -224,6 +224,38 @@ test "at any width, the labels and figures are whole and apart, and no reading m
   tab.click("Graph Far parcels")
   expect tab.count(css(".mark")) == 5
   expect window_sizes.map(((width, height)) => expect_clear_panel(tab, width, height)) == before
+}
+
+// The table may then be a scroll away, but the graph isn't.
+test "with marks for every tool and all of the drug's items, the graph's labels are whole and apart" {
+  set_time_limit(12m)
+  tab = open_results()
+  for tool in Tool.all { drag(tab, tool.label, [vec2(110, 90)]) }
+  for item in ["Drug 100 kinesins", "Clear the drug", "Drug 100 kinesins", "Drug 100 dyneins"] {
+    use_drug_menu(tab, item)
+  }
+
+  before = window_sizes.map(((width, height)) => expect_clear_panel(tab, width, height))
+  play(tab, 10s)
+  expect tab.count(css(".mark")) == 8
+  for k, (width, height) in window_sizes {
+    tab.resize(width, height)
+    expect tab.bounding_box(css("#cell")) == before[k]
+    (graph, panel) = (tab.bounding_box(css(".graph")), tab.bounding_box(css("#results")))
+    expect is_inside(graph, panel) and graph.y + graph.height <= F64(height)
+    expect tab.bounding_box(css(".plot")).height >= 48.0
+    expect not tab.overflows_horizontally(css("html, #results, .graph span"))
+
+    figures = tab.bounding_box(css(".last-minute"))
+    scrolled = BoundingBox {
+      ..panel,
+      height: max(panel.height, figures.y + figures.height - panel.y),
+    }
+
+    expect_whole_and_apart(tab.bounding_boxes(css("{words}, #results header > *")), scrolled)
+  }
+
+  for (width, height) in [(1400, 860), (1000, 760)] { _ = expect_clear_panel(tab, width, height) }
 }
 
 // Returns where the picture is.
