@@ -691,6 +691,13 @@ test "the guide explains the two teams" {
   expect tab.count(css("dialog")) == 0
 }
 
+test "the guide explains the drug, and how it differs from a patch" {
+  tab = open_tab("/")
+  tab.click("What am I seeing?")
+  expect tab.has_text(css("dialog"), "drug puts 100 of one team's motors in the pool out of action")
+  expect tab.has_text(css("dialog"), "grip in one place, but the drug loosens no grip")
+}
+
 test "the guide explains the measures, the control and what chance can do" {
   tab = open_tab("/")
   tab.click("What am I seeing?")

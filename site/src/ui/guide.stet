@@ -1,5 +1,6 @@
 // A short explanation of the biology, for a student who's new to it.
 import widgets/dialog { Dialog }
+import ../cell/cell { motors_per_dose }
 import ../rules/motors { Team }
 
 pub view Guide(on.close, children: view()) {
@@ -25,6 +26,12 @@ pub view Guide(on.close, children: view()) {
       "So a losing team tends to fall off all at once, and the parcel runs until that team grabs on again. "
       "Loose motors are swapped with a pool that all the parcels share."
     </p>
+    <p>
+      "Each dose of the "
+      <strong class="drugged">"drug"</strong>
+      " puts {motors_per_dose} of one team's motors in the pool out of action until you clear it, or all that are there if that's fewer. "
+      "A patch loosens a team's grip in one place, but the drug loosens no grip, and leaves the whole cell short of that team."
+    </p>
     <p class="muted">
       "This is a cartoon. Real motors are far smaller, take steps of 8 nanometers, and travel several times slower."
     </p>
@@ -34,7 +41,7 @@ pub view Guide(on.close, children: view()) {
       "Results compares the cell with its "
       <strong>"control"</strong>
       ", an unseen twin that begins identical, has the same luck and keeps the same time. "
-      "No tool touches it, and neither does the experiment. "
+      "No tool or drug touches it, and neither does the experiment. "
       "Every 10 seconds of the cell's own time, both give a reading of five measures."
     </p>
     <ul>
@@ -57,7 +64,7 @@ pub view Guide(on.close, children: view()) {
       </li>
     </ul>
     <p>
-      "Choose a measure in the table to graph it. The marks under the graph show which tools you used, and when. "
+      "Choose a measure in the table to graph it. The marks under the graph show when you used each tool, and gave or cleared the drug. "
       "Once a cell is changed, its luck parts from its twin's, so a fifth either way can be chance."
     </p>
     children()
