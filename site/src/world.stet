@@ -40,6 +40,7 @@ pub type World {
 }
   // Whatever is done to the cell, its meter misses no tick and no load.
   claim @trial.cell_meter.is_abreast_of(@neuron)
+  claim not @trial.control.is_drugged()
   // A reading never changes once it's taken, and is never lost.
   claim every pub method {
     @notebook.size >= old @notebook.size
@@ -91,6 +92,14 @@ pub fn World.obey(edit self, order: Order) {
   claim order is :begin(_) or identical(@trial.control, old @trial.control)
   claim identical(@notebook, old @notebook)
 
+  // Only the Drug menu changes what's drugged, and an experiment's fresh cell has no drug.
+  claim match order {
+    :drug(team) => @neuron.has_had_dose(team, old @neuron)
+    :clear_drug => not @neuron.is_drugged() and @neuron.differs_only_in_drug(old @neuron)
+    :begin(_) => not @neuron.is_drugged()
+    else => @neuron.traffic.transport.drugged == old @neuron.traffic.transport.drugged
+  }
+
   match order {
     :begin(experiment) => self = World(@seed + 1, experiment, @notebook)
     :follow_nearest(at) => @follow_nearest(at)
@@ -128,7 +137,7 @@ table brush_note(brush: Brush) -> Note {
 
 table dose_note(team: Team) -> Note {
   :kinesin => :drug_kinesin
-  :dynein => :drug_dynein
+  :dynein  => :drug_dynein
 }
 
 fn World.follow_nearest(edit self, at: Vec2) {

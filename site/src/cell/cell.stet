@@ -35,6 +35,10 @@ pub type Cell {
   // It keeps the motors and parcels that it began with.
   claim @traffic.transport.stock.motors == ByTeam { kinesin: 1300, dynein: 1300 }
   claim every method { @traffic.transport.stock == old @traffic.transport.stock }
+  // The drug never wears off or washes out, so no parcel gets a drugged motor until it's cleared.
+  claim every method except [drug, clear_drug] {
+    @traffic.transport.drugged == old @traffic.transport.drugged
+  }
   // Only time moves cargo. No tool shifts a parcel, changes its load or flashes a tip.
   claim every pub method except [step] {
     @traffic.transport.has_parcels_in_place_of(old @traffic.transport)
@@ -73,7 +77,7 @@ spec fn Cell.discs_before_stroke(self) -> [Disc] {
 }
 
 pub fn Cell.new(seed: Int) -> Cell {
-  claim result.journeys.size <= parcel_count
+  claim result.journeys.size <= parcel_count and not result.is_drugged()
 
   // Half of the parcels begin loaded.
   claim every id, journey in result.journeys { journey.is_loaded == (id % 2 == 0) }
@@ -202,11 +206,52 @@ pub fn Cell.brush(edit self, brush: Brush, from: Vec2, to: Vec2, radius: F32) {
   }
 }
 
-pub fn Cell.drug(edit self, team: Team) { @traffic.drug(team, motors_per_dose) }
+pub fn Cell.drug(edit self, team: Team) {
+  claim @has_had_dose(team, old self)
 
-pub fn Cell.clear_drug(edit self) { @traffic.clear_drug() }
+  @traffic.drug(team, motors_per_dose)
+}
 
-pub fn Cell.is_drugged(self) -> Bool { @traffic.transport.drugged != transport.no_motors }
+pub fn Cell.clear_drug(edit self) {
+  claim not @is_drugged() and @differs_only_in_drug(old self)
+
+  @traffic.clear_drug()
+}
+
+pub fn Cell.is_drugged(self) -> Bool {
+  claim result == (@traffic.transport.drugged.kinesin + @traffic.transport.drugged.dynein > 0)
+
+  @traffic.transport.drugged != transport.no_motors
+}
+
+// It has 100 more of this team drugged, or all that its pool had, and is otherwise as it was.
+pub spec fn Cell.has_had_dose(self, team: Team, before: Cell) -> Bool {
+  was = before.traffic.transport
+  @differs_only_in_drug(before) and every other: Team {
+    @traffic.transport.drugged.of(other)
+      == was.drugged.of(other) + if other == team { min(100, was.pool.of(team)) } else { 0 }
+  }
+}
+
+// Every parcel, grip, fiber and patch is as it was, and so is the cell's luck.
+pub spec fn Cell.differs_only_in_drug(self, before: Cell) -> Bool {
+  identical(self, Cell { ..before, traffic: @traffic })
+    and @traffic.differs_only_in_drug(before.traffic)
+}
+
+// Clearing the drug before the next tick leaves no trace of it, however little was in the pool.
+pub proof fn clearing_undoes_doses(neuron: Cell, first: Team, second: Team) {
+  require not neuron.is_drugged()
+  claim identical(dosed_and_cleared(neuron, first, second), neuron)
+}
+
+spec fn dosed_and_cleared(neuron: Cell, first: Team, second: Team) -> Cell {
+  var later = neuron
+  later.drug(first)
+  later.drug(second)
+  later.clear_drug()
+  later
+}
 
 // The first call of a stroke says where it begins.
 pub fn Cell.lay_toward(edit self, goal: Vec2) {

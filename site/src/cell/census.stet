@@ -27,7 +27,10 @@ pub fn count_parcels(moving: Traffic) -> ParcelCount {
 }
 
 pub fn count_motors(moving: Traffic, team: Team) -> MotorCount {
-  claim result.gripping + result.dangling + result.pooled + result.drugged == moving.transport.stock.motors.of(team)
+  claim result.gripping + result.dangling + result.pooled + result.drugged
+    == moving.transport.stock.motors.of(team)
+  claim result.pooled == moving.transport.pool.of(team)
+    and result.drugged == moving.transport.drugged.of(team)
 
   MotorCount {
     gripping: moving.transport.parcels.sum(parcel => Int(parcel.crews.of(team).gripping)),

@@ -34,6 +34,7 @@ pub type Traffic {
 }
   // However its parts are combined, no call makes two moves.
   claim every pub method { @transport.has_moved_lawfully(old @transport) }
+  claim every method except [drug, clear_drug] { @transport.drugged == old @transport.drugged }
 
 pub fn Traffic.new(
   fibers: [Fiber],
@@ -89,6 +90,11 @@ pub fn Traffic.cut(edit self, disc: Disc) {
 pub fn Traffic.drug(edit self, team: Team, dose: Size) { @transport.drug(team, dose) }
 
 pub fn Traffic.clear_drug(edit self) { @transport.clear_drug() }
+
+pub spec fn Traffic.differs_only_in_drug(self, before: Traffic) -> Bool {
+  identical(self, Traffic { ..before, transport: @transport })
+    and @transport.differs_only_in_drug(before.transport)
+}
 
 // Moves one parcel on by a tick. It makes at most one move, since a hop and a step together could
 // take its motors further than their reach.

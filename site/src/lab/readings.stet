@@ -6,15 +6,15 @@ import ./measures { Figures }
 pub const seconds_apart = 10
 
 // Something that a student did to the cell, with a tool or from the Drug menu.
-pub table Note | label: Str {
-  lay | Tool.lay.label
-  cut | Tool.cut.label
+pub table Note   | label: Str {
+  lay            | Tool.lay.label
+  cut            | Tool.cut.label
   loosen_kinesin | Tool.loosen_kinesin.label
-  loosen_dynein | Tool.loosen_dynein.label
-  wash | Tool.wash.label
-  drug_kinesin | "Drug kinesin"
-  drug_dynein | "Drug dynein"
-  clear_drug | "Clear drug"
+  loosen_dynein  | Tool.loosen_dynein.label
+  wash           | Tool.wash.label
+  drug_kinesin   | "Drug kinesin"
+  drug_dynein    | "Drug dynein"
+  clear_drug     | "Clear drug"
 }
 
 // `cell` is the cell's number, and `seconds` is its own time. `notes` say what was done since the

@@ -51,7 +51,10 @@ fn motor_account(neuron: Cell, team: Team) -> Account {
     },
     Share { label: "in the pool", count: count.pooled, tone: "free" },
   ]
-  if count.drugged > 0 { shares.push(Share { label: "drugged", count: count.drugged, tone: "drugged" }) }
+  if count.drugged > 0 {
+    shares.push(Share { label: "drugged", count: count.drugged, tone: "drugged" })
+  }
+
   Account { title: "{team.name}s", shares }
 }
 
