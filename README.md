@@ -41,7 +41,7 @@ Cells are numbered from 1 as they're begun, and one that's replaced before its f
 Parcels, motors and fibers are kept in whole numbers in site/src/rules. The rest of the program proposes moves, and only `Transport`'s methods can make them.
 
 **These are proved of parcels and motors,** in rules/transport.stet, and for a whole tick in cell/cell.stet:
-- The number of parcels never changes. Each team's motors, on parcels and in the pool, always add up to the 1,300 that a cell begins with. The census's counts add up to the same totals.
+- The number of parcels never changes. Each team's motors, on parcels, in the pool and drugged, always add up to the 1,300 that a cell begins with. The census's counts add up to the same totals.
 - In a tick, a parcel makes at most one move, which is a step, a hop or a drift. So its motors never go further than its reach of 1 µm in a tick.
 - In a step, a parcel's motors go to the next site of their fiber, on the side of the attached team that pulls strictly harder. The parcel moves that way too, though it may swerve by less than a right angle. So it never steps in a tie, or with no motor attached.
 - A hop ends on a fiber, and the parcel is always within its reach of where its motors last stood. A parcel only drifts when no motor is attached, and drifting leaves that place as it was.
@@ -51,6 +51,12 @@ Parcels, motors and fibers are kept in whole numbers in site/src/rules. The rest
 - No tool moves a parcel, and no tick changes a fiber or a patch.
 - A cell counts as out of tubulin just when it has 80,000 sites or more, and then Lay adds none.
 - A step, a hop, a drift or a grip that breaks none of the rules is never refused.
+
+**These are proved of the drug,** in rules/transport.stet, cell/cell.stet and world.stet:
+- A dose moves 100 of its team from the pool to the drugged, or all of that pool if it has fewer. Clearing moves every drugged motor back to its pool.
+- Neither changes anything else in the cell, so no parcel moves, no grip loosens and no patch changes. Clearing straight after two doses leaves an undrugged cell just as it was, luck and all.
+- No tick or tool changes how many are drugged. So until the drug is cleared, the parcels and the pool share only the rest. The census counts just that many as drugged.
+- An experiment's fresh cell has no drug, and a control never has any.
 
 **These are proved of loads,** in cell/journeys.stet, and for a whole tick in cell/cell.stet:
 - After a tick, a parcel is loaded if it's in the cell body, empty if it's at a tip, and otherwise as it was. So no parcel delivers twice without being in the cell body in between, and turning back neither gains nor loses a load.
@@ -81,7 +87,9 @@ Parcels, motors and fibers are kept in whole numbers in site/src/rules. The rest
 - That traffic comes back once the damage is mended. In the second minute after a full wash or three bridges, at least half as many parcels pass each way through the dashed box as in a healthy cell, and the heap has gone. One bridge carries some. It's a matter of chance, and a rare cell whose fibers mostly lead to one of the three bridges falls a little short.
 - That a stroke which ends 3 µm out does get a tip, that the tip is at its last site, and which old tip it moves. That a bridge which just overshoots the axon's wall leaves the far tips most of their loads.
 - Which sites a stroke lays or cuts, and what the experiments do. Each caption is checked against its experiment's second minute, in the first five cells that the menu gives. The heap on the near side of a cut is small, and swells and shrinks, so its size is also averaged over that minute and those cells. At least 11 parcels have to stand in the 3 µm before the cut, where a healthy axon has 5 or 6.
-- That the control is copied before the experiment is done, which tips are the axon's, and which tools a reading notes.
+- What a shortage of either team does to the traffic, and that a cell recovers from one of kinesin. Those figures, and an undrugged cell's, are checked against ones that were counted before there was a drug.
+- That the Drug menu's items do what they say, by pointer or keyboard, and when Clear the drug is disabled. That the census shows drugged motors at once, and that the picture leaves them out.
+- That the control is copied before the experiment is done, which tips are the axon's, and which tools and drug items a reading notes.
 - That the panel shows the chosen cell's readings, and that its table, its graph and the file agree. That it works by keyboard, and that its labels and figures are whole and apart at widths from 320 to 1400 pixels.
 - The picture and the page's text, including when the hint says that the tubulin has run out. Tests look in the drawn picture for parcels, motors, the pool, fibers and which way they point, tails, trails, patches, tips, the close-up's ring and the kymograph's lines. They check that the panels' captions fit, at widths from 320 to 1400 pixels. They use a software GPU, and the page hasn't been tried on a real one.
 
@@ -98,6 +106,8 @@ Parcels, motors and fibers are kept in whole numbers in site/src/rules. The rest
 - There's enough tubulin to about double the fibers. After that, Lay does nothing until some are cut. While Lay is the chosen tool, the hint says so, in place of any other hint or caption.
 - A tool counts as used when it's clicked or dragged on the picture, and not when it's only chosen or held still. Letting go of Lay counts too, since that ends the fiber and may make a tip.
 - A dose that finds the pool empty is still noted, as a tool that's used in vain is.
+- The Drug menu leaves the hint as it was, so an experiment's caption may no longer fit a drugged cell.
+- The plot gives up height to the rows of marks, down to 48 pixels. Past that, the Results panel scrolls, as it does with all eight rows on a phone.
 - The graph ends at the latest reading, and includes the one that's just five minutes older. Until there are five minutes, it spans 0 to 300 seconds.
 - The Results panel begins closed, and readings are taken whether or not it's open. In a window up to 960 pixels wide, it goes above the other instruments, which are then reached by scrolling. While its list of cells has the focus, keys go to that list and aren't shortcuts.
 - The control takes as long to run as the cell does, so a slow computer may fall behind at 3×. That changes no reading.
