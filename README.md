@@ -40,13 +40,15 @@ Cells are numbered from 1 as they're begun, and one that's replaced before its f
 ## The rules
 Parcels, motors and fibers are kept in whole numbers in site/src/rules. The rest of the program proposes moves, and only `Transport`'s methods can make them.
 
+A tick is a sixtieth of a second of the cell's time. A fiber is a row of sites, about 0.1 µm apart, that motors can grip. A parcel steps along its fiber, hops when its motors cross to another, and drifts when none of them is gripping.
+
 **These are proved of parcels and motors,** in rules/transport.stet, and for a whole tick in cell/cell.stet:
 - The number of parcels never changes. Each team's motors, on parcels, in the pool and drugged, always add up to the 1,300 that a cell begins with. The census's counts add up to the same totals.
 - In a tick, a parcel makes at most one move, which is a step, a hop or a drift. So its motors never go further than its reach of 1 µm in a tick.
 - In a step, a parcel's motors go to the next site of their fiber, on the side of the attached team that pulls strictly harder. The parcel moves that way too, though it may swerve by less than a right angle. So it never steps in a tie, or with no motor attached.
 - A hop ends on a fiber, and the parcel is always within its reach of where its motors last stood. A parcel only drifts when no motor is attached, and drifting leaves that place as it was.
 - No two parcels ever touch, even partway through a move. They move one at a time, in straight lines.
-- A motor that joins, leaves, grabs on or lets go changes nothing in the other team's crew, or on any other parcel. A hop changes neither crew.
+- A motor that joins, leaves, grabs on or lets go changes nothing for the other team, or on any other parcel. A hop changes neither how many motors a parcel has nor how many grip.
 - No motor grips a site that has been cut. Cutting a site frees just the parcels that stood on it, which keep their motors. Cutting or laying a site leaves every other site as it was.
 - No tool moves a parcel, and no tick changes a fiber or a patch.
 - A cell counts as out of tubulin just when it has 80,000 sites or more, and then Lay adds none.
@@ -54,7 +56,7 @@ Parcels, motors and fibers are kept in whole numbers in site/src/rules. The rest
 
 **These are proved of the drug,** in rules/transport.stet, cell/cell.stet and world.stet:
 - A dose moves 100 of its team from the pool to the drugged, or all of that pool if it has fewer. Clearing moves every drugged motor back to its pool.
-- Neither changes anything else in the cell, so no parcel moves, no grip loosens and no patch changes. Clearing straight after two doses leaves an undrugged cell just as it was, luck and all.
+- Neither changes anything else in the cell, so no parcel moves, no grip loosens and no patch changes. If an undrugged cell gets two doses and is cleared before the next tick, it's just as it was, and has the same luck.
 - No tick or tool changes how many are drugged. So until the drug is cleared, the parcels and the pool share only the rest. The census counts just that many as drugged.
 - An experiment's fresh cell has no drug, and a control never has any.
 
@@ -62,20 +64,22 @@ Parcels, motors and fibers are kept in whole numbers in site/src/rules. The rest
 - After a tick, a parcel is loaded if it's in the cell body, empty if it's at a tip, and otherwise as it was. So no parcel delivers twice without being in the cell body in between, and turning back neither gains nor loses a load.
 - A tip flashes in a tick if a loaded parcel is there, and not otherwise.
 - No tool changes a load, flashes a tip or leaves the cell with fewer tips.
-- A tool either leaves every tip as it was, or makes one new tip, which may take the place of an old one. A new tip's middle is at least 3 µm from the cell as it was before the stroke, and the tip overlaps none of that.
+- A tool changes the tips only by making a new one, which may take the place of an old one. A new tip's middle is at least 3 µm from the cell as it was before the stroke, and the tip overlaps none of that.
 
 **These are proved of measuring,** in lab/ and world.stet:
 - A measured cell has just the tick that it would have had unmeasured. So does its control, in step with it, and no tool changes the control.
 - Parcels begin far or near by the rule above. In every tick, each pass and each load that a parcel gives up is counted once, and a load counts for the axon just when it's given up at an axon tip. No tool changes how many axon tips there are.
-- There's a reading every 10 seconds, which has all that was counted since the last. In both cells, the far parcels change by passes out less passes home.
-- No tick, tool or experiment changes or loses a reading.
+- A reading is taken every 10 seconds, and has all that was counted since the last. In both cells, the far parcels change by passes out less passes home.
+- Once a reading is kept, no tick, tool or experiment changes or loses it.
 - Given a cell's readings, the last minute's figures and their percentages follow the rules above. The graph takes just the last five minutes, and its scale reaches every count in them.
 
 **Where the proofs stop:**
-- They cover calls that return, and end at `World` and the sums on its readings. That the page steps the cell, and shows what's in it, is tested. An experiment begins a new cell.
+- They cover the simulation and the sums on its readings, and not the page. That the page runs the cell, passes on what you do and shows what's there is only tested.
+- They don't say that the simulation never stops or hangs. The rules about a cell hold for as long as it lasts, and an experiment begins a new one.
+- That the reading which is kept is the one that was taken, and that each count is given under the right measure's name, are only tested.
 - They say what a parcel may do, and not that it's ever asked to. A cell whose parcels all stood still would keep them.
 - They take as given the teams' forces, the sizes in rules/parcels.stet, and the floating-point sums that say whether a parcel is inside a disc, or how far a tip is from one. Tests try those on examples.
-- A hop may go in any direction, whichever team is winning. It's measured from where the motors last stood, even if that site has since been cut.
+- A hop may go in any direction, whichever team is winning. It's measured from where the motors last stood, even if that site has since been cut. So a parcel that's caught in a cut up to 2 µm wide may leave by the far side.
 
 **These are checked as it runs,** and would stop the simulation: indexes and sums that the compiler couldn't prove safe, that each site that a stroke is about to cut is still there, and that each load that's counted was given up at a tip.
 
@@ -85,7 +89,7 @@ Parcels, motors and fibers are kept in whole numbers in site/src/rules. The rest
 - That a parcel which a cut has freed takes hold again, if a fiber is within its reach.
 - When a parcel counts as stuck, and which way leads out of its crowd.
 - That traffic comes back once the damage is mended. In the second minute after a full wash or three bridges, at least half as many parcels pass each way through the dashed box as in a healthy cell, and the heap has gone. One bridge carries some. It's a matter of chance, and a rare cell whose fibers mostly lead to one of the three bridges falls a little short.
-- That a stroke which ends 3 µm out does get a tip, that the tip is at its last site, and which old tip it moves. That a bridge which just overshoots the axon's wall leaves the far tips most of their loads.
+- That a stroke which ends 3 µm out does get a tip, and only one, that the tip is at its last site, and which old tip it moves. That a bridge which just overshoots the axon's wall leaves the far tips most of their loads.
 - Which sites a stroke lays or cuts, and what the experiments do. Each caption is checked against its experiment's second minute, in the first five cells that the menu gives. The heap on the near side of a cut is small, and swells and shrinks, so its size is also averaged over that minute and those cells. At least 11 parcels have to stand in the 3 µm before the cut, where a healthy axon has 5 or 6.
 - What a shortage of either team does to the traffic, and that a cell recovers from one of kinesin. Those figures, and an undrugged cell's, are checked against ones that were counted before there was a drug.
 - That the Drug menu's items do what they say, by pointer or keyboard, and when Clear the drug is disabled. That the census shows drugged motors at once, and that the picture leaves them out.
