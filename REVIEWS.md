@@ -20,7 +20,7 @@ One small bug, in the pointer's handling. None was found in the rules, the drug 
 - **Touch screens** from 320 to 1024 pixels wide, with all eight rows of marks. Nothing overlapped, though at 320 the toolbar takes five rows.
 - **The proved rules,** checked afresh through 40 seconds of random tools and doses in each of eight cells: totals, reach, the direction of steps, spacing, and the control. All held.
 - **Long runs,** through a native caller. Eight healthy cells hadn't jammed after 30 minutes. Two cells recovered by the second minute from about 1,200 drugged of either team or both, from paint over the whole cell, from 16 minutes of either patch, and from 11 minutes severed.
-- **Narrow cuts,** which README.md says a caught parcel may cross. Twelve cuts of 1.2 to 1.9 µm caught 36 parcels, and no parcel crossed in three minutes.
+- **Narrow cuts,** which README.md says a caught parcel may cross. Twelve cuts of 1.2 to 1.9 µm caught 39 parcels, and no parcel crossed in three minutes.
 - **What README.md calls proved.** In a scratch copy, three slips left every claim proved: keeping the control's figures as the cell's, giving passes home as passes out, and making many tips in one stroke. README.md now lists those jobs as only tested.
 
 Not tried: a real GPU, or any other browser.
