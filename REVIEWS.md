@@ -24,3 +24,31 @@ One small bug, in the pointer's handling. None was found in the rules, the drug 
 - **What README.md calls proved.** In a scratch copy, three slips left every claim proved: keeping the control's figures as the cell's, giving passes home as passes out, and making many tips in one stroke. README.md now lists those jobs as only tested.
 
 Not tried: a real GPU, or any other browser.
+
+## 2027-01-08, again, at aee4db3
+Two bugs, in the layout and the pointer's handling. None was found in the rules, the drug or the figures. The code is as it was for the review above, so its bug still stands. Places are in µm, unless they're called pixels.
+
+### Bug 1: on a phone held sideways, the close-up, the kymograph and the census can't be seen
+- **Input.** Load the page in Chromium, as a touch screen of 844 by 390, and scroll to the bottom.
+- **Right answer.** The three instruments can be seen, if need be by scrolling the page, as they can at 1093 by 500. README.md offers all three, and the census is the only place that shows how many motors are drugged.
+- **What it did.** All three are behind a slit 18 pixels high, which shows the top half of two headings. The slit scrolls, but the close-up's picture alone is 136 pixels high. It's 18 pixels at 915 by 360 and 568 by 320 too, and 35 at 667 by 375. With a mouse at 683 by 325, which is a small laptop zoomed to 200%, a scroll bar leaves 3 pixels.
+
+### Bug 2: zooming out during a drag cuts where the pointer never went
+- **Input.** At 1400 by 860, pause, choose "A fresh, healthy cell" (cell 2), and choose Cut. Click Zoom in twice, and pan with the right button from pixel (690, 150) to (690, 550), so that the axon is out of sight below. Press the left button at pixel (690, 500), and move to (700, 500), which is empty slide. Still holding it, turn the wheel ten notches to zoom all the way out. Move 2 pixels to the right, let go, and play for 60 seconds.
+- **Right answer.** Nothing is cut. The pointer was dragged 12 pixels, all on empty slide, and the hint says to drag across fibers to cut them. Without the wheel, the same steps leave all five figures equal to the control's.
+- **What it did.** The last 2 pixels cut a line from about (100, 40) to (100, 77). That severed the axon, which can't be undone. Passes out and home were 0 and 2, against the control's 146 and 213.
+
+### For the owner to decide
+1. **Should a cut made from close up stop the traffic?** Cut's width follows the zoom. At 1400 by 860, after two clicks of Zoom in, a stroke across the whole axon leaves a plain gap of 0.7 µm, and nothing piles up. Cell 2's second minute had 156 passes out and 153 home, against 163 and 156. That keeps the rule about reach, but a student who zooms in to see the fibers may conclude that cutting them does nothing. In five cells, 0.86 µm about halved the passes out, and 1 µm stopped them.
+2. **Is "few get through either way" true enough of Make dynein slip?** The caption's test takes few to be under 25 in the second minute, and README.md says that a rare cell may fall a little short. But as Results counts them, 36 of cells 7 to 56 had 25 or more passes out. The median was 21% of the control's, and the most was 34%. Cell 7 shows 49 against 173. The test counts differently, and leaves out parcels that are in the dashed box as the minute begins.
+3. **Should two fingers pan if the first has a head start?** With Cut on a touch screen, a first finger that slid 10 pixels before the second landed did no harm. One that slid 12 cut the axon, and passes out in the next 10 seconds were 2 against 22. README.md says that two fingers pan with any tool.
+4. **Should the page work in a high-contrast theme?** With forced colors on a light ground, the control's line and its key are white on white, and the census's bars and the scale bar's line can't be seen. The figures can all be read.
+
+### What was tried
+- **The built page, in Chromium with a software GPU and a stepped clock.** Fourteen short windows, touches that are cancelled, a tap with two fingers, and shutting a menu by a tap with Cut. The keys with Caps Lock, Ctrl, the number pad, an open guide and a zoom button that had reached its limit. Closing and reopening Results on an earlier cell, and a stroke of Cut back and forth over the whole slide. Forty experiments in a row left the GPU's memory level.
+- **All five experiments in cells 7 to 56,** through a native caller that gives the ticket's figures for cell 2. No parcel passed a severed axon in the second minute. In 3 healthy cells of the 50, the tip at (170, 10) had no load in that minute.
+- **Odd fibers,** for nine minutes in each of three cells: a branch, a nub, a loop, a hairpin, a dead end with no tip, and a bypass in each direction. None jammed the cell.
+- **Staying inside.** Through 30 random strokes and cuts in each of 20 running cells, no parcel was found over the membrane or the nucleus.
+- **Stranded parcels.** In 12 healthy cells, over ten minutes, no parcel stayed within 3 µm of one place for more than 159 seconds.
+
+Not tried: a real GPU, a real phone, or any other browser.
