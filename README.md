@@ -6,9 +6,6 @@ A nerve cell under a fluorescence microscope, drawn in the browser by WebGPU. It
     stet prove   # proves the rules
     stet test    # takes some minutes, since it runs whole experiments and draws in software
 
-## Open question
-**What should a dose do when the pool has fewer than 100 of that team?** That happens on a fresh cell's third dose in a row. For now it takes all that are there, which may be none, and the census shows how many. It takes no motor off a parcel, and none that comes back to the pool later.
-
 ## What you can do
 - **Look.** Scroll or pinch to zoom in until you can see the motors walk, and drag to pan. Click a parcel to follow its tug of war in the close-up, where it has a white ring inside it. A kymograph plots the traffic in the axon, and a census accounts for every parcel and motor.
 - **Lay** a fiber by dragging from inside the cell. Its plus end is where you stop. Drag out through the membrane to grow a new branch, which gets a tip if it ends at least 3 µm from the cell.
@@ -21,9 +18,9 @@ A nerve cell under a fluorescence microscope, drawn in the browser by WebGPU. It
 The keys 1 to 6 choose a tool, P pauses, and T hides the trails. A drag keeps the tool that it began with. With any tool, the right button or two fingers pan. The right button never lays, cuts, paints or washes, and a click with it only follows the nearest parcel.
 
 ## The drug
-The Drug menu acts at once on the present cell, even while paused, and leaves the chosen tool as it was. A dose puts 100 of one team's motors in the pool out of action. Doses add up and never wear off, and both teams can be drugged together. Clear the drug puts all that they took back in the pool, and is disabled while no motor is drugged.
+The Drug menu acts at once on the present cell, even while paused, and leaves the chosen tool as it was. A dose puts 100 of one team's motors in the pool out of action, or all that the pool has of that team if that's fewer. It takes no motor off a parcel, and none that comes back to the pool later. Doses add up and never wear off, and both teams can be drugged together. Clear the drug puts all that they took back in the pool, and is disabled while no motor is drugged.
 
-A drugged motor isn't part of the pool, isn't drawn, and joins no parcel. Parcels find what's left as they would in any pool of that size. The census shows how many of a team are drugged, whenever there are any. Giving or clearing the drug moves no parcel and loosens no grip. Wash doesn't clear the drug, clearing it leaves patches alone, and an experiment's fresh cell has none.
+A drugged motor isn't part of the pool, isn't drawn, and joins no parcel. Parcels find what's left as they would in any pool of that size. Only the census shows how many of a team are drugged, which it does whenever there are any. Giving or clearing the drug moves no parcel and loosens no grip. Wash doesn't clear the drug, clearing it leaves patches alone, and an experiment's fresh cell has none.
 
 ## Measuring
 Every cell has a control, which is an unseen twin that begins identical, has the same luck and keeps the same time. No tool or drug touches it, and neither does the experiment. Time is the cell's own, from when it's first shown. Every 10 seconds, both cells give a reading of five measures:
@@ -33,7 +30,7 @@ Every cell has a control, which is an unseen twin that begins identical, has the
 
 A reading also notes the tools, except Look, that were used since the last one, even in vain or while paused. After those come "Drug kinesin", "Drug dynein" and "Clear drug", once each and in that order, for the Drug menu's items. A reading never changes once it's taken.
 
-The panel graphs one measure over the last five minutes, and marks each tool and each of those items at the readings that noted it. It also gives the last minute of all five, which is the sum of six readings, or the latest for far parcels. The cell's figure is given as a whole percentage of the control's, with halves rounded up, or as a dash if the control's is 0. Once a cell is changed, a fifth either way can be chance.
+The panel graphs one measure over the last five minutes, and marks each tool and each of those items at the readings that noted it. It also gives the last minute of all five, which is the sum of six readings, or the latest for far parcels. The cell's figure is given as a whole percentage of the control's, with halves rounded up, or as a dash if the control's is 0. Once a cell is changed, a fifth either way can be chance, and sometimes more.
 
 Cells are numbered from 1 as they're begun, and one that's replaced before its first reading leaves no record. Any kept cell can be chosen while the present one runs on, and an experiment brings the panel back to the present one. results.csv has every kept reading, oldest first.
 
@@ -107,16 +104,20 @@ A tick is a sixtieth of a second of the cell's time. A fiber is a row of sites, 
 - A parcel's progress is measured every two seconds. One that has gone less than 0.8 µm changes sides, even in the cell body, unless more of the parcels within 4 µm are behind it than ahead. So a heap lasts as long as its cause does, and then comes apart from its edges.
 - A stroke gets a tip at its last site only if that's at least 3 µm from every part of the cell as it was before the stroke, even if it stopped for lack of tubulin. If it last left the cell through a tip, that's the tip that moves there. Any other stroke still lays its fiber and bulges the membrane, and leaves every tip as it was. Earlier strokes' bulges count as part of the cell. The spines and fine threads on its outside are only drawn, and don't.
 - A tip that's grown beyond another may stay dark, since parcels reach the other first and give up their loads there. That can happen when a stroke leaves the cell through the nub that a short one left on a tip, and so adds a tip in place of moving that one.
+- A fiber that begins beyond every parcel's reach carries nothing, so a tip that moves to it goes dark until the gap is bridged.
+- The slide is 200 by 100 µm, and its edge is unmarked. Fibers stop short of it, and paint leaves no mark beyond it.
 - There's enough tubulin to about double the fibers. After that, Lay does nothing until some are cut. While Lay is the chosen tool, the hint says so, in place of any other hint or caption.
 - A tool counts as used when it's clicked or dragged on the picture, and not when it's only chosen or held still. Letting go of Lay counts too, since that ends the fiber and may make a tip.
+- A finger that has begun a stroke has used its tool, even if a second finger then lands.
 - A dose that finds the pool empty is still noted, as a tool that's used in vain is.
 - The Drug menu leaves the hint as it was, so an experiment's caption may no longer fit a drugged cell.
 - The plot gives up height to the rows of marks, down to 48 pixels. Past that, the Results panel scrolls, as it does with all eight rows on a phone.
 - The graph ends at the latest reading, and includes the one that's just five minutes older. Until there are five minutes, it spans 0 to 300 seconds.
 - The Results panel begins closed, and readings are taken whether or not it's open. In a window up to 960 pixels wide, it goes above the other instruments, which are then reached by scrolling. While its list of cells has the focus, keys go to that list and aren't shortcuts.
 - The control takes as long to run as the cell does, so a slow computer may fall behind at 3×. That changes no reading.
-- A caption, and the promise about three bridges, describe the usual cell. A rare one may fall a little short.
+- A caption, and the promise about three bridges, describe the usual cell. A rare one may fall a little short. "Few", in Make dynein slip, can be a third of the control's passes out.
 - Panning, following a parcel and using a tool need a pointer. The keyboard can choose a tool, run an experiment, give or clear the drug, and zoom in on the middle.
+- High-contrast themes aren't catered for, and a light one hides the control's line and the census's bars.
 - Parcels are drawn a few ticks behind their true places, for smoothness, and from afar they're drawn larger than life. So two may seem to overlap when they don't.
 
 ## The code
