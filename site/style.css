@@ -253,3 +253,14 @@ canvas { position: absolute; inset: 0; width: 100%; height: 100%; }
   #results { grid-template: auto 1fr auto / minmax(0, 1fr); padding: 0.4rem 0.6rem; }
   #results header, .last-minute, .graph { grid-area: auto; }
 }
+
+/* A short window has no room for all of the page. What's under the picture keeps its full height,
+   and the page scrolls. */
+@media (height < 700px) {
+  .instruments, .panels { align-self: start; }
+}
+
+/* Beside the picture, Results has to be tall enough for the graph with every row of marks. */
+@media (height < 700px) and (width > 960px) {
+  main:has(#results) { grid-template-rows: auto minmax(15rem, 1fr) auto; }
+}
