@@ -55,6 +55,20 @@ pub fn use_drug_menu(tab: BrowserTab, item: Str) {
   wait(100ms)
 }
 
+// Lets this much of the cell's time pass, and pauses again.
+pub fn play(tab: BrowserTab, time: Duration, speed: Int = 3) {
+  tab.click("{speed}×")
+  tab.click("Play")
+  wait(Duration.from_ms(time.ms().ceil_div(speed * 100) * 100))
+  tab.click("Pause")
+  wait(100ms)
+}
+
+// The columns of Results' table are numbered from 1.
+pub fn column(tab: BrowserTab, n: Int) -> Text {
+  tab.texts(css("#results tbody td:nth-child({n})")).join(", ")
+}
+
 // The layout changes after 560 and 960 pixels, and the toolbar's buttons get their words after 768.
 pub const window_sizes: List<(Int, Int)> = [(1400, 860), (1000, 760), (340, 700)]
   + (List.filled_by(19, k => 320 + k * 60) + [561, 769, 960, 961]).map(width => (width, 700))

@@ -3,7 +3,7 @@ import csv
 import shading { vec2 }
 import test_tabs { BoundingBox, BrowserTab, css, wait }
 import ../student {
-  begin_experiment, drag, expect_whole_and_apart, is_inside, open_microscope, shrunk, use_drug_menu,
+  begin_experiment, column, drag, expect_whole_and_apart, is_inside, open_microscope, play, shrunk, use_drug_menu,
   window_sizes,
 }
 import ../tools { Tool }
@@ -17,21 +17,7 @@ fn open_results(width: Int = 1000, height: Int = 760) -> BrowserTab {
   tab
 }
 
-// Lets this much of the cell's time pass, and pauses again.
-fn play(tab: BrowserTab, time: Duration, speed: Int = 3) {
-  tab.click("{speed}×")
-  tab.click("Play")
-  wait(Duration.from_ms(time.ms().ceil_div(speed * 100) * 100))
-  tab.click("Pause")
-  wait(100ms)
-}
-
 fn covered(tab: BrowserTab) -> Text { tab.texts(css(".coverage")).join("") }
-
-// The table's columns are numbered from 1.
-fn column(tab: BrowserTab, n: Int) -> Text {
-  tab.texts(css("#results tbody td:nth-child({n})")).join(", ")
-}
 
 fn number(text: Str) -> F64 { text.to_float() else panic("not a number") }
 
