@@ -34,6 +34,11 @@ pub fn Tool.radius(self, pixel: F32) -> F32 {
 
 // What a drag with this tool asks for. It's none for one that only moves the picture.
 pub fn Tool.order(self, from: Vec2, to: Vec2, pixel: F32) -> Order? {
+  // Cut is at least 1.2 µm wide, which is more than a parcel can reach across.
+  claim if self == :cut and not pixel.is_nan() {
+    result is some(:brush(:cut, _, _, half_width)) and half_width >= 0.6
+  }
+
   radius = @radius(pixel)
   match self {
     :look => none
