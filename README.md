@@ -12,7 +12,7 @@ A nerve cell under a fluorescence microscope, drawn in the browser by WebGPU. It
 ## What you can do
 - **Look.** Scroll or pinch to zoom in until you can see the motors walk, and drag to pan. Click a parcel to follow its tug of war in the close-up, where it has a white ring inside it. A kymograph plots the traffic in the axon, and a census accounts for every parcel and motor.
 - **Lay** a fiber by dragging from inside the cell. Its plus end is where you stop. Drag out through the membrane to grow a new branch, which gets a tip if it ends at least 3 µm from the cell.
-- **Cut** fibers, and watch the cargo pile up.
+- **Cut** fibers, and watch the cargo pile up. A cut is as wide as its ring, which is 16 pixels or 1.2 µm, whichever is more. So one across the whole axon stops its traffic at any zoom.
 - **Paint** patches that loosen kinesin's grip or dynein's, and wash them off.
 - **Try an experiment,** such as severing the axon or coating it with tau. Each replaces the cell with a fresh one, as the menu says. It asks no question and can't be undone. The old cell's finished readings are kept, but nothing is saved over a reload.
 - **Drug** 100 of the pool's kinesins or dyneins at a time, to run the cell short of them, and clear the drug to let it recover.
@@ -65,6 +65,8 @@ A tick is a sixtieth of a second of the cell's time. A fiber is a row of sites, 
 - A tip flashes in a tick if a loaded parcel is there, and not otherwise.
 - No tool changes a load, flashes a tip or leaves the cell with fewer tips.
 - A tool changes the tips only by making a new one, which may take the place of an old one. A new tip's middle is at least 3 µm from the cell as it was before the stroke, and the tip overlaps none of that.
+
+**This is proved of Cut,** in tools.stet: whatever the size of a pixel, the cut that it asks for is at least 1.2 µm wide. That those sites then go, that the ring matches, and that no parcel gets over are only tested.
 
 **These are proved of measuring,** in lab/ and world.stet:
 - A measured cell has just the tick that it would have had unmeasured. So does its control, in step with it, and no tool changes the control.

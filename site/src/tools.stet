@@ -1,6 +1,7 @@
 // What the pointer can do to the cell.
 import icons
 import shading { Rgb, Vec2, white }
+import ./cell/cell { finest_cut }
 import ./picture/dyes
 import ./world { Order }
 
@@ -27,7 +28,7 @@ pub table hint(tool: Tool) -> Str {
 pub fn Tool.radius(self, pixel: F32) -> F32 {
   match self {
     :look | :lay => pixel * 4
-    :cut => pixel * 8
+    :cut => max(pixel * 8, finest_cut)
     :loosen_kinesin | :loosen_dynein | :wash => max(pixel * 20, 1.8)
   }
 }

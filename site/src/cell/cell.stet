@@ -195,8 +195,14 @@ fn Cell.check_progress(edit self, id: Size) {
 
 pub type Brush = cut | loosen(Team) | wash
 
+// Cut's radius is never less than this, so that its gap is wider than a parcel's reach.
+pub const finest_cut: F32 = 0.6
+
 pub fn Cell.brush(edit self, brush: Brush, from: Vec2, to: Vec2, radius: F32) {
-  for at in places.evenly_spaced([from, to], radius / 3) + [to] {
+  // A row of dabs is 1.4% narrower where they meet. The finest cuts can't spare that, so theirs are
+  // close enough to lose less than a nanometer.
+  spacing = if radius < finest_cut * 1.02 { 0.04 } else { radius / 3 }
+  for at in places.evenly_spaced([from, to], spacing) + [to] {
     dab = Disc { at, radius }
     match brush {
       :cut => @traffic.cut(dab)
