@@ -1,7 +1,7 @@
 // What the pointer does to the cell. The figures were counted by the owner.
 import shading { vec2 }
 import test_tabs { BrowserTab, css, wait }
-import ../student { begin_experiment, column, open_microscope, pixel_of, play }
+import ../student { begin_experiment, column, drag, open_microscope, pixel_of, play }
 
 with test_tabs
 
@@ -55,4 +55,51 @@ fn ring_width(tab: BrowserTab) -> Int {
         .max_by(away => tab.color_at(css("#cell"), x + 0.5 + F64(side * away), y).r)
       else 0
   )
+}
+
+const untouched = "146, 213, 132, 141, 118"
+
+// These pixels count from the window's top left corner.
+fn point_at_pixel(tab: BrowserTab, x: F64, y: F64) {
+  tab.point_at(css("#cell"), x, y - tab.bounding_box(css("#cell")).y)
+}
+
+test "zooming out during a drag cuts nothing where the pointer never went, and the next drag cuts" {
+  set_time_limit(12m)
+  tab = open_healthy_cell("Look")
+  for _ in 0..2 { tab.click("Zoom in") }
+  point_at_pixel(tab, 690.0, 150.0)
+  tab.pointer_down()
+  point_at_pixel(tab, 690.0, 550.0)
+  tab.pointer_up()
+
+  tab.click("Cut")
+  point_at_pixel(tab, 690.0, 500.0)
+  tab.pointer_down()
+  point_at_pixel(tab, 700.0, 500.0)
+  for _ in 0..10 { tab.scroll_by(css("#cell"), 0.0, 100.0) }
+  point_at_pixel(tab, 702.0, 500.0)
+  tab.pointer_up()
+  expect tab.is_disabled("Zoom out")
+
+  if each(false, true) {
+    drag(tab, "Cut", [vec2(100, 50), vec2(100, 70)])
+    expect figures_after(tab, 70s).0.starts_with("0, 0, ")
+  } else {
+    expect figures_after(tab, 60s) == (untouched, untouched)
+  }
+}
+
+test "resizing the window during a drag cuts nothing where the pointer never went" {
+  set_time_limit(12m)
+  tab = open_healthy_cell("Cut")
+  (x, y) = pixel_of(tab, vec2(98, 45))
+  tab.point_at(css("#cell"), x, y)
+  tab.pointer_down()
+  tab.point_at(css("#cell"), x + 20.0, y)
+  tab.resize(1400, 560)
+  wait(100ms)
+  tab.point_at(css("#cell"), x + 22.0, y)
+  tab.pointer_up()
+  expect figures_after(tab, 60s) == (untouched, untouched)
 }
