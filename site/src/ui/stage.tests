@@ -1,7 +1,9 @@
 // What the pointer does to the cell. The figures were counted by the owner.
 import shading { vec2 }
-import test_tabs { BrowserTab, css, wait }
-import ../student { begin_experiment, column, drag, open_microscope, pixel_of, play }
+import test_tabs { BrowserTab, TestColor, css, wait }
+import ../student {
+  begin_experiment, color_at, column, drag, open_microscope, pixel_of, play, point_at,
+}
 
 with test_tabs
 
@@ -15,7 +17,7 @@ fn open_healthy_cell(tool: Str) -> BrowserTab {
 // Plays for this long. Returns the cell's last minute, and then its control's.
 fn figures_after(tab: BrowserTab, time: Duration) -> (Text, Text) {
   play(tab, time)
-  tab.click("Results")
+  if tab.count(css("#results")) == 0 { tab.click("Results") }
   (column(tab, 2), column(tab, 3))
 }
 
@@ -102,4 +104,93 @@ test "resizing the window during a drag cuts nothing where the pointer never wen
   tab.point_at(css("#cell"), x + 22.0, y)
   tab.pointer_up()
   expect figures_after(tab, 60s) == (untouched, untouched)
+}
+
+// The ways to put another part of the slide under a pointer that's held down.
+type Upset = wheel | zoom_in | zoom_out | zoom_and_back | resize | results | scroll
+
+// No frame comes after it, so the pointer's next event is the first that the page hears.
+fn upset(tab: BrowserTab, how: Upset) {
+  match how {
+    :wheel => tab.scroll_by(css("#cell"), 0.0, 300.0)
+    :zoom_in => tab.press_in("Zoom in", "enter")
+    :zoom_out => tab.press_in("Zoom out", "enter")
+    :zoom_and_back => for button in ["Zoom in", "Zoom out"] { tab.press_in(button, "enter") }
+    :resize => tab.resize(1000, 640)
+    :results => tab.press_in("Results", "enter")
+    :scroll => tab.press("end")
+  }
+}
+
+// Presses on empty slide just above the axon, in a window that's short enough to scroll.
+fn press_above_axon(tab: BrowserTab, tool: Tool) {
+  tab.resize(1000, 400)
+  if tab.count(css("#results")) == 1 { tab.click("Results") }
+  while tab.is_enabled("Zoom out") { tab.click("Zoom out") }
+  tab.click("Zoom in")
+  tab.click(tool.label)
+  wait(100ms)
+  tab.point_at(css("#cell"), 500.0, 100.0)
+  tab.pointer_down()
+}
+
+test "once the picture has zoomed, moved or changed size, the rest of a drag uses no tool" {
+  set_time_limit(24m)
+  how = each(Upset.all)
+  tab = open_microscope(is_drawn: false)
+  score = tab.texts(css(".score > *"))
+
+  // These have done nothing yet, so they aren't even noted. Nor are they clicks.
+  for tool in Tool.all {
+    for is_dragged in [false, true] {
+      press_above_axon(tab, tool)
+      upset(tab, how)
+      if is_dragged { tab.point_at(css("#cell"), 500.0, 250.0) }
+      tab.pointer_up()
+    }
+  }
+
+  wait(100ms)
+  expect tab.texts(css(".score > *")) == score
+  _ = figures_after(tab, 10s)
+  expect tab.count(css(".mark")) == 0
+
+  // These have begun, where there's nothing to change.
+  for tool in Tool.all {
+    press_above_axon(tab, tool)
+    tab.point_at(css("#cell"), 520.0, 100.0)
+    upset(tab, how)
+    tab.point_at(css("#cell"), 520.0, 250.0)
+    tab.pointer_up()
+  }
+
+  (figures, control) = figures_after(tab, 10s)
+  expect figures == control and tab.count(css(".mark")) == 5
+}
+
+test "a fiber ends where the picture zoomed, and the rest of that drag pans" {
+  set_time_limit(12m)
+  tab = open_microscope()
+  tab.click("Lay")
+  point_at(tab, vec2(100, 60))
+  tab.pointer_down()
+
+  // The whole slide is in view, so this turn of the wheel changes nothing.
+  point_at(tab, vec2(100, 70))
+  tab.scroll_by(css("#cell"), 0.0, 300.0)
+  point_at(tab, vec2(100, 80))
+
+  // At twice the scale, this drag brings (100, 70) to the middle.
+  tab.press_in("Zoom in", "enter")
+  point_at(tab, vec2(100, 40))
+  tab.pointer_up()
+  tab.hover("Lay")
+  wait(100ms)
+
+  expect panned_color(tab, vec2(100, 75)).g > 65 and panned_color(tab, vec2(102.9, 80)).b > 50
+  for at in [vec2(102.9, 75), vec2(100, 88), vec2(100, 50)] { expect panned_color(tab, at).b < 40 }
+}
+
+fn panned_color(tab: BrowserTab, at: Vec2) -> TestColor {
+  color_at(tab, vec2(100, 50) + (at - vec2(100, 70)) * 2)
 }
