@@ -3,6 +3,7 @@ import browser
 import shading { Vec2, white }
 import extra/gestures { Motion, Pointers }
 import extra/zoomable/buttons { Buttons }
+import ../picture/lens { Lens }
 import ../picture/marks { Ring }
 import ../tools { Tool }
 import ../world { World }
@@ -21,11 +22,30 @@ data Stroke { tool: Tool, at: Vec2 }
 var stroke: Stroke? = none
 live tool_in_hand = @stroke?.tool else toolbar.tool
 
-// The page calls this before each frame, since the layout may have changed.
+// After a stroke is cut short, the rest of its drag only pans, and letting go isn't a click.
+var is_cut_short = false
+
+// Where the picture's top left corner is in the window. It moves as the page scrolls.
+var corner = (0.0, 0.0)
+
+// This comes before each frame and each of the pointer's events, since the layout may have changed.
 pub fn measure() {
   element = @canvas else return
+  (before, box) = (framing(), element.get_bounding_client_rect())
   @window.resize(F64(element.client_width), F64(element.client_height))
+  @corner = (box.x, box.y)
+  if framing() != before { cut_stroke_short() }
 }
+
+fn zoom(motion: Motion) {
+  before = framing()
+  @window.follow(motion)
+  if framing() != before { cut_stroke_short() }
+}
+
+// This settles which place is under each of the window's pixels. A stroke joins up places, so it
+// can't go on once this has changed, or it would take in some that the pointer never passed over.
+fn framing() -> (Lens, (F64, F64)) { (@window.lens(), @corner) }
 
 // A ring around the parcel in the close-up, and one that shows the size of the brush.
 pub fn rings(seen: World) -> List<Ring> {
@@ -44,7 +64,9 @@ fn place_of(event: PointerEvent) -> Vec2 { @window.place_under(event.x, event.y)
 
 // One finger or the main button uses the tool. Any other drag moves the picture.
 fn press(event: PointerEvent) {
+  measure()
   end_stroke()
+  @is_cut_short = false
   @pointers.press(event)
   if @pointers.count() == 1 and event.button == 0 {
     @stroke = Stroke { tool: toolbar.tool, at: place_of(event) }
@@ -52,13 +74,15 @@ fn press(event: PointerEvent) {
 }
 
 fn move(event: PointerEvent) {
+  measure()
   @hover = if event.touch { none } else { place_of(event) }
   motion = @pointers.move(event) else return
   if not use_tool(place_of(event)) { @window.follow(motion) }
 }
 
 fn lift(event: PointerEvent) {
-  is_tap = @pointers.lift(event)
+  measure()
+  is_tap = @pointers.lift(event) and not @is_cut_short
   if is_tap and not use_tool(place_of(event)) { orders.give(:follow_nearest(place_of(event))) }
   end_stroke()
 }
@@ -80,6 +104,11 @@ fn end_stroke() {
   if @stroke.take() is not none { orders.give(:stop_laying) }
 }
 
+fn cut_stroke_short() {
+  if @stroke is not none { @is_cut_short = true }
+  end_stroke()
+}
+
 pub view Stage(children: view()) {
   <section class="stage">
     <canvas
@@ -94,18 +123,14 @@ pub view Stage(children: view()) {
       on.pointercancel={cancel(event)}
       on.pointerleave={@hover = none}
       on.contextmenu.prevent={}
-      on.wheel.prevent={@window.follow(gestures.wheel(event, always_zooms: true))}
+      on.wheel.prevent={zoom(gestures.wheel(event, always_zooms: true))}
     ></canvas>
     <ScaleBar pixel={@window.lens().pixel}/>
     <p class="hint">{toolbar.hint}</p>
     <Buttons
       can_zoom_in={@window.can_zoom_in()}
       can_zoom_out={@window.zoomed.scale > 1.0}
-      on.zoom={@window.follow(Motion {
-        x: @window.width / 2.0,
-        y: @window.height / 2.0,
-        scale: value,
-      })}
+      on.zoom={zoom(Motion { x: @window.width / 2.0, y: @window.height / 2.0, scale: value })}
     />
     children()
   </section>
