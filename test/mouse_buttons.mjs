@@ -5,7 +5,7 @@ import assert from "node:assert/strict";
 import { setTimeout as sleep } from "node:timers/promises";
 import { withChromium } from "./support/chromium.mjs";
 
-const bits = { left: 1, right: 2, middle: 4, back: 8, forward: 16 };
+const bits = { left: 1, right: 2, middle: 4, forward: 16 };
 const untouched = "146, 213, 132, 141, 118";
 
 await withChromium(async ({ send, run, address }) => {
@@ -64,8 +64,10 @@ await withChromium(async ({ send, run, address }) => {
   }
 
   async function test(title, steps) {
-    console.log(title);
-    await steps();
+    await steps().catch((error) => {
+      console.error(`failed: ${title}\n${error.message}`);
+      process.exitCode = 1;
+    });
   }
 
   await send("Emulation.setDeviceMetricsOverride", { width: 1400, height: 860, deviceScaleFactor: 1, mobile: false });
@@ -100,5 +102,63 @@ await withChromium(async ({ send, run, address }) => {
       await pointAt(130, 80);
       await release("right");
     }));
+  });
+
+  // Each way of holding the left button and another, with or without moves between the steps. The
+  // pointer stays still while the left is the only button that has been pressed.
+  async function everyChord(other, isDragged) {
+    for (const pressed of [["left", other], [other, "left"]]) {
+      for (const released of [["left", other], [other, "left"]]) {
+        await pointAt(98, 59);
+        for (const button of pressed) {
+          await press(button);
+          if (isDragged && held.includes(other)) await pointAt(98, 59 + held.length * 5);
+        }
+
+        await release(released[0]);
+        if (isDragged) await pointAt(110, 50);
+        await release(released[1]);
+      }
+    }
+  }
+
+  await test("no tool is used once any other button has been pressed, in any order", async () => {
+    await openHealthyCell("Look");
+    for (const tool of ["Lay", "Cut", "Loosen kinesin", "Loosen dynein", "Wash"]) {
+      await click(tool);
+      for (const other of ["right", "middle", "forward"]) {
+        for (const isDragged of [false, true]) await everyChord(other, isDragged);
+      }
+    }
+
+    const { cell, control, noted } = await resultsAfter(10);
+    assert.deepEqual({ cell, noted }, { cell: control, noted: [] });
+
+    // The left button alone still works.
+    await press("left");
+    await release("left");
+    await click("Results");
+    assert.deepEqual((await resultsAfter(10)).noted, ["Wash"]);
+  });
+
+  // A right-click follows the nearest parcel, so the close-up shows what's under the pointer.
+  await test("the rest of that drag pans, as the right button alone does", async () => {
+    async function closeUpAfter(begin, end) {
+      await openHealthyCell("Cut");
+      await click("Zoom in");
+      await pointAt(98, 45);
+      await begin();
+      await pointAt(160, 30);
+      await end();
+      await press("right");
+      await release("right");
+      await frames(1);
+      return texts("#close-up :is(small, .score)");
+    }
+
+    const panned = await closeUpAfter(() => press("right"), () => release("right"));
+    assert.notDeepEqual(await closeUpAfter(() => {}, () => {}), panned);
+    const chord = () => press("left").then(() => press("right")).then(() => release("left"));
+    assert.deepEqual(await closeUpAfter(chord, () => release("right")), panned);
   });
 });

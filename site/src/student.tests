@@ -3,7 +3,12 @@ import shading { Vec2 }
 import test_tabs { BoundingBox, BrowserTab, TestColor, css, open_blank_tab, wait }
 
 // The page is paused from the start, so it shows just what `World(1)` holds.
-pub fn open_microscope(width: Int = 1000, height: Int = 760, is_drawn: Bool = true, has_touch_screen: Bool = false) -> BrowserTab {
+pub fn open_microscope(
+  width: Int = 1000,
+  height: Int = 760,
+  is_drawn: Bool = true,
+  has_touch_screen: Bool = false,
+) -> BrowserTab {
   tab = open_blank_tab()
   if has_touch_screen { tab.add_touch_screen() }
   tab.add_gpu()

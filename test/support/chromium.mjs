@@ -39,8 +39,8 @@ export async function withChromium(steps) {
     "--headless", "--remote-debugging-pipe", `--user-data-dir=${profile}`,
     "--enable-unsafe-webgpu", "--enable-unsafe-swiftshader", "--use-webgpu-adapter=swiftshader",
     "--use-angle=swiftshader", "--enable-features=Vulkan", "--use-vulkan=swiftshader",
-    // Chromium can't have its sandbox as root.
-    ...(process.getuid() === 0 ? ["--no-sandbox"] : []),
+    // It has its sandbox unless Stet's own page tests go without.
+    ...(process.env.STET_NO_BROWSER_SANDBOX ? ["--no-sandbox"] : []),
   ], { stdio: ["ignore", "ignore", "ignore", "pipe", "pipe"] });
 
   const calls = [];

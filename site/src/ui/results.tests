@@ -3,8 +3,8 @@ import csv
 import shading { vec2 }
 import test_tabs { BoundingBox, BrowserTab, css, wait }
 import ../student {
-  begin_experiment, column, drag, expect_whole_and_apart, is_inside, open_microscope, play, shrunk, use_drug_menu,
-  window_sizes,
+  begin_experiment, column, drag, expect_whole_and_apart, is_inside, open_microscope, play, shrunk,
+  use_drug_menu, window_sizes,
 }
 import ../tools { Tool }
 
