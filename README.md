@@ -5,6 +5,7 @@ A nerve cell under a fluorescence microscope, drawn in the browser by WebGPU. It
     stet run     # serves it at http://127.0.0.1:8080
     stet prove   # proves the rules
     stet test    # takes some minutes, since it runs whole experiments and draws in software
+    stet test --scripts   # also tries two mouse buttons at once, with node and Chromium
 
 ## Open question
 **May the instruments shrink on a tablet that's held upright?** With Results open, in a window 561 to 960 pixels wide and over 940 high, an instrument is taller than the panel that scrolls it, by 16 pixels at 768 by 1024. So its heading and its caption can each be seen, but not together. That's left as it is, since windows at least 700 high were to stay as they are.
@@ -20,7 +21,7 @@ A nerve cell under a fluorescence microscope, drawn in the browser by WebGPU. It
 
 The keys 1 to 6 choose a tool, P pauses, and T hides the trails. A drag keeps the tool that it began with. With any tool, the right button or two fingers pan. The right button never lays, cuts, paints or washes, and a click with it only follows the nearest parcel.
 
-A stroke ends if the picture zooms, changes size or is scrolled with the page. What it has done stays, and the rest of that drag only pans, so letting go isn't a click. A turn of the wheel that can zoom no further ends nothing.
+A stroke ends if another button is pressed or a second finger lands, or if the picture zooms, changes size or is scrolled with the page. What it has done stays, and the rest of that drag only pans, so letting go isn't a click. A turn of the wheel that can zoom no further ends nothing.
 
 ## The drug
 The Drug menu acts at once on the present cell, even while paused, and leaves the chosen tool as it was. A dose puts 100 of one team's motors in the pool out of action, or all that the pool has of that team if that's fewer. It takes no motor off a parcel, and none that comes back to the pool later. Doses add up and never wear off, and both teams can be drugged together. Clear the drug puts all that they took back in the pool, and is disabled while no motor is drugged.
@@ -99,7 +100,7 @@ A tick is a sixtieth of a second of the cell's time. A fiber is a row of sites, 
 - That the Drug menu's items do what they say, by pointer or keyboard, and when Clear the drug is disabled. That the census shows drugged motors at once, and that the picture leaves them out.
 - That the control is copied before the experiment is done, which tips are the axon's, and which tools and drug items a reading notes.
 - That the panel shows the chosen cell's readings, and that its table, its graph and the file agree. That it works by keyboard, and that its labels and figures are whole and apart at widths from 320 to 1400 pixels.
-- That a tool acts only where the pointer was dragged or clicked, and what ends a stroke.
+- That a tool acts only where the pointer was dragged or clicked, and what ends a stroke. A page test can't hold two buttons, so test/mouse_buttons.mjs does that to the built page.
 - That the instruments, the graph and the table can be scrolled into view, in windows from 320 by 320 to 1920 by 1080.
 - The picture and the page's text, including when the hint says that the tubulin has run out. Tests look in the drawn picture for parcels, motors, the pool, fibers and which way they point, tails, trails, patches, tips, the close-up's ring and the kymograph's lines. They check that the panels' captions fit, at widths from 320 to 1400 pixels. They use a software GPU, and the page hasn't been tried on a real one.
 

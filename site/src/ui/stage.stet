@@ -62,7 +62,7 @@ pub fn rings(seen: World) -> List<Ring> {
 
 fn place_of(event: PointerEvent) -> Vec2 { @window.place_under(event.x, event.y) }
 
-// One finger or the main button uses the tool. Any other drag moves the picture.
+// One finger or the main button alone uses the tool. Any other drag moves the picture.
 fn press(event: PointerEvent) {
   measure()
   end_stroke()
@@ -75,9 +75,17 @@ fn press(event: PointerEvent) {
 
 fn move(event: PointerEvent) {
   measure()
+
+  // A browser reports a second button as a move, and not as a press.
+  if holds_other_button(event) { cut_stroke_short() }
   @hover = if event.touch { none } else { place_of(event) }
   motion = @pointers.move(event) else return
   if not use_tool(place_of(event)) { @window.follow(motion) }
+}
+
+// The browser has a bit for each button that's down, and the lowest is the main one's.
+fn holds_other_button(event: PointerEvent) -> Bool {
+  browser.event_of(event.handle)?.as<MouseEvent>() is some(mouse) and mouse.buttons > 1
 }
 
 fn lift(event: PointerEvent) {
