@@ -12,7 +12,7 @@ import ./picture/pool
 import ./picture/poses { Pose }
 import ./rules/motors { Team, pull }
 import ./student {
-  begin_experiment, color_at, drag, open_microscope, pixel_of, point_at, use_drug_menu,
+  begin_experiment, color_at, drag, hint, open_microscope, pixel_of, point_at, use_drug_menu,
 }
 import ./tools { Tool }
 
@@ -385,8 +385,6 @@ fn after_drags(presses_keys: Bool) -> List<TestColor> {
 }
 
 const no_tubulin = "The tubulin has run out. Cutting fibers gives some back."
-
-fn hint(tab: BrowserTab) -> Text { tab.texts(css(".hint")).join("") }
 
 // Drags from the axon to and fro across the slide, and leaves the pointer down. A fresh cell's
 // tubulin lasts for about 21 lengths.

@@ -40,13 +40,19 @@ pub fn point_at(tab: BrowserTab, at: Vec2) {
 
 pub fn drag(tab: BrowserTab, tool: Str, stroke: [Vec2]) {
   tab.click(tool)
+  drag_chosen_tool(tab, stroke)
+  tab.hover(tool)
+  wait(100ms)
+}
+
+pub fn drag_chosen_tool(tab: BrowserTab, stroke: [Vec2]) {
   point_at(tab, stroke[0])
   tab.pointer_down()
   for at in stroke[1..] { point_at(tab, at) }
   tab.pointer_up()
-  tab.hover(tool)
-  wait(100ms)
 }
+
+pub fn hint(tab: BrowserTab) -> Text { tab.texts(css(".hint")).join("") }
 
 pub fn begin_experiment(tab: BrowserTab, title: Str) {
   tab.click("Experiments")

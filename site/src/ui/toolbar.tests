@@ -1,9 +1,9 @@
-// The Drug menu, and what the census shows of it. The figures were counted by the owner.
+// The Drug menu, what the census shows of it, and the hint. The figures were counted by the owner.
 import shading { vec2 }
 import test_tabs { BoundingBox, BrowserTab, css, role, wait }
 import ../student {
-  begin_experiment, color_at, drag, expect_whole_and_apart, open_microscope, use_drug_menu,
-  window_sizes,
+  begin_experiment, color_at, drag, drag_chosen_tool, expect_whole_and_apart, open_microscope,
+  use_drug_menu, window_sizes,
 }
 
 with test_tabs
@@ -151,4 +151,24 @@ test "at any width, the toolbar's controls, the menu and a drugged census are wh
     expect_whole_and_apart(tab.bounding_boxes(role(:menuitem)), window)
     tab.press("escape")
   }
+}
+
+test "a caption gives way to the tool's hint at the first dose, or the first use of a tool" {
+  set_time_limit(12m)
+  tab = open_healthy_cell()
+  tab.click("Zoom in")
+  drag_chosen_tool(tab, [vec2(100, 50), vec2(80, 60)])
+  drag_chosen_tool(tab, [vec2(100, 50)])
+  expect student.hint(tab).ends_with("cargo still reaches every tip.")
+
+  for item in ["Drug 100 kinesins", "Clear the drug"] {
+    use_drug_menu(tab, item)
+    expect student.hint(tab).starts_with("Click a parcel to follow it.")
+  }
+
+  tab.click("Cut")
+  begin_experiment(tab, "Sever the axon's fibers")
+  expect student.hint(tab).starts_with("Parcels pile up on both sides")
+  drag_chosen_tool(tab, [vec2(100, 50)])
+  expect student.hint(tab).starts_with("Drag across fibers to cut them.")
 }
