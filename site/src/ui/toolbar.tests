@@ -3,7 +3,7 @@ import shading { vec2 }
 import test_tabs { BoundingBox, BrowserTab, css, role, wait }
 import ../student {
   begin_experiment, color_at, drag, drag_chosen_tool, expect_whole_and_apart, open_microscope,
-  use_drug_menu, window_sizes,
+  point_at, use_drug_menu, window_sizes,
 }
 
 with test_tabs
@@ -171,4 +171,43 @@ test "a caption gives way to the tool's hint at the first dose, or the first use
   expect student.hint(tab).starts_with("Parcels pile up on both sides")
   drag_chosen_tool(tab, [vec2(100, 50)])
   expect student.hint(tab).starts_with("Drag across fibers to cut them.")
+}
+
+type Deed = click | stroke | right_click | hold_still | drug_kinesin | drug_dynein | use_controls
+
+// Returns whether that could have changed the cell, though the tools here are used in vain.
+fn perform(tab: BrowserTab, deed: Deed, chosen: Tool) -> Bool {
+  point_at(tab, vec2(110, 90))
+  match deed {
+    :click => drag_chosen_tool(tab, [vec2(110, 90)])
+    :stroke => drag_chosen_tool(tab, [vec2(110, 90), vec2(120, 90)])
+    :right_click => tab.right_click(css("#cell"))
+    :hold_still => {
+      tab.pointer_down()
+      for button in ["Zoom in", "Zoom out"] { tab.press_in(button, "enter") }
+      tab.pointer_up()
+    }
+    :drug_kinesin => use_drug_menu(tab, "Drug 100 kinesins")
+    :drug_dynein => use_drug_menu(tab, "Drug 100 dyneins")
+    :use_controls => for control in ["Play", "Pause", "Trails", "Results"] { tab.click(control) }
+  }
+
+  deed is :drug_kinesin | :drug_dynein or (deed is :click | :stroke and chosen != :look)
+}
+
+test "whatever is done with any tool chosen, a caption stays just until the cell may have changed" {
+  set_time_limit(24m)
+  tab = open_microscope(is_drawn: false)
+  for chosen in Tool.all {
+    tab.click(chosen.label)
+    for k, deed in Deed.all {
+      trial = Experiment.all[(Int(chosen) + k) % Experiment.all.size]
+      begin_experiment(tab, trial.title)
+      caption = experiments.what_to_watch(trial)
+      expect student.hint(tab) == caption
+      may_have_changed = perform(tab, deed, chosen)
+      wait(100ms)
+      expect student.hint(tab) == if may_have_changed { tools.hint(chosen) } else { caption }
+    }
+  }
 }
