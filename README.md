@@ -102,7 +102,7 @@ A tick is a sixtieth of a second of the cell's time. A fiber is a row of sites, 
 - That the panel shows the chosen cell's readings, and that its table, its graph and the file agree. That it works by keyboard, and that its labels and figures are whole and apart at widths from 320 to 1400 pixels.
 - That a tool acts only where the pointer was dragged or clicked, and what ends a stroke. A page test can't hold two buttons, so test/mouse_buttons.mjs does that to the built page.
 - That the instruments, the graph and the table can be scrolled into view, in windows from 320 by 320 to 1920 by 1080.
-- The picture and the page's text, including when the hint says that the tubulin has run out. Tests look in the drawn picture for parcels, motors, the pool, fibers and which way they point, tails, trails, patches, tips, the close-up's ring and the kymograph's lines. They check that the panels' captions fit, at widths from 320 to 1400 pixels. They use a software GPU, and the page hasn't been tried on a real one.
+- The picture and the page's text, including when a caption gives way, and when the hint says that the tubulin has run out. Tests look in the drawn picture for parcels, motors, the pool, fibers and which way they point, tails, trails, patches, tips, the close-up's ring and the kymograph's lines. They check that the panels' captions fit, at widths from 320 to 1400 pixels. They use a software GPU, and the page hasn't been tried on a real one.
 
 ## Rules and limits where the brief was silent
 - A team's strength is its gripping motors times its force, which is 5 pN for kinesin and 4 for dynein. A parcel stalls unless one team leads by more than a fifth.
@@ -120,7 +120,7 @@ A tick is a sixtieth of a second of the cell's time. A fiber is a row of sites, 
 - A tool counts as used when it's clicked or dragged on the picture, and not when it's only chosen or held still. Letting go of Lay counts too, since that ends the fiber and may make a tip.
 - A finger that has begun a stroke has used its tool, even if a second finger then lands.
 - A dose that finds the pool empty is still noted, as a tool that's used in vain is.
-- The Drug menu leaves the hint as it was, so an experiment's caption may no longer fit a drugged cell.
+- An experiment's caption gives way to the chosen tool's hint at the first dose, or the first use of a tool other than Look, even in vain. It also does when a tool is chosen. Zooming, panning and following a parcel leave it up, and clearing the drug doesn't bring it back.
 - The plot gives up height to the rows of marks, down to 48 pixels. Past that, the Results panel scrolls, as it does with all eight rows on a phone.
 - The graph ends at the latest reading, and includes the one that's just five minutes older. Until there are five minutes, it spans 0 to 300 seconds.
 - The Results panel begins closed, and readings are taken whether or not it's open. In a window up to 960 pixels wide, it goes above the other instruments, which are then reached by scrolling. While its list of cells has the focus, keys go to that list and aren't shortcuts.

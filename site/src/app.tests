@@ -404,9 +404,10 @@ test "Lay says when the tubulin has run out, until a cut gives some back" {
   tab.set_gpu_drawing(false)
   tab.click("Lay")
   begin_experiment(tab, "A fresh, healthy cell")
+  expect hint(tab).starts_with("Every parcel is pulled both ways")
   scribble(tab, 20)
   tab.pointer_up()
-  expect hint(tab).starts_with("Every parcel is pulled both ways")
+  expect hint(tab).starts_with("Drag from inside the cell to lay a fiber")
 
   scribble(tab, 4)
   expect hint(tab) == no_tubulin

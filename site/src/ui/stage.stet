@@ -103,7 +103,7 @@ fn cancel(event: PointerEvent) {
 // Returns whether there's a tool in use.
 fn use_tool(to: Vec2) -> Bool {
   held = @stroke else return false
-  orders.give(held.tool.order(held.at, to, @window.lens().pixel) else return false)
+  toolbar.change_cell(held.tool.order(held.at, to, @window.lens().pixel) else return false)
   @stroke = Stroke { ..held, at: to }
   true
 }

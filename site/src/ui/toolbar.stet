@@ -7,6 +7,7 @@ import ../cell/experiments { Experiment }
 import ../cell/pen
 import ../rules/motors { Team }
 import ../tools { Tool }
+import ../world { Order }
 import ./guide { Guide }
 import ./orders
 import ./results { ResultsButton }
@@ -22,7 +23,7 @@ pub var speed = Speed.normal
 pub var is_paused = false
 pub var shows_trails = true
 
-// The hint is about whichever was chosen last, an experiment or a tool, unless Lay can't work.
+// The hint is this experiment's caption, or else it's about the tool, unless Lay can't work.
 var experiment: Experiment? = none
 var has_tubulin = true
 
@@ -46,6 +47,12 @@ fn pick(choice: Tool) { (@tool, @experiment) = (choice, none) }
 fn begin(choice: Experiment) {
   @experiment = choice
   orders.give(:begin(choice))
+}
+
+// A caption describes the cell as its experiment left it, so it goes with the first change to that.
+pub fn change_cell(order: Order) {
+  @experiment = none
+  orders.give(order)
 }
 
 type Shortcut = pick(Tool) | pause | trails
@@ -127,7 +134,7 @@ view Drug() {
       <Icon name={icons.pill}/> <span class="wide-only">"Drug"</span>
     }
     for team in Team.all {
-      <MenuItem on.click={orders.give(:drug(team))}>"Drug {motors_per_dose} {team.name}s"</MenuItem>
+      <MenuItem on.click={change_cell(:drug(team))}>"Drug {motors_per_dose} {team.name}s"</MenuItem>
     }
     <MenuItem disabled={not @is_drugged} on.click={orders.give(:clear_drug)}>
       "Clear the drug"
