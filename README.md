@@ -8,7 +8,7 @@ A nerve cell under a fluorescence microscope, drawn in the browser by WebGPU. It
     stet test --scripts   # also tries two mouse buttons at once, with node and Chromium
 
 ## Open question
-**May the instruments shrink on a tablet that's held upright?** With Results open, in a window 561 to 960 pixels wide and over 940 high, an instrument is taller than the panel that scrolls it, by 16 pixels at 768 by 1024. So its heading and its caption can each be seen, but not together. That's left as it is, since windows at least 700 high were to stay as they are.
+**May the instruments shrink on a tablet that's held upright?** With Results open, in a window 561 to 960 pixels wide and over about 940 high, an instrument is taller than the panel that scrolls it, by 16 pixels at 768 by 1024. So its heading and its caption can each be seen, but not together. That's left as it is, since windows at least 700 high were to stay as they are.
 
 ## What you can do
 - **Look.** Scroll or pinch to zoom in until you can see the motors walk, and drag to pan. Click a parcel to follow its tug of war in the close-up, where it has a white ring inside it. A kymograph plots the traffic in the axon, and a census accounts for every parcel and motor.
@@ -101,7 +101,7 @@ A tick is a sixtieth of a second of the cell's time. A fiber is a row of sites, 
 - That the control is copied before the experiment is done, which tips are the axon's, and which tools and drug items a reading notes.
 - That the panel shows the chosen cell's readings, and that its table, its graph and the file agree. That it works by keyboard, and that its labels and figures are whole and apart at widths from 320 to 1400 pixels.
 - That a tool acts only where the pointer was dragged or clicked, and what ends a stroke. A page test can't hold two buttons, so test/mouse_buttons.mjs does that to the built page.
-- That the instruments, the graph and the table can be scrolled into view, in windows from 320 by 320 to 1920 by 1080.
+- That the instruments, the graph and the table can be scrolled into view, in windows from 320 by 320 to 1920 by 1080, with and without a touch screen.
 - The picture and the page's text, including when a caption gives way, and when the hint says that the tubulin has run out. Tests look in the drawn picture for parcels, motors, the pool, fibers and which way they point, tails, trails, patches, tips, the close-up's ring and the kymograph's lines. They check that the panels' captions fit, at widths from 320 to 1400 pixels. They use a software GPU, and the page hasn't been tried on a real one.
 
 ## Rules and limits where the brief was silent

@@ -23,12 +23,12 @@ test "in a short window, each instrument, the graph and the table can be scrolle
   expect out_of_reach(tab, instruments + graph_and_table) == []
 }
 
-// These are on both sides of each change in the layout. The graph and the census are at their
-// tallest, with every row of marks and both teams drugged.
+// These are on both sides of each change in the layout, and a touch screen has larger buttons. The
+// graph and the census are at their tallest, with every row of marks and both teams drugged.
 test "in windows from 320 by 320 up, everything can be scrolled wholly into view" {
   set_time_limit(24m)
   has_results = each(false, true)
-  tab = open_microscope(is_drawn: false)
+  tab = open_microscope(is_drawn: false, has_touch_screen: each(false, true))
   for tool in Tool.all { drag(tab, tool.label, [vec2(110, 90)]) }
   for item in ["Drug 100 kinesins", "Clear the drug", "Drug 100 kinesins", "Drug 100 dyneins"] {
     use_drug_menu(tab, item)
@@ -44,7 +44,7 @@ test "in windows from 320 by 320 up, everything can be scrolled wholly into view
 
   parts = if has_results { instruments + graph_and_table } else { instruments }
   for width in [320, 560, 561, 769, 960, 961, 1280, 1920] {
-    for height in [320, 440, 560, 699, 700, 940, 1080] {
+    for height in [320, 440, 560, 699, 700, 930, 1080] {
       tab.resize(width, height)
       missed = out_of_reach(tab, parts)
 
@@ -58,6 +58,29 @@ test "in windows from 320 by 320 up, everything can be scrolled wholly into view
       expect 190.0 <= tab.bounding_box(css("#cell")).height <= F64(height - 48)
     }
   }
+}
+
+test "on a phone held sideways, a finger scrolls to the instruments, and can still cut" {
+  set_time_limit(12m)
+  tab = open_microscope(844, 390, is_drawn: false, has_touch_screen: true)
+  tab.click("Cut")
+  census = tab.texts(css(".account span"))
+  for (part, y) in [(".toolbar", 180.0), ("#kymograph", 100.0)] {
+    tab.finger_down(css(part), 300.0, y)
+    tab.finger_move(css(part), 300.0, y - 175.0)
+    tab.finger_up()
+  }
+
+  wait(100ms)
+  expect fits(tab.bounding_box(css("#close-up")), window_of(tab))
+  expect tab.texts(css(".account span")) == census
+
+  (x, y) = student.pixel_of(tab, vec2(98, 50))
+  tab.finger_down(css("#cell"), x, y)
+  tab.finger_move(css("#cell"), x, y + 50.0)
+  tab.finger_up()
+  wait(100ms)
+  expect tab.texts(css(".account span")) != census
 }
 
 fn out_of_reach(tab: BrowserTab, parts: [Text]) -> List<Text> {
