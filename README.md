@@ -7,9 +7,6 @@ A nerve cell under a fluorescence microscope, drawn in the browser by WebGPU. It
     stet test    # takes some minutes, since it runs whole experiments and draws in software
     stet test --scripts   # also tries two mouse buttons at once, with node and Chromium
 
-## Open question
-**May the instruments shrink on a tablet that's held upright?** With Results open, in a window 561 to 960 pixels wide and over about 940 high, an instrument is taller than the panel that scrolls it, by 16 pixels at 768 by 1024. So its heading and its caption can each be seen, but not together. That's left as it is, since windows at least 700 high were to stay as they are.
-
 ## What you can do
 - **Look.** Scroll or pinch to zoom in until you can see the motors walk, and drag to pan. Click a parcel to follow its tug of war in the close-up, where it has a white ring inside it. A kymograph plots the traffic in the axon, and a census accounts for every parcel and motor.
 - **Lay** a fiber by dragging from inside the cell. Its plus end is where you stop. Drag out through the membrane to grow a new branch, which gets a tip if it ends at least 3 µm from the cell.
@@ -124,7 +121,8 @@ A tick is a sixtieth of a second of the cell's time. A fiber is a row of sites, 
 - The plot gives up height to the rows of marks, down to 48 pixels. Past that, the Results panel scrolls, as it does with all eight rows on a phone.
 - The graph ends at the latest reading, and includes the one that's just five minutes older. Until there are five minutes, it spans 0 to 300 seconds.
 - The Results panel begins closed, and readings are taken whether or not it's open. In a window up to 960 pixels wide, it goes above the other instruments, which are then reached by scrolling. While its list of cells has the focus, keys go to that list and aren't shortcuts.
-- In a window under 700 pixels high, the page scrolls if it doesn't fit. From 320 by 320 up, scrolling brings each instrument, the graph and the table wholly into view, one at a time, except as the open question says. Scroll by anything but the picture, which takes the wheel and fingers for itself.
+- In a window under 700 pixels high, the page scrolls if it doesn't fit. From 320 by 320 up, scrolling brings each instrument, the graph and the table wholly into view, one at a time, except on an upright tablet. Scroll by anything but the picture, which takes the wheel and fingers for itself.
+- On an upright tablet with Results open, an instrument's heading and its caption can each be seen, but not together. That's in a window 561 to 960 pixels wide and over about 940 high, where an instrument is taller than the panel that scrolls it, by 16 pixels at 768 by 1024.
 - The control takes as long to run as the cell does, so a slow computer may fall behind at 3×. That changes no reading.
 - A caption, and the promise about three bridges, describe the usual cell. A rare one may fall a little short. "Few", in Make dynein slip, can be a third of the control's passes out.
 - Panning, following a parcel and using a tool need a pointer. The keyboard can choose a tool, run an experiment, give or clear the drug, and zoom in on the middle.

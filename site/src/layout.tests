@@ -48,7 +48,8 @@ test "in windows from 320 by 320 up, everything can be scrolled wholly into view
       tab.resize(width, height)
       missed = out_of_reach(tab, parts)
 
-      // This is the README's open question. Tall windows have to stay as they are.
+      // It's a limit that, on an upright tablet, an instrument is taller than the panel that
+      // scrolls it.
       is_tall_tablet = has_results and 560 < width <= 960 and height > 940
       expect "{width} by {height}: {missed.join(" ")}"
         == "{width} by {height}: {if is_tall_tablet { instruments.join(" ") } else { "" }}"
