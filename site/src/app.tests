@@ -12,7 +12,7 @@ import ./picture/pool
 import ./picture/poses { Pose }
 import ./rules/motors { Team, pull }
 import ./student {
-  begin_experiment, color_at, drag, hint, open_microscope, pixel_of, point_at, use_drug_menu,
+  begin_experiment, color_at, drag, hint, open_microscope, pixel_of, play, point_at, use_drug_menu,
 }
 import ./tools { Tool }
 
@@ -175,10 +175,7 @@ test "in a heap, the close-up rings the followed parcel and no other, and its mo
   tab = open_microscope()
   begin_experiment(tab, "Sever the axon's fibers")
   tab.set_gpu_drawing(false)
-  tab.click("3×")
-  tab.click("Play")
-  wait(5s)
-  tab.click("Pause")
+  play(tab, 15s)
   var seen = World(2, :severed)
   for _ in 0..900 { seen.step() }
 
@@ -290,10 +287,7 @@ test "the close-up says whether its parcel has a load, and which way it's going"
   tab.set_gpu_drawing(false)
 
   // It takes a while for parcels to be turned back.
-  tab.click("3×")
-  tab.click("Play")
-  wait(3s)
-  tab.click("Pause")
+  play(tab, 9s)
   var seen = World(1)
   for _ in 0..540 { seen.step() }
 
@@ -773,10 +767,7 @@ test "a ring follows the parcel in the close-up, at the chosen speed, through th
   set_time_limit(12m)
   tab = open_microscope()
   tab.set_gpu_drawing(false)
-  tab.click("3×")
-  tab.click("Play")
-  wait(1s)
-  tab.click("Pause")
+  play(tab, 3s)
   tab.lose_gpu(missing_for: 1s)
   wait(1900ms)
   tab.set_gpu_drawing(true)

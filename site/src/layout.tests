@@ -2,7 +2,7 @@
 // picture.
 import shading { vec2 }
 import test_tabs { BoundingBox, BrowserTab, css, wait }
-import ./student { drag, is_inside, open_microscope, use_drug_menu }
+import ./student { drag, is_inside, open_microscope, play, use_drug_menu }
 import ./tools { Tool }
 
 with test_tabs
@@ -34,9 +34,7 @@ test "in windows from 320 by 320 up, everything can be scrolled wholly into view
     use_drug_menu(tab, item)
   }
 
-  for control in ["3×", "Play"] { tab.click(control) }
-  wait(4s)
-  tab.click("Pause")
+  play(tab, 12s)
   if has_results {
     tab.click("Results")
     expect tab.count(css(".mark")) == 8

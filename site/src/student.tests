@@ -21,6 +21,20 @@ pub fn open_microscope(
   tab
 }
 
+// This is cell 2 at time 0. A cell's outline is only drawn as it begins, so a test that will look
+// at the picture needs `is_drawn` from the start.
+pub fn open_healthy_cell(
+  width: Int = 1000,
+  height: Int = 760,
+  is_drawn: Bool = false,
+  has_touch_screen: Bool = false,
+) -> BrowserTab {
+  tab = open_microscope(width, height, is_drawn: false, has_touch_screen)
+  tab.set_gpu_drawing(is_drawn)
+  begin_experiment(tab, "A fresh, healthy cell")
+  tab
+}
+
 // Where a place is drawn while the whole slide is in view.
 pub fn pixel_of(tab: BrowserTab, at: Vec2) -> (F64, F64) {
   box = tab.bounding_box(css("#cell"))

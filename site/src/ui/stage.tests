@@ -2,17 +2,10 @@
 import shading { vec2 }
 import test_tabs { BrowserTab, TestColor, css, wait }
 import ../student {
-  begin_experiment, color_at, column, drag, open_microscope, pixel_of, play, point_at,
+  color_at, column, drag, open_healthy_cell, open_microscope, pixel_of, play, point_at,
 }
 
 with test_tabs
-
-fn open_healthy_cell(tool: Str) -> BrowserTab {
-  tab = open_microscope(1400, 860, is_drawn: false)
-  begin_experiment(tab, "A fresh, healthy cell")
-  tab.click(tool)
-  tab
-}
 
 // Plays for this long. Returns the cell's last minute, and then its control's.
 fn figures_after(tab: BrowserTab, time: Duration) -> (Text, Text) {
@@ -23,7 +16,8 @@ fn figures_after(tab: BrowserTab, time: Duration) -> (Text, Text) {
 
 test "a cut that's made from close up stops the axon's traffic" {
   set_time_limit(12m)
-  tab = open_healthy_cell("Cut")
+  tab = open_healthy_cell(1400, 860)
+  tab.click("Cut")
   for _ in 0..2 { tab.click("Zoom in") }
   (x, y) = pixel_of(tab, vec2(100, 50))
   tab.point_at(css("#cell"), x, y)
@@ -68,7 +62,7 @@ fn point_at_pixel(tab: BrowserTab, x: F64, y: F64) {
 
 test "zooming out during a drag cuts nothing where the pointer never went, and the next drag cuts" {
   set_time_limit(12m)
-  tab = open_healthy_cell("Look")
+  tab = open_healthy_cell(1400, 860)
   for _ in 0..2 { tab.click("Zoom in") }
   point_at_pixel(tab, 690.0, 150.0)
   tab.pointer_down()
@@ -94,7 +88,8 @@ test "zooming out during a drag cuts nothing where the pointer never went, and t
 
 test "resizing the window during a drag cuts nothing where the pointer never went" {
   set_time_limit(12m)
-  tab = open_healthy_cell("Cut")
+  tab = open_healthy_cell(1400, 860)
+  tab.click("Cut")
   (x, y) = pixel_of(tab, vec2(98, 45))
   tab.point_at(css("#cell"), x, y)
   tab.pointer_down()

@@ -2,21 +2,11 @@
 import shading { vec2 }
 import test_tabs { BoundingBox, BrowserTab, css, role, wait }
 import ../student {
-  begin_experiment, color_at, drag, drag_chosen_tool, expect_whole_and_apart, open_microscope,
-  point_at, use_drug_menu, window_sizes,
+  begin_experiment, color_at, drag, drag_chosen_tool, expect_whole_and_apart, open_healthy_cell,
+  open_microscope, point_at, use_drug_menu, window_sizes,
 }
 
 with test_tabs
-
-// A cell's outline is only drawn as it begins, so a test that looks at the picture needs that
-// frame.
-fn open_healthy_cell(is_drawn: Bool = false) -> BrowserTab {
-  tab = open_microscope(is_drawn: false)
-  tab.set_gpu_drawing(is_drawn)
-  begin_experiment(tab, "A fresh, healthy cell")
-  tab.set_gpu_drawing(false)
-  tab
-}
 
 // The kinesins' figures, and then the dyneins'.
 fn census(tab: BrowserTab) -> List<Text> {
@@ -90,6 +80,7 @@ fn shows_patch(tab: BrowserTab) -> Bool {
 test "the drug leaves the tool and the patches alone, Wash leaves the drug, and an experiment has none" {
   set_time_limit(12m)
   tab = open_healthy_cell(is_drawn: true)
+  tab.set_gpu_drawing(false)
   stroke = [vec2(98, 56), vec2(98, 65)]
   drag(tab, "Loosen dynein", stroke)
   use_drug_menu(tab, "Drug 100 kinesins")
