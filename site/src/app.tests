@@ -4,15 +4,16 @@ import ./cell/branches { Disc, nucleus }
 import ./cell/experiments { Experiment }
 import ./cell/journeys { Errand }
 import ./cell/places
-import ./cell/traffic { Activity }
 import ./lab/measures { Measure }
 import ./picture/dyes
 import ./picture/film
+import ./picture/looking { is_like }
 import ./picture/pool
 import ./picture/poses { Pose }
 import ./rules/motors { Team, pull }
 import ./student {
-  begin_experiment, color_at, drag, hint, open_microscope, pixel_of, play, point_at, use_drug_menu,
+  begin_experiment, color_at, drag, fresh_cell_warning, hint, open_microscope, pixel_of, play,
+  point_at, use_drug_menu,
 }
 import ./tools { Tool }
 
@@ -102,8 +103,6 @@ fn tail_end(seen: World) -> Vec2 {
 fn speck_places(seen: World, team: Team) -> List<Vec2> {
   pool.scatter(seen.neuron, team).map(speck => speck.place(seen.seconds()))
 }
-
-fn is_like(color: Rgb, dye: Rgb) -> Bool { (color.r - dye.r).abs() + (color.g - dye.g).abs() < 0.1 }
 
 test "dragging pans, the wheel zooms, and the scale bar follows" {
   set_time_limit(12m)
@@ -213,72 +212,6 @@ fn whites_in(tab: BrowserTab, followed: Pose, middle: Vec2) -> Int {
   List
     .filled_by(6, k => close_up_color(tab, followed, middle + shading.direction(F32(k)) * 0.14))
     .count(color => min(color.r, min(color.g, color.b)) > 190)
-}
-
-test "the score's three parts are apart and inside their panel, on a laptop and on a phone" {
-  set_time_limit(12m)
-  tab = open_microscope()
-  tab.set_gpu_drawing(false)
-  seen = World(1)
-  id = seen.poses.find_where(
-    pose => pose.gripping.kinesin == 4
-      and pose.gripping.dynein == 1
-      and is_like(pose.color, dyes.kinesin)
-  )
-  drag(tab, "Look", [seen.poses[id else panic("no such parcel")].at])
-  expect tab.texts(css(".score > *"))
-    == ["1 of 1 hold · 4 pN", "Kinesin is winning", "4 of 4 hold · 20 pN"]
-
-  (width, height) = each((1000, 760), (340, 700))
-  tab.resize(width, height)
-  expect_clear_caption(tab, css("#close-up"), css(".score > *"))
-}
-
-// The layout changes after 560, 960 and 1279 pixels, and the panels are narrowest at 320 and 961.
-const widths: List<Int> = List.filled_by(19, k => 320 + k * 60) + [561, 960, 961, 1279]
-
-// Digits are all as wide as each other, so the widest score has two for each team's force.
-test "at any width and with any score, every caption is clear and the panels stay put" {
-  set_time_limit(12m)
-  tab = open_microscope()
-  tab.set_gpu_drawing(false)
-  seen = World(1)
-  (moving, ids) = (seen.neuron.traffic, List.filled_by(420, id => id))
-  var layouts = Map<Int, List<BoundingBox>>()
-  for activity in [Activity.hauled(:kinesin), :hauled(:dynein), :deadlocked, :blocked, :free] {
-    widest = ids
-      .filter(id => moving.activity(id) == activity)
-      .max_by(id => Team.all.count(team => pull(moving.transport.parcels[id].crews, team) >= 10))
-    tab.resize(1000, 760)
-    wait(100ms)
-    drag(tab, "Look", [seen.poses[widest else panic("no such parcel")].at])
-    if activity == :hauled(:kinesin) {
-      expect tab.texts(css(".score > *"))
-        == ["3 of 3 hold · 12 pN", "Kinesin is winning", "4 of 5 hold · 20 pN"]
-    }
-
-    for width in widths {
-      tab.resize(width, 700)
-      for panel in ["#close-up", "#kymograph", "#census"] {
-        expect_clear_caption(tab, css(panel), css("{panel} .caption > *"))
-      }
-
-      layout = tab.bounding_boxes(css(".stage, .instrument, .screen"))
-      expect layout == layouts.get_or_insert(width, layout)
-    }
-  }
-}
-
-// Parts are apart if they're on different lines, or have the width of three spaces between them.
-fn expect_clear_caption(tab: BrowserTab, panel: Str, parts: Str) {
-  (frame, boxes) = (tab.bounding_box(panel), tab.bounding_boxes(parts))
-  expect not tab.overflows_horizontally(parts)
-  for k, box in boxes {
-    expect frame.x <= box.x and box.x + box.width <= frame.x + frame.width + 0.1
-    expect frame.y <= box.y and box.y + box.height <= frame.y + frame.height + 0.1
-    with_margins = BoundingBox { ..box, x: box.x - 10.0, width: box.width + 20.0 }
-    for other in boxes[..k] { expect not with_margins.overlaps(other) }
-  }
 }
 
 test "the close-up says whether its parcel has a load, and which way it's going" {
@@ -593,28 +526,6 @@ test "the census accounts for every parcel and motor, before and after a cut" {
   expect tab.texts(css(".account strong")) == ["420 parcels", "1,300 kinesins", "1,300 dyneins"]
 }
 
-test "the census's bars keep clear of its caption on a tablet" {
-  set_time_limit(12m)
-  tab = open_microscope(1024, 768)
-  expect gap_under_census(tab) >= 0.0
-}
-
-// The panels are at their lowest in a window of this height.
-test "the census's bars keep clear of its caption in a window of any width" {
-  set_time_limit(12m)
-  tab = open_microscope()
-  tab.set_gpu_drawing(false)
-  for width in 321..1400 by 40 {
-    tab.resize(width, 600)
-    expect gap_under_census(tab) >= 0.0
-  }
-}
-
-fn gap_under_census(tab: BrowserTab) -> F64 {
-  bar = tab.bounding_box(css(".account:last-child .bar"))
-  tab.bounding_box(css("#census .caption")).y - bar.y - bar.height
-}
-
 test "a tip glows only if it has had a delivery" {
   set_time_limit(12m)
   tab = open_microscope()
@@ -640,9 +551,6 @@ test "an experiment begins with a fresh cell, and says what to watch for" {
   expect brightest_near(tab, vec2(100, 78)).b < 40
 }
 
-const fresh_cell_warning = "Each of these replaces this cell with a fresh one. "
-  + "Its finished readings are kept in Results until you reload."
-
 test "the open Experiments menu says that a choice replaces the cell, and Escape leaves the cell" {
   set_time_limit(12m)
   tab = open_microscope()
@@ -656,21 +564,6 @@ test "the open Experiments menu says that a choice replaces the cell, and Escape
   wait(100ms)
   expect not tab.is_visible(fresh_cell_warning)
   expect color_at(tab, vec2(100, 72)).g > 65 and tab.texts(css(".account span")) == census
-}
-
-test "the warning is in view above every experiment, at any width, by pointer or by key" {
-  set_time_limit(2m)
-  tab = open_tab("/")
-  width = each(320, 560, 960, 1400)
-  tab.resize(width, 600)
-  if each(true, false) { tab.click("Experiments") } else { tab.press_in("Experiments", "enter") }
-  warning = tab.bounding_box(css("p", text: fresh_cell_warning))
-  expect warning.y >= 0.0 and warning.x >= 0.0 and warning.x + warning.width <= F64(width)
-  expect not tab.overflows_horizontally(css("p", text: fresh_cell_warning))
-
-  choices = tab.bounding_boxes(role(:menuitem))
-  expect choices.size == Experiment.all.size
-  for choice in choices { expect choice.y >= warning.y + warning.height }
 }
 
 test "the guide explains the two teams" {

@@ -1,6 +1,6 @@
 // What a student does with the page, for the tests that open it.
 import shading { Vec2 }
-import test_tabs { BoundingBox, BrowserTab, TestColor, css, open_blank_tab, wait }
+import test_tabs { BrowserTab, TestColor, css, open_blank_tab, wait }
 
 // The page is paused from the start, so it shows just what `World(1)` holds.
 pub fn open_microscope(
@@ -32,6 +32,13 @@ pub fn open_healthy_cell(
   tab = open_microscope(width, height, is_drawn: false, has_touch_screen)
   tab.set_gpu_drawing(is_drawn)
   begin_experiment(tab, "A fresh, healthy cell")
+  tab
+}
+
+pub fn open_results(width: Int = 1000, height: Int = 760) -> BrowserTab {
+  tab = open_microscope(width, height, is_drawn: false)
+  tab.click("Results")
+  wait(100ms)
   tab
 }
 
@@ -68,6 +75,10 @@ pub fn drag_chosen_tool(tab: BrowserTab, stroke: [Vec2]) {
 
 pub fn hint(tab: BrowserTab) -> Text { tab.texts(css(".hint")).join("") }
 
+// The Experiments menu says this above its items.
+pub const fresh_cell_warning = "Each of these replaces this cell with a fresh one. "
+  + "Its finished readings are kept in Results until you reload."
+
 pub fn begin_experiment(tab: BrowserTab, title: Str) {
   tab.click("Experiments")
   tab.click(title)
@@ -92,28 +103,4 @@ pub fn play(tab: BrowserTab, time: Duration, speed: Int = 3) {
 // The columns of Results' table are numbered from 1.
 pub fn column(tab: BrowserTab, n: Int) -> Text {
   tab.texts(css("#results tbody td:nth-child({n})")).join(", ")
-}
-
-// The layout changes after 560 and 960 pixels, and the toolbar's buttons get their words after 768.
-pub const window_sizes: List<(Int, Int)> = [(1400, 860), (1000, 760), (340, 700)]
-  + (List.filled_by(19, k => 320 + k * 60) + [561, 769, 960, 961]).map(width => (width, 700))
-
-pub fn expect_whole_and_apart(boxes: [BoundingBox], frame: BoundingBox) {
-  for k, box in boxes {
-    expect is_inside(box, frame)
-    for other in boxes[..k] { expect not shrunk(box).overlaps(other) }
-  }
-}
-
-// Boxes that only share an edge may seem to overlap, by rounding.
-pub fn shrunk(box: BoundingBox) -> BoundingBox {
-  BoundingBox { x: box.x + 0.1, y: box.y + 0.1, width: box.width - 0.2, height: box.height - 0.2 }
-}
-
-pub fn is_inside(box: BoundingBox, frame: BoundingBox) -> Bool {
-  it = shrunk(box)
-  frame.x <= it.x
-    and it.x + it.width <= frame.x + frame.width
-    and frame.y <= it.y
-    and it.y + it.height <= frame.y + frame.height
 }

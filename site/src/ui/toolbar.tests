@@ -2,8 +2,8 @@
 import shading { vec2 }
 import test_tabs { BoundingBox, BrowserTab, css, role, wait }
 import ../student {
-  begin_experiment, color_at, drag, drag_chosen_tool, expect_whole_and_apart, open_healthy_cell,
-  open_microscope, point_at, use_drug_menu, window_sizes,
+  begin_experiment, color_at, drag, drag_chosen_tool, open_healthy_cell, open_microscope, point_at,
+  use_drug_menu,
 }
 
 with test_tabs
@@ -120,28 +120,6 @@ test "the Drug menu works by keyboard, and typing an item's name sets off no sho
 fn press_all(tab: BrowserTab, keys: [Str]) {
   for key in keys { tab.press(key) }
   wait(100ms)
-}
-
-test "at any width, the toolbar's controls, the menu and a drugged census are whole and apart" {
-  set_time_limit(12m)
-  tab = open_healthy_cell()
-  for item in ["Drug 100 kinesins", "Drug 100 dyneins"] { use_drug_menu(tab, item) }
-  for (width, height) in window_sizes {
-    tab.resize(width, height)
-    window = BoundingBox { x: 0.0, y: 0.0, width: F64(width), height: F64(height) }
-    expect not tab.overflows_horizontally(css("html, .toolbar button, .account p"))
-    expect_whole_and_apart(tab.bounding_boxes(css(".toolbar :is(button, label)")), window)
-    expect tab.bounding_box("Drug").y == tab.bounding_box("Experiments").y
-    expect_whole_and_apart(
-      tab.bounding_boxes(css("#census :is(h2, p > *, .bar, .caption)")),
-      tab.bounding_box(css("#census")),
-    )
-
-    tab.click("Drug")
-    expect tab.count(role(:menuitem)) == 3
-    expect_whole_and_apart(tab.bounding_boxes(role(:menuitem)), window)
-    tab.press("escape")
-  }
 }
 
 test "a caption gives way to the tool's hint at the first dose, or the first use of a tool" {

@@ -2,8 +2,9 @@
 // picture.
 import shading { vec2 }
 import test_tabs { BoundingBox, BrowserTab, css, wait }
-import ./student { drag, is_inside, open_microscope, play, use_drug_menu }
-import ./tools { Tool }
+import ../student { drag, open_microscope, play, use_drug_menu }
+import ../tools { Tool }
+import ./boxes { is_inside }
 
 with test_tabs
 

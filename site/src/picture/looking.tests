@@ -1,0 +1,6 @@
+// How the tests look at the drawn picture.
+import shading { Rgb }
+
+pub fn is_like(color: Rgb, dye: Rgb) -> Bool {
+  (color.r - dye.r).abs() + (color.g - dye.g).abs() < 0.1
+}
