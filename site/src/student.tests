@@ -1,6 +1,6 @@
 // What a student does with the page, for the tests that open it.
 import shading { Vec2 }
-import test_tabs { BrowserTab, TestColor, css, open_blank_tab, wait }
+import test_tabs { BrowserTab, css, open_blank_tab, wait }
 
 // The page is paused from the start, so it shows just what `World(1)` holds.
 pub fn open_microscope(
@@ -47,11 +47,6 @@ pub fn pixel_of(tab: BrowserTab, at: Vec2) -> (F64, F64) {
   box = tab.bounding_box(css("#cell"))
   scale = min(box.width / 200.0, box.height / 100.0)
   (box.width / 2.0 + (at.x - 100.0) * scale, box.height / 2.0 + (at.y - 50.0) * scale)
-}
-
-pub fn color_at(tab: BrowserTab, at: Vec2) -> TestColor {
-  (x, y) = pixel_of(tab, at)
-  tab.color_at(css("#cell"), x, y)
 }
 
 pub fn point_at(tab: BrowserTab, at: Vec2) {
@@ -103,4 +98,11 @@ pub fn play(tab: BrowserTab, time: Duration, speed: Int = 3) {
 // The columns of Results' table are numbered from 1.
 pub fn column(tab: BrowserTab, n: Int) -> Text {
   tab.texts(css("#results tbody td:nth-child({n})")).join(", ")
+}
+
+// Plays for this long. Returns the cell's last minute, and then its control's.
+pub fn figures_after(tab: BrowserTab, time: Duration) -> (Text, Text) {
+  play(tab, time)
+  if tab.count(css("#results")) == 0 { tab.click("Results") }
+  (column(tab, 2), column(tab, 3))
 }

@@ -1,18 +1,10 @@
 // What the pointer does to the cell. The figures were counted by the owner.
 import shading { vec2 }
 import test_tabs { BrowserTab, TestColor, css, wait }
-import ../student {
-  color_at, column, drag, open_healthy_cell, open_microscope, pixel_of, play, point_at,
-}
+import ../picture/looking { color_at }
+import ../student { drag, figures_after, open_healthy_cell, open_microscope, pixel_of, point_at }
 
 with test_tabs
-
-// Plays for this long. Returns the cell's last minute, and then its control's.
-fn figures_after(tab: BrowserTab, time: Duration) -> (Text, Text) {
-  play(tab, time)
-  if tab.count(css("#results")) == 0 { tab.click("Results") }
-  (column(tab, 2), column(tab, 3))
-}
 
 test "a cut that's made from close up stops the axon's traffic" {
   set_time_limit(12m)

@@ -1,8 +1,9 @@
 // The Drug menu, what the census shows of it, and the hint. The figures were counted by the owner.
 import shading { vec2 }
-import test_tabs { BoundingBox, BrowserTab, css, role, wait }
+import test_tabs { BrowserTab, css, wait }
+import ../picture/looking { color_at }
 import ../student {
-  begin_experiment, color_at, drag, drag_chosen_tool, open_healthy_cell, open_microscope, point_at,
+  begin_experiment, drag, drag_chosen_tool, open_healthy_cell, open_microscope, point_at,
   use_drug_menu,
 }
 
