@@ -60,6 +60,11 @@ test "in windows from 320 by 320 up, everything can be scrolled wholly into view
   }
 }
 
+test "on an upright phone, the page doesn't scroll sideways" {
+  set_time_limit(12m)
+  expect not open_microscope(390, 800, is_drawn: false).overflows_horizontally(css("html"))
+}
+
 test "on a phone held sideways, a finger scrolls to the instruments, and can still cut" {
   set_time_limit(12m)
   tab = open_microscope(844, 390, is_drawn: false, has_touch_screen: true)

@@ -1,10 +1,148 @@
 // What the pointer does to the cell. The figures were counted by the owner.
 import shading { vec2 }
 import test_tabs { BrowserTab, TestColor, css, wait }
-import ../picture/looking { color_at }
+import ../cell/branches { nucleus }
+import ../picture/looking { brightest_near, color_at }
 import ../student { drag, figures_after, open_healthy_cell, open_microscope, pixel_of, point_at }
 
 with test_tabs
+
+// ## Panning and zooming
+
+test "dragging pans, the wheel zooms, and the scale bar follows" {
+  set_time_limit(12m)
+  tab = open_microscope()
+  (x, y) = pixel_of(tab, vec2(100, 50))
+  scale = pixel_of(tab, vec2(101, 50)).0 - x
+  expect tab.texts(css(".scale-bar")) == ["20 µm"]
+  expect (tab.bounding_box(css(".scale-bar")).width - scale * 20.0).abs() < 1.0
+
+  // This brings the nucleus to the middle, which is where a test turns the wheel.
+  for _ in 0..2 { tab.click("Zoom in") }
+  for _ in 0..2 {
+    tab.point_at(css("#cell"), 10.0, y)
+    tab.pointer_down()
+    tab.point_at(css("#cell"), 10.0 + (100.0 - nucleus.at.x) * scale * 2.0, y)
+    tab.pointer_up()
+  }
+
+  while tab.is_enabled("Zoom in") { tab.scroll_by(css("#cell"), 0.0, -300.0) }
+  wait(100ms)
+  expect tab.texts(css(".scale-bar")) == ["1 µm"]
+  expect tab.color_at(css("#cell"), x - 300.0, y).b > 70
+}
+
+test "on a phone, a pinch zooms without using the tool" {
+  set_time_limit(12m)
+  tab = open_microscope(390, 800)
+  expect tab.texts(css(".scale-bar")) == ["20 µm"]
+  before = tab.texts(css(".account span"))
+
+  tab.set_gpu_drawing(false)
+  tab.click("Cut")
+  tab.finger_down(css("#cell"), 180.0, 230.0, finger: 1)
+  tab.finger_down(css("#cell"), 220.0, 230.0, finger: 2)
+  tab.finger_move(css("#cell"), 280.0, 230.0, finger: 2)
+  for finger in 1..=2 { tab.finger_up(finger) }
+  wait(100ms)
+  expect tab.texts(css(".scale-bar")) == ["10 µm"]
+  expect tab.texts(css(".account span")) == before
+}
+
+// ## Which tool a drag or a click uses
+
+test "a change of tool in the middle of a drag lays no fiber where the pointer never went" {
+  set_time_limit(12m)
+  tab = open_microscope()
+  tab.click("Lay")
+  point_at(tab, vec2(100, 61))
+  tab.pointer_down()
+  point_at(tab, vec2(100, 66))
+  tab.press("6")
+  for at in [vec2(120, 78), vec2(100, 90)] { point_at(tab, at) }
+  tab.press("2")
+  point_at(tab, vec2(100, 92))
+  tab.pointer_up()
+  wait(100ms)
+  expect brightest_near(tab, vec2(100, 78)).b < 40
+}
+
+test "a drag does what the tool that began it would do, whichever keys are pressed on the way" {
+  set_time_limit(12m)
+  expect after_drags(presses_keys: true) == after_drags(presses_keys: false)
+}
+
+// Each tool is dragged down from the axon, with a leg for each tool's key. Returns the legs'
+// colors.
+fn after_drags(presses_keys: Bool) -> List<TestColor> {
+  tab = open_microscope()
+  tab.set_gpu_drawing(false)
+  var legs = List<Vec2>()
+  for tool in 1..=6 {
+    x = F32(60 + tool * 10)
+    tab.press("{tool}")
+    point_at(tab, vec2(x, 58))
+    tab.pointer_down()
+    for key in 1..=6 {
+      if presses_keys { tab.press("{key}") }
+      point_at(tab, vec2(x, F32(58 + key * 5)))
+      legs.push(vec2(x, F32(56 + key * 5)))
+    }
+
+    tab.pointer_up()
+  }
+
+  tab.hover("Wash")
+  tab.set_gpu_drawing(true)
+  wait(200ms)
+  colors = legs.map(at => color_at(tab, at))
+  tab.close()
+  colors
+}
+
+fn right_click(tab: BrowserTab, at: Vec2) {
+  point_at(tab, at)
+  tab.right_click(css("#cell"))
+  tab.hover("Look")
+  wait(100ms)
+}
+
+test "a right-click with Loosen kinesin paints no patch, where a left click does" {
+  set_time_limit(12m)
+  tab = open_microscope()
+  middle = vec2(100, 50)
+  tab.click("Loosen kinesin")
+  right_click(tab, middle)
+  expect brightest_near(tab, middle).g < 30
+
+  drag(tab, "Loosen kinesin", [middle])
+  expect brightest_near(tab, middle).g > brightest_near(tab, middle).r + 40
+}
+
+// The place has a fiber for Cut to take, and a patch for Wash to remove or a brush to change.
+test "a right-click changes nothing in the cell, whichever tool is chosen" {
+  set_time_limit(48m)
+  tab = open_microscope()
+  tab.set_gpu_drawing(false)
+  at = vec2(100, 78)
+  drag(tab, "Lay", [vec2(100, 61), vec2(100, 85)])
+  for tool in Tool.all {
+    drag(tab, if tool == :loosen_dynein { "Loosen kinesin" } else { "Loosen dynein" }, [at])
+    tab.click(tool.label)
+    tab.set_gpu_drawing(true)
+    wait(100ms)
+    before = color_at(tab, at)
+    tab.set_gpu_drawing(false)
+    right_click(tab, at)
+    tab.set_gpu_drawing(true)
+    wait(100ms)
+    expect color_at(tab, at) == before
+    tab.set_gpu_drawing(false)
+    drag(tab, "Wash", [at])
+  }
+}
+
+// ## Cut's width
 
 test "a cut that's made from close up stops the axon's traffic" {
   set_time_limit(12m)
@@ -44,6 +182,8 @@ fn ring_width(tab: BrowserTab) -> Int {
       else 0
   )
 }
+
+// ## What ends a stroke
 
 const untouched = "146, 213, 132, 141, 118"
 

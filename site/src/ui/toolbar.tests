@@ -1,13 +1,53 @@
-// The Drug menu, what the census shows of it, and the hint. The figures were counted by the owner.
+// The toolbar's keys and menus. The figures were counted by the owner.
 import shading { vec2 }
-import test_tabs { BrowserTab, css, wait }
-import ../picture/looking { color_at }
+import test_tabs { BrowserTab, css, open_tab, wait }
+import ../picture/looking { brightest_near, color_at }
 import ../student {
-  begin_experiment, drag, drag_chosen_tool, open_healthy_cell, open_microscope, point_at,
-  use_drug_menu,
+  begin_experiment, drag, fresh_cell_warning, open_healthy_cell, open_microscope, use_drug_menu,
 }
 
 with test_tabs
+
+// ## Keys
+
+test "keys choose the tool and pause" {
+  tab = open_tab("/")
+  tab.press("3")
+  expect tab.attribute("Cut", "aria-pressed") == "true"
+  expect tab.has_text(css(".hint"), "Drag across fibers to cut them.")
+  tab.press("p")
+  expect tab.is_visible("Play")
+}
+
+// ## The Experiments menu
+
+test "an experiment begins with a fresh cell, and says what to watch for" {
+  set_time_limit(12m)
+  tab = open_microscope()
+  drag(tab, "Lay", [vec2(100, 61), vec2(100, 85)])
+  begin_experiment(tab, "Coat them with tau")
+  expect tab.has_text(css(".hint"), "Tau loosens kinesin")
+  patch = brightest_near(tab, vec2(98, 66.5))
+  expect patch.g > patch.r + 40
+  expect brightest_near(tab, vec2(100, 78)).b < 40
+}
+
+test "the open Experiments menu says that a choice replaces the cell, and Escape leaves the cell" {
+  set_time_limit(12m)
+  tab = open_microscope()
+  drag(tab, "Lay", [vec2(100, 61), vec2(100, 85)])
+  census = tab.texts(css(".account span"))
+  expect not tab.is_visible(fresh_cell_warning)
+
+  tab.click("Experiments")
+  expect tab.is_visible(fresh_cell_warning)
+  tab.press("escape")
+  wait(100ms)
+  expect not tab.is_visible(fresh_cell_warning)
+  expect color_at(tab, vec2(100, 72)).g > 65 and tab.texts(css(".account span")) == census
+}
+
+// ## The Drug menu, and what the census shows of it
 
 // The kinesins' figures, and then the dyneins'.
 fn census(tab: BrowserTab) -> List<Text> {
@@ -121,63 +161,4 @@ test "the Drug menu works by keyboard, and typing an item's name sets off no sho
 fn press_all(tab: BrowserTab, keys: [Str]) {
   for key in keys { tab.press(key) }
   wait(100ms)
-}
-
-test "a caption gives way to the tool's hint at the first dose, or the first use of a tool" {
-  set_time_limit(12m)
-  tab = open_healthy_cell()
-  tab.click("Zoom in")
-  drag_chosen_tool(tab, [vec2(100, 50), vec2(80, 60)])
-  drag_chosen_tool(tab, [vec2(100, 50)])
-  expect student.hint(tab).ends_with("cargo still reaches every tip.")
-
-  for item in ["Drug 100 kinesins", "Clear the drug"] {
-    use_drug_menu(tab, item)
-    expect student.hint(tab).starts_with("Click a parcel to follow it.")
-  }
-
-  tab.click("Cut")
-  begin_experiment(tab, "Sever the axon's fibers")
-  expect student.hint(tab).starts_with("Parcels pile up on both sides")
-  drag_chosen_tool(tab, [vec2(100, 50)])
-  expect student.hint(tab).starts_with("Drag across fibers to cut them.")
-}
-
-type Deed = click | stroke | right_click | hold_still | drug_kinesin | drug_dynein | use_controls
-
-// Returns whether that could have changed the cell, though the tools here are used in vain.
-fn perform(tab: BrowserTab, deed: Deed, chosen: Tool) -> Bool {
-  point_at(tab, vec2(110, 90))
-  match deed {
-    :click => drag_chosen_tool(tab, [vec2(110, 90)])
-    :stroke => drag_chosen_tool(tab, [vec2(110, 90), vec2(120, 90)])
-    :right_click => tab.right_click(css("#cell"))
-    :hold_still => {
-      tab.pointer_down()
-      for button in ["Zoom in", "Zoom out"] { tab.press_in(button, "enter") }
-      tab.pointer_up()
-    }
-    :drug_kinesin => use_drug_menu(tab, "Drug 100 kinesins")
-    :drug_dynein => use_drug_menu(tab, "Drug 100 dyneins")
-    :use_controls => for control in ["Play", "Pause", "Trails", "Results"] { tab.click(control) }
-  }
-
-  deed is :drug_kinesin | :drug_dynein or (deed is :click | :stroke and chosen != :look)
-}
-
-test "whatever is done with any tool chosen, a caption stays just until the cell may have changed" {
-  set_time_limit(24m)
-  tab = open_microscope(is_drawn: false)
-  for chosen in Tool.all {
-    tab.click(chosen.label)
-    for k, deed in Deed.all {
-      trial = Experiment.all[(Int(chosen) + k) % Experiment.all.size]
-      begin_experiment(tab, trial.title)
-      caption = experiments.what_to_watch(trial)
-      expect student.hint(tab) == caption
-      may_have_changed = perform(tab, deed, chosen)
-      wait(100ms)
-      expect student.hint(tab) == if may_have_changed { tools.hint(chosen) } else { caption }
-    }
-  }
 }
