@@ -2,6 +2,7 @@
 // the layout is tested in layout/. student.tests has the steps that they all take.
 import shading { vec2 }
 import test_tabs { open_tab, wait }
+import ./cell/watching { run_world }
 import ./picture/looking { brightest_near, color_at }
 import ./student { open_microscope, play }
 
@@ -18,7 +19,7 @@ test "a ring follows the parcel in the close-up, at the chosen speed, through th
   wait(300ms)
 
   var seen = World(1)
-  for _ in 0..180 { seen.step() }
+  run_world(edit seen, 3)
   at = seen.poses[seen.followed].at
   ring = brightest_near(tab, at + vec2(1.8, 0))
   expect min(ring.r, min(ring.g, ring.b)) > 190

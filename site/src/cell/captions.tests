@@ -9,7 +9,7 @@ const few = 25
 test "every caption is true of what a student sees in the second minute" {
   set_time_limit(5m)
   experiment = each(Experiment.all)
-  var neuron = from_menu(each(1..=5), experiment)
+  var neuron = from_menu(each(1..=5), experiment).neuron
   run(edit neuron, 60)
   began = neuron.tick
   seen = watch(edit neuron, 60)

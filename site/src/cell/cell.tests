@@ -2,7 +2,7 @@ import math
 import random
 import shading { direction, vec2 }
 import ./branches { soma }
-import ./watching { from_menu, run, watch }
+import ./watching { from_menu, lay, run, watch }
 
 test "left alone, a cell goes on delivering to every tip, and doesn't jam" {
   set_time_limit(120s)
@@ -17,7 +17,7 @@ test "left alone, a cell goes on delivering to every tip, and doesn't jam" {
 
 test "a healthy cell passes 100 parcels each way in its second minute, and soon supplies every tip" {
   set_time_limit(5m)
-  var neuron = from_menu(each(1..=5), :healthy)
+  var neuron = from_menu(each(1..=5), :healthy).neuron
   began = neuron.tick
   run(edit neuron, 60)
   seen = watch(edit neuron, 60)
@@ -48,11 +48,6 @@ test "a stroke cuts every site under it, and no other" (from: (u8, u8), to: (u8,
 
 // The fibers are thickest here.
 fn near_soma(at: (u8, u8)) -> Vec2 { soma.at + vec2(F32(at.0), F32(at.1)) / 10 - 8 }
-
-fn lay(edit neuron: Cell, stroke: [Vec2]) {
-  for at in stroke { neuron.lay_toward(at) }
-  neuron.stop_laying()
-}
 
 // Says of each parcel whether it's in the far part of the axon.
 fn sides(neuron: Cell) -> List<Bool> {

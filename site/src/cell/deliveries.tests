@@ -3,7 +3,7 @@ import random
 import shading { vec2 }
 import ./branches { soma }
 import ./cell { Cell }
-import ./watching { from_menu, meddle, second_minute, watch }
+import ./watching { from_menu, lay, meddle, second_minute, watch }
 import ./traffic
 
 fn beyond_cut(neuron: Cell) -> List<Int> {
@@ -14,7 +14,7 @@ fn beyond_cut(neuron: Cell) -> List<Int> {
 
 test "tips that are cut off get only the loads that were already beyond the cut" {
   set_time_limit(5m)
-  var neuron = from_menu(each(1..=5), :severed), flashes = 0
+  var neuron = from_menu(each(1..=5), :severed).neuron, flashes = 0
   cut_off = beyond_cut(neuron)
   loads = cut_off.count(id => neuron.journeys[id].is_loaded)
   for _ in 0..6 {
@@ -33,9 +33,8 @@ test "a bridge that just overshoots the axon's wall leaves the far tips their lo
   set_time_limit(10m)
   var flashes = 0
   for nth in 1..=5 {
-    var neuron = from_menu(nth, :healthy)
-    for at in [vec2(91, 60.5), vec2(105, 64.1)] { neuron.lay_toward(at) }
-    neuron.stop_laying()
+    var neuron = from_menu(nth, :healthy).neuron
+    lay(edit neuron, [vec2(91, 60.5), vec2(105, 64.1)])
     flashes += second_minute(neuron).axon_flashes
   }
 

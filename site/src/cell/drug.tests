@@ -10,7 +10,7 @@ fn off_parcels(neuron: Cell) -> List<(Int, Int)> {
 }
 
 test "doses add up until the pool is empty, and clearing gives back just what they took" {
-  var neuron = from_menu(1, :healthy)
+  var neuron = from_menu(1, :healthy).neuron
   before = copy neuron.traffic.transport.parcels
   neuron.drug(:dynein)
   for kinesins in [(147, 100), (47, 200), (0, 247), (0, 247)] {
@@ -26,7 +26,7 @@ test "doses add up until the pool is empty, and clearing gives back just what th
 
 test "a cell can lose nearly all of its motors to the drug, and take them up again" {
   set_time_limit(5m)
-  var neuron = from_menu(1, :healthy)
+  var neuron = from_menu(1, :healthy).neuron
   for _ in 0..120 {
     for team in Team.all { neuron.drug(team) }
     run(edit neuron, 1)

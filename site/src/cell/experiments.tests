@@ -1,10 +1,9 @@
-import ./traffic { ticks_per_second }
 import ./watching { from_menu, run, second_minute, watch }
 
 fn after(experiment: Experiment, seconds: Int) -> Cell {
   var neuron = Cell(2)
   experiment.perform(edit neuron)
-  for _ in 0..seconds * ticks_per_second { neuron.step() }
+  run(edit neuron, seconds)
   neuron
 }
 
@@ -29,7 +28,7 @@ test "severing lets nothing across, and parcels pile up on both sides" {
 
 test "twenty seconds after severing, each of the menu's first cells has a heap on each side" {
   set_time_limit(120s)
-  var neuron = from_menu(each(1..=5), :severed)
+  var neuron = from_menu(each(1..=5), :severed).neuron
   run(edit neuron, 20)
 
   // A healthy axon has about 2 parcels in a micrometer.
@@ -43,7 +42,8 @@ test "twenty seconds after severing, each of the menu's first cells has a heap o
 // over five.
 test "in the second minute after severing, 11 parcels or more stand in the 3 µm before the cut" {
   set_time_limit(10m)
-  heaps = List.filled_by(5, k => second_minute(from_menu(k + 1, :severed)).crowding[94..97].sum())
+  heaps =
+    List.filled_by(5, k => second_minute(from_menu(k + 1, :severed).neuron).crowding[94..97].sum())
   expect heaps.sum() / 5.0 >= 11.0
 }
 

@@ -45,7 +45,7 @@ test "no parcel misses its turn" {
 // Parcels with no fiber are in no crowd, so nothing stops them from turning.
 test "on its way, a parcel changes sides after two seconds of getting nowhere, and not otherwise" {
   set_time_limit(120s)
-  var neuron = from_menu(1, :healthy), stuck_for = List.filled(420, 0), turns = 0
+  var neuron = from_menu(1, :healthy).neuron, stuck_for = List.filled(420, 0), turns = 0
   neuron.brush(:cut, vec2(90, 59), vec2(100, 59), 8)
   var history: List<List<Parcel>> = [neuron.traffic.transport.parcels]
   for tick in 1..=900 {

@@ -1,9 +1,4 @@
-fn gripping(kinesin: motors.Seats, dynein: motors.Seats) -> ByTeam<Crew> {
-  ByTeam {
-    kinesin: Crew { carried: 5, gripping: kinesin },
-    dynein: Crew { carried: 5, gripping: dynein },
-  }
-}
+import ../rules/motors { gripping }
 
 test "motors let go sooner under strain, from the other team or from an obstacle" {
   rates = [0, 1, 3].map(dynein => let_go_rate(gripping(3, dynein), :kinesin, is_blocked: false))

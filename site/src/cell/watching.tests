@@ -1,6 +1,6 @@
 // What a student would do and count, for the tests of whole cells.
 import random { Rng }
-import shading { direction, vec2 }
+import shading { Vec2, direction, vec2 }
 import ../world { World }
 import ./cell { Brush, Cell }
 import ./experiments { Experiment }
@@ -11,16 +11,16 @@ import ./traffic { ticks_per_second }
 const box_left: F32 = 82
 const box_right: F32 = 114
 
-// The cell that the Experiments menu gives the `nth` time that it's used, counting from 1.
-pub fn from_menu(nth: Int, experiment: Experiment) -> Cell {
+// What the Experiments menu gives the `nth` time that it's used. The page opens with cell 1, so the
+// menu's first is cell 2.
+pub fn from_menu(nth: Int, experiment: Experiment) -> World {
   var seen = World(nth)
   seen.obey(:begin(experiment))
-  copy seen.neuron
+  seen
 }
 
-pub fn lay_bridge(edit neuron: Cell, y: F32, middle: F32 = 98) {
-  neuron.lay_toward(vec2(middle - 7, y))
-  neuron.lay_toward(vec2(middle + 7, y))
+pub fn lay(edit neuron: Cell, stroke: [Vec2]) {
+  for at in stroke { neuron.lay_toward(at) }
   neuron.stop_laying()
 }
 
@@ -70,6 +70,10 @@ pub fn run(edit neuron: Cell, seconds: Int) {
   for _ in 0..seconds * ticks_per_second { neuron.step() }
 }
 
+pub fn run_world(edit seen: World, seconds: Int) {
+  for _ in 0..seconds * ticks_per_second { seen.step() }
+}
+
 pub fn second_minute(take neuron: Cell) -> Sightings {
   run(edit neuron, 60)
   watch(edit neuron, 60)
@@ -80,9 +84,7 @@ pub fn meddle(edit neuron: Cell, edit rng: Rng) {
   from = neuron.place_of(rng.below(cell.parcel_count))
   to = from + direction(F32(rng.below(100))) * F32(rng.between(2, 15))
   if rng.chance(0.4) {
-    neuron.lay_toward(from)
-    neuron.lay_toward(to)
-    neuron.stop_laying()
+    lay(edit neuron, [from, to])
   } else {
     brushes = [Brush.cut, :loosen(:kinesin), :loosen(:dynein), :wash]
     neuron.brush(brushes[rng.below(4)], from, to, 2)

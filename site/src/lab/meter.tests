@@ -1,7 +1,7 @@
 import random
 import shading { Vec2, vec2 }
 import ../cell/traffic { ticks_per_second }
-import ../cell/watching { from_menu, meddle }
+import ../cell/watching { from_menu, lay, meddle }
 
 fn tick(edit neuron: Cell, edit counter: Meter) {
   neuron.step()
@@ -13,14 +13,9 @@ fn measure(edit neuron: Cell, edit counter: Meter, seconds: Int) -> Figures {
   counter.take_figures()
 }
 
-fn lay(edit neuron: Cell, stroke: [Vec2]) {
-  for at in stroke { neuron.lay_toward(at) }
-  neuron.stop_laying()
-}
-
 test "a healthy cell gives the figures that were counted in it before there was a meter" {
   set_time_limit(120s)
-  var neuron = from_menu(1, :healthy), counter = Meter(neuron)
+  var neuron = from_menu(1, :healthy).neuron, counter = Meter(neuron)
   expect counter.counted == Figures { far: 199 }
   expect measure(edit neuron, edit counter, 10)
     == Figures { out: 13, home: 32, far: 180, axon_loads: 34, other_loads: 24 }
@@ -30,7 +25,7 @@ test "a healthy cell gives the figures that were counted in it before there was 
 
 test "a moved axon tip's loads are the axon's, an added tip's are others, and none is missed" {
   set_time_limit(120s)
-  var neuron = from_menu(1, :healthy), counter = Meter(neuron)
+  var neuron = from_menu(1, :healthy).neuron, counter = Meter(neuron)
   lay(edit neuron, [vec2(185, 64), vec2(194, 64)])
   lay(edit neuron, [vec2(100, 60), vec2(100, 80)])
   var drops = List<Vec2>()

@@ -3,21 +3,11 @@
 import random
 import shading { Vec2, vec2 }
 import ../cell/cell { Brush }
-import ../cell/watching
+import ../cell/watching { from_menu, lay, run, run_world }
 import ../rules/motors { ByTeam, Team }
 import ../tools { Tool }
 import ../world { Order, World }
 import ./measures { Figures }
-
-fn from_menu(experiment: Experiment) -> World {
-  var seen = World(1)
-  seen.obey(:begin(experiment))
-  seen
-}
-
-fn play(edit seen: World, seconds: Int) {
-  for _ in 0..seconds * ticks_per_second { seen.step() }
-}
 
 fn listed(it: Figures) -> List<Int> { [it.out, it.home, it.far, it.axon_loads, it.other_loads] }
 
@@ -29,7 +19,7 @@ const first_two: List<List<Int>> = [[13, 32, 180, 34, 24], [19, 36, 163, 32, 19]
 
 test "an untouched cell has a reading every 10 seconds, and its control's are the same" {
   set_time_limit(120s)
-  var seen = from_menu(:healthy)
+  var seen = from_menu(1, :healthy)
   for tick in 1..=1200 {
     seen.step()
     expect seen.notebook.size == tick / 600
@@ -47,8 +37,8 @@ fn expect_healthy_control(notebook: [Reading]) {
 
 test "a severed axon has no passes, and its control isn't severed" {
   set_time_limit(5m)
-  var seen = from_menu(:severed)
-  play(edit seen, 120)
+  var seen = from_menu(1, :severed)
+  run_world(edit seen, 120)
   for reading in seen.notebook { expect listed(reading.figures)[..3] == [0, 0, 199] }
   expect total(seen.notebook[6..].map(it => it.figures)) == [0, 0, 199, 6, 107]
   expect_healthy_control(seen.notebook)
@@ -56,11 +46,11 @@ test "a severed axon has no passes, and its control isn't severed" {
 
 test "parcels that go around the box are counted, and the far ones change by just the passes" {
   set_time_limit(5m)
-  var seen = from_menu(:severed)
+  var seen = from_menu(1, :severed)
   way = [vec2(76, 59), vec2(80, 61), vec2(84, 70), vec2(110, 70), vec2(116, 60), vec2(121, 58)]
   for k in 1..way.size { seen.obey(:lay(way[k - 1], way[k])) }
   seen.obey(:stop_laying)
-  play(edit seen, 120)
+  run_world(edit seen, 120)
 
   var far = 199
   for reading in seen.notebook {
@@ -75,8 +65,8 @@ test "parcels that go around the box are counted, and the far ones change by jus
 test "whatever is done, a cell is as it would be unmeasured, and its control as if left alone" {
   set_time_limit(5m)
   experiment = each(Experiment.all)
-  var seen = from_menu(experiment), rng = random.new(Int(experiment)), left_alone = Cell(2)
-  watching.run(edit left_alone, 3)
+  var seen = from_menu(1, experiment), rng = random.new(Int(experiment)), left_alone = Cell(2)
+  run(edit left_alone, 3)
   var unmeasured = copy left_alone
   experiment.perform(edit unmeasured)
 
@@ -89,12 +79,11 @@ test "whatever is done, a cell is as it would be unmeasured, and its control as 
 
     seen.obey(:follow_nearest(from))
     unmeasured.brush(brush, from, to, 2)
-    for at in [from, to] { unmeasured.lay_toward(at) }
-    unmeasured.stop_laying()
+    lay(edit unmeasured, [from, to])
 
-    play(edit seen, 3)
-    watching.run(edit unmeasured, 3)
-    watching.run(edit left_alone, 3)
+    run_world(edit seen, 3)
+    run(edit unmeasured, 3)
+    run(edit left_alone, 3)
     expect_same(seen.neuron, unmeasured)
     expect_same(seen.trial.control, left_alone)
   }
@@ -117,7 +106,7 @@ test "the next reading notes any tool but Look, though it did nothing" {
   tool = each(Tool.all)
   var seen = World(1)
   click(edit seen, tool)
-  play(edit seen, 10)
+  run_world(edit seen, 10)
   expect seen.notebook[0].notes.map(it => it.label)
     == [tool].filter(it => it != :look).map(it => it.label)
 }
@@ -126,9 +115,9 @@ test "a tool is noted once, in the toolbar's order, and only by the next reading
   set_time_limit(120s)
   var seen = World(1)
   for tool in [Tool.wash, :loosen_dynein, :lay, :wash, :cut] { click(edit seen, tool) }
-  play(edit seen, 10)
+  run_world(edit seen, 10)
   click(edit seen, :loosen_kinesin)
-  play(edit seen, 20)
+  run_world(edit seen, 20)
   expect seen.notebook.map(it => it.notes)
     == [[:lay, :cut, :loosen_dynein, :wash], [:loosen_kinesin], []]
 }
@@ -137,9 +126,9 @@ test "letting go of Lay is a use of it, since that's when a branch gets its tip"
   set_time_limit(120s)
   var seen = World(1)
   seen.obey(:lay(vec2(100, 60), vec2(100, 80)))
-  play(edit seen, 10)
+  run_world(edit seen, 10)
   seen.obey(:stop_laying)
-  play(edit seen, 10)
+  run_world(edit seen, 10)
   expect seen.notebook.map(it => it.notes) == [[:lay], [:lay]]
 }
 
@@ -151,17 +140,17 @@ test "a reading notes neither the experiment's own strokes, nor what was done to
   seen.obey(:lay(vec2(100, 60), vec2(100, 80)))
   seen.obey(:begin(each(Experiment.severed, :tau, :backward)))
   seen.obey(:stop_laying)
-  play(edit seen, 10)
+  run_world(edit seen, 10)
   expect seen.notebook[0].notes == []
 }
 
 test "a replaced cell's finished readings are kept, and nothing else of it is" {
   set_time_limit(120s)
   var seen = World(1)
-  play(edit seen, 25)
+  run_world(edit seen, 25)
   seen.obey(:begin(:tau))
   seen.obey(:begin(:severed))
-  play(edit seen, 10)
+  run_world(edit seen, 10)
   expect seen.notebook.map(it => (it.cell, it.experiment, it.seconds))
     == [(1, :healthy, 10), (1, :healthy, 20), (3, :severed, 10)]
   expect seen.notebook.map(it => listed(it.figures))
@@ -177,22 +166,22 @@ test "the drug's items are noted once each, in the menu's order and after any to
   }
 
   click(edit seen, :wash)
-  play(edit seen, 10)
+  run_world(edit seen, 10)
   seen.obey(:drug(:dynein))
-  play(edit seen, 20)
+  run_world(edit seen, 20)
   expect seen.notebook.map(it => it.notes)
     == [[:wash, :drug_kinesin, :drug_dynein, :clear_drug], [:drug_dynein], []]
 }
 
 // A healthy cell at 120 seconds, which had a dose at 0, 10, 20 and 30.
 fn after_four_doses(team: Team) -> World {
-  var seen = from_menu(:healthy)
+  var seen = from_menu(1, :healthy)
   for _ in 0..4 {
     seen.obey(:drug(team))
-    play(edit seen, 10)
+    run_world(edit seen, 10)
   }
 
-  play(edit seen, 80)
+  run_world(edit seen, 80)
   seen
 }
 
@@ -204,7 +193,7 @@ test "short of kinesin, the far axon goes short, and it recovers once the drug i
   expect_healthy_control(seen.notebook)
 
   seen.obey(:clear_drug)
-  play(edit seen, 120)
+  run_world(edit seen, 120)
   expect total(seen.notebook[18..].map(it => it.figures)) == [145, 155, 127, 121, 151]
   expect total(seen.notebook[18..].map(it => it.control)) == [165, 161, 137, 121, 133]
 }

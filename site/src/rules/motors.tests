@@ -1,4 +1,5 @@
-fn gripping(kinesin: Seats, dynein: Seats) -> ByTeam<Crew> {
+// Two full crews, with this many of each gripping.
+pub fn gripping(kinesin: Seats, dynein: Seats) -> ByTeam<Crew> {
   ByTeam {
     kinesin: Crew { carried: 5, gripping: kinesin },
     dynein: Crew { carried: 5, gripping: dynein },

@@ -1,6 +1,7 @@
 import shading { Vec2 }
 import test_tabs { BrowserTab, css, wait }
 import ../cell/places
+import ../cell/watching { run_world }
 import ../picture/dyes
 import ../picture/looking { close_up_color, is_green, is_like, is_magenta }
 import ../picture/poses { Pose }
@@ -51,7 +52,7 @@ test "in a heap, the close-up rings the followed parcel and no other, and its mo
   tab.set_gpu_drawing(false)
   play(tab, 15s)
   var seen = World(2, :severed)
-  for _ in 0..900 { seen.step() }
+  run_world(edit seen, 15)
 
   (pose, neighbors) = heaped_parcel(seen)
   drag(tab, "Look", [pose.at])
@@ -97,7 +98,7 @@ test "the close-up says whether its parcel has a load, and which way it's going"
   // It takes a while for parcels to be turned back.
   play(tab, 9s)
   var seen = World(1)
-  for _ in 0..540 { seen.step() }
+  run_world(edit seen, 9)
 
   expect close_up_words(tab, seen, true, :outward) == ["taking a load to a tip"]
   expect close_up_words(tab, seen, true, :homeward) == ["turned back with its load"]
