@@ -1,6 +1,7 @@
 #!/usr/bin/env node
 // A page test can't hold two mouse buttons at once, so this does it to the built page in Chromium.
-// Places are in micrometers, and the figures were counted by the owner.
+// Places are in micrometers.
+// The figures were counted independently. Never refresh them from the program's own answers.
 import assert from "node:assert/strict";
 import { setTimeout as sleep } from "node:timers/promises";
 import { withChromium } from "./support/chromium.mjs";

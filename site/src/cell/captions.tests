@@ -3,7 +3,7 @@
 import ./experiments { Experiment, what_to_watch }
 import ./watching { from_menu, run, watch }
 
-// A healthy cell passes at least 100 parcels each way in a minute, and its far tips flash as often.
+// A healthy cell has at least 100 crossings each way in a minute, and its far tips flash as often.
 const few = 25
 
 test "every caption is true of what a student sees in the second minute" {
@@ -24,16 +24,16 @@ test "every caption is true of what a student sees in the second minute" {
       expect seen.axon_flashes < few / 2
     }
     "Tau loosens kinesin, so parcels pile up before the patch and few get out. The far axon nearly empties." => {
-      expect seen.has_heap(87, 92) and seen.outward < few
+      expect seen.has_heap(87, 92) and seen.crossings_out < few
       expect seen.density(104, 114) < 0.5 and seen.density(114, 190) < 0.5
     }
     "Parcels heading home pile up at the far edge of the patch, until few get through either way." => {
       expect seen.has_heap(102, 108) and not seen.has_heap(88, 94)
-      expect seen.outward < few and seen.homeward < few
+      expect seen.crossings_out < few and seen.crossings_home < few
     }
     "Kinesin piles parcels up where plus ends meet, and dynein where minus ends meet. Few get through." => {
       expect seen.has_heap(88, 91) and seen.has_heap(105, 108) and seen.density(94, 102) < 3.0
-      expect seen.outward < few and seen.homeward < few
+      expect seen.crossings_out < few and seen.crossings_home < few
     }
     else => panic("this caption has no check")
   }

@@ -15,13 +15,13 @@ test "left alone, a cell goes on delivering to every tip, and doesn't jam" {
   expect neuron.traffic.is_blocked.count(is_blocked => is_blocked) < parcel_count / 5
 }
 
-test "a healthy cell passes 100 parcels each way in its second minute, and soon supplies every tip" {
+test "a healthy cell has 100 crossings each way in its second minute, and soon supplies every tip" {
   set_time_limit(5m)
   var neuron = from_menu(each(1..=5), :healthy).neuron
   began = neuron.tick
   run(edit neuron, 60)
   seen = watch(edit neuron, 60)
-  expect seen.outward >= 100 and seen.homeward >= 100
+  expect seen.crossings_out >= 100 and seen.crossings_home >= 100
   run(edit neuron, 60)
   for tip in neuron.membrane.tips { expect tip.last_delivery > began }
 }

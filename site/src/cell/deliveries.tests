@@ -20,7 +20,7 @@ test "tips that are cut off get only the loads that were already beyond the cut"
   for _ in 0..6 {
     seen = watch(edit neuron, 60)
     flashes += seen.axon_flashes
-    expect seen.outward == 0 and seen.homeward == 0 and beyond_cut(neuron) == cut_off
+    expect seen.crossings_out == 0 and seen.crossings_home == 0 and beyond_cut(neuron) == cut_off
     expect seen.dendrite_flashes > 0
   }
 

@@ -7,8 +7,8 @@ import ./experiments { Experiment }
 import ./watching { Sightings, from_menu, lay, run, second_minute, watch }
 
 fn expect_recovery(mended: Sightings, healthy: Sightings) {
-  expect 2 * mended.outward >= healthy.outward
-  expect 2 * mended.homeward >= healthy.homeward
+  expect 2 * mended.crossings_out >= healthy.crossings_out
+  expect 2 * mended.crossings_home >= healthy.crossings_home
   expect mended.axon_flashes > 0
 
   // The heap has gone, and hasn't just moved to another part of the cell.
@@ -33,7 +33,7 @@ test "one bridge carries some parcels each way" {
   run(edit neuron, 30)
   lay_bridge(edit neuron, 59.5)
   seen = watch(edit neuron, 180)
-  expect seen.outward > 0 and seen.homeward > 0
+  expect seen.crossings_out > 0 and seen.crossings_home > 0
 }
 
 test "washing off a patch brings back at least half of the traffic" {

@@ -24,12 +24,15 @@ pub fn lay(edit neuron: Cell, stroke: [Vec2]) {
   neuron.stop_laying()
 }
 
-// `outward` and `homeward` count the times that a parcel went through the whole dashed box.
+// These are the tests' own counts, and owe nothing to the lab's meter. A crossing is a parcel seen
+// on one side of the dashed box, and later on the other. So a parcel that begins in the box isn't
+// counted as it leaves, and there can be fewer crossings than Results has passes.
+//
 // `ticks_blocked` is summed over the parcels, and `crowding` is the average number of parcels in
 // each of the slide's columns.
 pub data Sightings {
-  outward: Int = 0,
-  homeward: Int = 0,
+  crossings_out: Int = 0,
+  crossings_home: Int = 0,
   axon_flashes: Int = 0,
   dendrite_flashes: Int = 0,
   ticks_blocked: Int = 0,
@@ -52,8 +55,8 @@ pub fn watch(edit neuron: Cell, seconds: Int) -> Sightings {
       x = neuron.place_of(id).x
       seen.crowding[x.to_int() else panic("no place")] += 1.0 / F64(seconds * ticks_per_second)
       if box_left <= x <= box_right { continue }
-      if x > box_right and was_beyond[id] == false { seen.outward += 1 }
-      if x < box_left and was_beyond[id] == true { seen.homeward += 1 }
+      if x > box_right and was_beyond[id] == false { seen.crossings_out += 1 }
+      if x < box_left and was_beyond[id] == true { seen.crossings_home += 1 }
       was_beyond[id] = x > box_right
     }
 

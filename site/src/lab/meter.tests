@@ -13,7 +13,8 @@ fn measure(edit neuron: Cell, edit counter: Meter, seconds: Int) -> Figures {
   counter.take_figures()
 }
 
-test "a healthy cell gives the figures that were counted in it before there was a meter" {
+// The figures were counted independently. Never refresh them from the program's own answers.
+test "the meter gives a healthy cell's figures for its first 20 seconds" {
   set_time_limit(120s)
   var neuron = from_menu(1, :healthy).neuron, counter = Meter(neuron)
   expect counter.counted == Figures { far: 199 }

@@ -1,5 +1,5 @@
-// Whole cells and their controls, as the page runs them. The figures were counted by the owner, in
-// cells that had no meter.
+// Whole cells and their controls, as the page runs them.
+// The figures were counted independently. Never refresh them from the program's own answers.
 import random
 import shading { Vec2, vec2 }
 import ../cell/cell { Brush }

@@ -1,4 +1,4 @@
-// The figures were counted by the owner, in cells that had no meter.
+// The figures were counted independently. Never refresh them from the program's own answers.
 import csv
 import shading { vec2 }
 import test_tabs { BoundingBox, BrowserTab, css, wait }

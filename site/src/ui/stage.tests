@@ -1,4 +1,5 @@
-// What the pointer does to the cell. The figures were counted by the owner.
+// What the pointer does to the cell.
+// The figures were counted independently. Never refresh them from the program's own answers.
 import shading { vec2 }
 import test_tabs { BrowserTab, TestColor, css, wait }
 import ../cell/branches { nucleus }

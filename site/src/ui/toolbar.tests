@@ -1,4 +1,5 @@
-// The toolbar's keys and menus. The figures were counted by the owner.
+// The toolbar's keys and menus.
+// The figures were counted independently. Never refresh them from the program's own answers.
 import shading { vec2 }
 import test_tabs { BrowserTab, css, open_tab, wait }
 import ../picture/looking { brightest_near, color_at }
