@@ -68,6 +68,18 @@ pub fn drag_chosen_tool(tab: BrowserTab, stroke: [Vec2]) {
   tab.pointer_up()
 }
 
+// Puts a finger down on the first place and drags it through the rest, but doesn't lift it.
+pub fn touch(tab: BrowserTab, stroke: [Vec2], finger: Int = 1) {
+  (x, y) = pixel_of(tab, stroke[0])
+  tab.finger_down(css("#cell"), x, y, finger)
+  for at in stroke[1..] { move_finger(tab, at, finger) }
+}
+
+pub fn move_finger(tab: BrowserTab, to: Vec2, finger: Int = 1) {
+  (x, y) = pixel_of(tab, to)
+  tab.finger_move(css("#cell"), x, y, finger)
+}
+
 pub fn hint(tab: BrowserTab) -> Text { tab.texts(css(".hint")).join("") }
 
 // The Experiments menu says this above its items.
@@ -106,3 +118,6 @@ pub fn figures_after(tab: BrowserTab, time: Duration) -> (Text, Text) {
   if tab.count(css("#results")) == 0 { tab.click("Results") }
   (column(tab, 2), column(tab, 3))
 }
+
+// The names of the graph's rows of marks.
+pub fn noted(tab: BrowserTab) -> List<Text> { tab.texts(css(".tool-name")) }

@@ -3,7 +3,7 @@ import random
 import shading { vec2 }
 import ./branches { soma }
 import ./cell { Cell }
-import ./watching { from_menu, lay, meddle, second_minute, watch }
+import ./watching { from_menu, lay, meddle, run, second_minute, watch }
 import ./traffic
 
 fn beyond_cut(neuron: Cell) -> List<Int> {
@@ -39,6 +39,22 @@ test "a bridge that just overshoots the axon's wall leaves the far tips their lo
   }
 
   expect flashes / 5 >= 85
+}
+
+test "a tip that moves to a fiber beyond every parcel's reach is dark until the gap is bridged" {
+  set_time_limit(5m)
+  var neuron = from_menu(1, :healthy).neuron
+  lay(edit neuron, [vec2(188, 18), vec2(196, 9)])
+  moved = neuron.membrane.tips[13]
+  expect moved.is_axon and (moved.disc.at - vec2(196, 9)).length() < 0.11
+  expect neuron.membrane.tips.all(tip => tip.disc.at != vec2(188, 18))
+  run(edit neuron, 60)
+  expect neuron.membrane.tips[13].last_delivery < 0
+
+  lay(edit neuron, [vec2(180, 24), vec2(185, 21), vec2(190, 16)])
+  expect neuron.membrane.tips.size == 14 and neuron.membrane.tips[13] == moved
+  run(edit neuron, 10)
+  expect neuron.membrane.tips[13].last_delivery > 0
 }
 
 // The model keeps its own account of the loads, from nothing but where the parcels have been.

@@ -8,6 +8,7 @@ import ../rules/motors { ByTeam, Team }
 import ../tools { Tool }
 import ../world { Order, World }
 import ./measures { Figures }
+import ./report
 
 fn listed(it: Figures) -> List<Int> { [it.out, it.home, it.far, it.axon_loads, it.other_loads] }
 
@@ -42,6 +43,21 @@ test "a severed axon has no passes, and its control isn't severed" {
   for reading in seen.notebook { expect listed(reading.figures)[..3] == [0, 0, 199] }
   expect total(seen.notebook[6..].map(it => it.figures)) == [0, 0, 199, 6, 107]
   expect_healthy_control(seen.notebook)
+}
+
+test "tau, slipping dynein and a backward stretch each give their own figures in 20 seconds" {
+  set_time_limit(5m)
+  var seen = from_menu(1, :healthy)
+  for experiment in [Experiment.tau, :weak_dynein, :backward] {
+    seen.obey(:begin(experiment))
+    run_world(edit seen, 20)
+  }
+
+  taken = [3, 4, 5].map(number => report.of_cell(seen.notebook, number))
+  expect taken.map(both => total(both.map(it => it.figures)))
+    == [[3, 60, 147, 64, 37], [29, 14, 212, 76, 47], [0, 3, 184, 54, 58]]
+  expect taken.map(both => total(both.map(it => it.control)))
+    == [[42, 61, 185, 72, 34], [37, 65, 169, 69, 49], [45, 61, 171, 66, 43]]
 }
 
 test "parcels that go around the box are counted, and the far ones change by just the passes" {

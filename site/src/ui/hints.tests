@@ -33,6 +33,20 @@ test "a caption gives way to the tool's hint at the first dose, or the first use
   expect hint(tab).starts_with("Drag across fibers to cut them.")
 }
 
+test "T turns Trails off and on and leaves a caption up, but choosing the same tool takes it down" {
+  set_time_limit(12m)
+  tab = open_healthy_cell(1400, 860)
+  for shows_trails in [false, true] {
+    tab.press("t")
+    expect tab.is_checked("Trails") == shows_trails
+    expect hint(tab).ends_with("cargo still reaches every tip.")
+  }
+
+  expect tab.attribute("Look", "aria-pressed") == "true"
+  tab.press("1")
+  expect hint(tab).starts_with("Click a parcel to follow it.")
+}
+
 type Deed = click | stroke | right_click | hold_still | drug_kinesin | drug_dynein | use_controls
 
 // Returns whether that could have changed the cell, though the tools here are used in vain.

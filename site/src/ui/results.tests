@@ -3,7 +3,8 @@ import csv
 import shading { vec2 }
 import test_tabs { BoundingBox, BrowserTab, css, wait }
 import ../student {
-  begin_experiment, column, drag, open_microscope, open_results, play, use_drug_menu,
+  begin_experiment, column, drag, noted, open_healthy_cell, open_microscope, open_results, play,
+  use_drug_menu,
 }
 
 with test_tabs
@@ -58,6 +59,16 @@ test "a healthy cell's figures are its control's, at any speed and through a pau
   expect column(tab, 4) == "100%, 100%, 100%, 100%, 100%"
 }
 
+test "at ¼×, the first reading takes 40 seconds of real time, and has the same figures" {
+  set_time_limit(12m)
+  tab = open_healthy_cell(1400, 860)
+  for control in ["Results", "¼×", "Play"] { tab.click(control) }
+  wait(38s)
+  expect covered(tab) == "The first reading is due at 10 seconds. It's now 9."
+  wait(4s)
+  expect column(tab, 2) == "13, 32, 180, 34, 24"
+}
+
 test "a severed axon's last minute is set against its control's, and the file agrees" {
   set_time_limit(12m)
   tab = open_results()
@@ -91,7 +102,7 @@ test "tools that were used in vain, while paused, are noted in the next reading 
   for tool in ["Wash", "Loosen kinesin", "Wash", "Look"] { drag(tab, tool, [vec2(110, 90)]) }
   tab.click("Cut")
   play(tab, 15s)
-  expect tab.texts(css(".tool-name")) == ["Loosen kinesin", "Wash"]
+  expect noted(tab) == ["Loosen kinesin", "Wash"]
   expect tab.count(css(".mark")) == 2
   for tool in ["loosen_kinesin", "wash"] {
     expect seconds_at(tab, tab.bounding_box(css(".{tool} .mark"))) == 10
@@ -113,7 +124,7 @@ test "a drug that's given and cleared while paused is noted and marked, and chan
 
   drag(tab, "Wash", [vec2(110, 90)])
   play(tab, 20s)
-  expect tab.texts(css(".tool-name")) == ["Wash", "Drug kinesin", "Drug dynein", "Clear drug"]
+  expect noted(tab) == ["Wash", "Drug kinesin", "Drug dynein", "Clear drug"]
   expect tab.bounding_boxes(css(".mark")).map(mark => seconds_at(tab, mark)) == [10, 10, 10, 10]
   expect saved(tab) == [
     `2,"A fresh, healthy cell",10,Wash+Drug kinesin+Drug dynein+Clear drug,13,32,180,34,24,13,32,180,34,24`,
@@ -186,6 +197,16 @@ test "the panel works by keyboard, and leaves the tools their keys" {
 
   tab.press_in("Results", "enter")
   expect tab.count(css("#results")) == 0
+}
+
+test "while the list of cells has the focus, keys aren't shortcuts" {
+  set_time_limit(12m)
+  tab = open_healthy_cell(1400, 860)
+  tab.click("Results")
+  tab.focus("Cell")
+  for key in ["3", "p", "t"] { tab.press(key) }
+  expect tab.attribute("Look", "aria-pressed") == "true"
+  expect tab.is_visible("Play") and tab.is_checked("Trails")
 }
 
 test "with the results showing, a student can cut the axon in the dashed box" {

@@ -4,7 +4,10 @@ import shading { vec2 }
 import test_tabs { BrowserTab, TestColor, css, wait }
 import ../cell/branches { nucleus }
 import ../picture/looking { brightest_near, color_at }
-import ../student { drag, figures_after, open_healthy_cell, open_microscope, pixel_of, point_at }
+import ../student {
+  drag, figures_after, move_finger, noted, open_healthy_cell, open_microscope, pixel_of, point_at,
+  touch,
+}
 
 with test_tabs
 
@@ -232,6 +235,35 @@ test "resizing the window during a drag cuts nothing where the pointer never wen
   tab.point_at(css("#cell"), x + 22.0, y)
   tab.pointer_up()
   expect figures_after(tab, 60s) == (untouched, untouched)
+}
+
+test "a second finger ends a stroke, whose tool is still noted" {
+  set_time_limit(12m)
+  tab = open_healthy_cell(1400, 860, has_touch_screen: true)
+  tab.click("Cut")
+  touch(tab, [vec2(90, 45), vec2(98, 45)])
+  touch(tab, [vec2(130, 20)], finger: 2)
+  move_finger(tab, vec2(98, 72))
+  for finger in 1..=2 { tab.finger_up(finger) }
+  expect figures_after(tab, 10s) == ("13, 32, 180, 34, 24", "13, 32, 180, 34, 24")
+  expect noted(tab) == ["Cut"]
+}
+
+test "a touch that's cancelled ends its fiber, just as lifting the finger would" {
+  set_time_limit(12m)
+  (figures, control) = after_laying_by_finger(is_cancelled: true)
+  expect figures != control and (figures, control) == after_laying_by_finger(is_cancelled: false)
+}
+
+fn after_laying_by_finger(is_cancelled: Bool) -> (Text, Text) {
+  tab = open_healthy_cell(1400, 860, has_touch_screen: true)
+  tab.click("Lay")
+  touch(tab, [vec2(100, 60), vec2(100, 80)])
+  if is_cancelled { tab.cancel_touch() } else { tab.finger_up() }
+  both = figures_after(tab, 30s)
+  expect noted(tab) == ["Lay"]
+  tab.close()
+  both
 }
 
 // The ways to put another part of the slide under a pointer that's held down.
