@@ -3,6 +3,7 @@ import gpu
 import ./cell/traffic { ticks_per_second }
 import ./picture/microscope { Microscope, Options }
 import ./ui/close_up { CloseUp }
+import ./ui/hints
 import ./ui/history { History }
 import ./ui/orders
 import ./ui/results { Results }
@@ -41,6 +42,7 @@ task play {
     last_frame = now
     for order in orders.collect() { specimen.obey(order) }
     toolbar.update(specimen.neuron)
+    hints.update(specimen.neuron)
     results.update(specimen)
     if @has_gpu != true { continue }
 

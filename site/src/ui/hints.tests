@@ -1,13 +1,10 @@
-// The line of text on the picture.
 import shading { vec2 }
 import test_tabs { BrowserTab, css, wait }
-import ../cell/experiments { Experiment }
 import ../picture/looking { color_at }
 import ../student {
   begin_experiment, drag, drag_chosen_tool, hint, open_healthy_cell, open_microscope, point_at,
   use_drug_menu,
 }
-import ../tools { Tool }
 
 with test_tabs
 

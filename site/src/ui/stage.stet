@@ -7,6 +7,7 @@ import ../picture/lens { Lens }
 import ../picture/marks { Ring }
 import ../tools { Tool }
 import ../world { World }
+import ./hints { Hint }
 import ./orders
 import ./toolbar
 import ./viewport { Viewport }
@@ -103,7 +104,7 @@ fn cancel(event: PointerEvent) {
 // Returns whether there's a tool in use.
 fn use_tool(to: Vec2) -> Bool {
   held = @stroke else return false
-  toolbar.change_cell(held.tool.order(held.at, to, @window.lens().pixel) else return false)
+  orders.give(held.tool.order(held.at, to, @window.lens().pixel) else return false)
   @stroke = Stroke { ..held, at: to }
   true
 }
@@ -134,7 +135,7 @@ pub view Stage(children: view()) {
       on.wheel.prevent={zoom(gestures.wheel(event, always_zooms: true))}
     ></canvas>
     <ScaleBar pixel={@window.lens().pixel}/>
-    <p class="hint">{toolbar.hint}</p>
+    <Hint tool={toolbar.tool}/>
     <Buttons
       can_zoom_in={@window.can_zoom_in()}
       can_zoom_out={@window.zoomed.scale > 1.0}

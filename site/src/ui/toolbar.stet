@@ -4,11 +4,10 @@ import widgets/menus { Menu, MenuItem }
 import widgets/shortcuts { Command }
 import ../cell/cell { Cell, motors_per_dose }
 import ../cell/experiments { Experiment }
-import ../cell/pen
 import ../rules/motors { Team }
 import ../tools { Tool }
-import ../world { Order }
 import ./guide { Guide }
+import ./hints
 import ./orders
 import ./results { ResultsButton }
 
@@ -22,37 +21,13 @@ pub var tool = Tool.look
 pub var speed = Speed.normal
 pub var is_paused = false
 pub var shows_trails = true
-
-// The hint is this experiment's caption, or else it's about the tool, unless Lay can't work.
-var experiment: Experiment? = none
-var has_tubulin = true
-
 var is_drugged = false
 
-pub fn update(neuron: Cell) {
-  @has_tubulin = pen.has_tubulin(neuron.traffic)
-  @is_drugged = neuron.is_drugged()
-}
+pub fn update(neuron: Cell) { @is_drugged = neuron.is_drugged() }
 
-pub live hint: Text = if @tool == :lay and not @has_tubulin {
-  "The tubulin has run out. Cutting fibers gives some back."
-} else if @experiment is some(chosen) {
-  experiments.what_to_watch(chosen)
-} else {
-  tools.hint(@tool)
-}
-
-fn pick(choice: Tool) { (@tool, @experiment) = (choice, none) }
-
-fn begin(choice: Experiment) {
-  @experiment = choice
-  orders.give(:begin(choice))
-}
-
-// A caption describes the cell as its experiment left it, so it goes with the first change to that.
-pub fn change_cell(order: Order) {
-  @experiment = none
-  orders.give(order)
+fn pick(choice: Tool) {
+  @tool = choice
+  hints.drop_caption()
 }
 
 type Shortcut = pick(Tool) | pause | trails
@@ -123,7 +98,9 @@ view Experiments() {
       "Its finished readings are kept in Results until you reload."
     </p>
     for choice in Experiment.all {
-      <MenuItem aria-describedby="menu-warning" on.click={begin(choice)}>{choice.title}</MenuItem>
+      <MenuItem aria-describedby="menu-warning" on.click={orders.give(:begin(choice))}>
+        {choice.title}
+      </MenuItem>
     }
   </Menu>
 }
@@ -134,7 +111,7 @@ view Drug() {
       <Icon name={icons.pill}/> <span class="wide-only">"Drug"</span>
     }
     for team in Team.all {
-      <MenuItem on.click={change_cell(:drug(team))}>"Drug {motors_per_dose} {team.name}s"</MenuItem>
+      <MenuItem on.click={orders.give(:drug(team))}>"Drug {motors_per_dose} {team.name}s"</MenuItem>
     }
     <MenuItem disabled={not @is_drugged} on.click={orders.give(:clear_drug)}>
       "Clear the drug"
