@@ -59,7 +59,7 @@ task play {
 
 fn draw(edit scope: Microscope, seen: World) {
   scope.catch_up(seen)
-  stage.measure()
+  stage.reframe_to_layout()
   close_up.update(seen)
   tally.update(seen.neuron, toolbar.is_paused)
   if stage.canvas is some(canvas) {

@@ -50,3 +50,8 @@ pub fn Tool.order(self, from: Vec2, to: Vec2, pixel: F32) -> Order? {
     :wash => :brush(:wash, from, to, radius)
   }
 }
+
+// What the end of a stroke asks for. Only a fiber has anything left to do by then.
+pub fn Tool.closing_order(self) -> Order? {
+  if self == :lay { :stop_laying } else { none }
+}

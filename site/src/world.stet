@@ -109,7 +109,7 @@ pub fn World.obey(edit self, order: Order) {
       @neuron.lay_toward(to)
     }
     :stop_laying => {
-      // Every drag ends with this order, whichever tool it had.
+      // There's no fiber to end if Lay was only held still, or if this cell has only just begun.
       if @neuron.is_laying() { @trial.note(:lay) }
       @neuron.stop_laying()
     }

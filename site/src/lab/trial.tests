@@ -114,7 +114,7 @@ fn expect_same(one: Cell, other: Cell) {
 fn click(edit seen: World, tool: Tool) {
   at = vec2(110, 90)
   seen.obey(tool.order(at, at, 0.2) else :follow_nearest(at))
-  seen.obey(:stop_laying)
+  if tool.closing_order() is some(order) { seen.obey(order) }
 }
 
 test "the next reading notes any tool but Look, though it did nothing" {

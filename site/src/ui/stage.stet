@@ -3,7 +3,6 @@ import browser
 import shading { Vec2, white }
 import extra/gestures { Motion, Pointers }
 import extra/zoomable/buttons { Buttons }
-import ../picture/lens { Lens }
 import ../picture/marks { Ring }
 import ../tools { Tool }
 import ../world { World }
@@ -12,41 +11,52 @@ import ./orders
 import ./toolbar
 import ./viewport { Viewport }
 
+// What a drag is doing. `pointers` only works out how far it has gone, and whether it's a click.
+type Drag =
+  // One finger, or the main button alone, keeps the tool that was chosen as it was pressed. `at` is
+  // where that was last used. A stroke with Look pans.
+  | stroke(tool: Tool, at: Vec2)
+  // Any other drag pans, and a click that uses no tool follows the nearest parcel. This is also the
+  // state between drags.
+  | panning
+  // What's left of a stroke that couldn't go on. It pans too, but letting go isn't a click.
+  | interrupted
+
 pub var canvas: HTMLCanvasElement? = none
 pub var window = Viewport {}
-var pointers = Pointers()
-var hover: Vec2? = none
-
-// A drag keeps the tool that it began with. `at` is where that was last used.
-data Stroke { tool: Tool, at: Vec2 }
-
-var stroke: Stroke? = none
-live tool_in_hand = @stroke?.tool else toolbar.tool
-
-// After a stroke is cut short, the rest of its drag only pans, and letting go isn't a click.
-var is_cut_short = false
 
 // Where the picture's top left corner is in the window. It moves as the page scrolls.
 var corner = (0.0, 0.0)
 
+var pointers = Pointers()
+var drag = Drag.panning
+var hover: Vec2? = none
+live tool_in_hand = if @drag is :stroke(tool, _) { tool } else { toolbar.tool }
+
 // This comes before each frame and each of the pointer's events, since the layout may have changed.
-pub fn measure() {
+pub fn reframe_to_layout() {
   element = @canvas else return
-  (before, box) = (framing(), element.get_bounding_client_rect())
-  @window.resize(F64(element.client_width), F64(element.client_height))
-  @corner = (box.x, box.y)
-  if framing() != before { cut_stroke_short() }
+  box = element.get_bounding_client_rect()
+  var resized = copy @window
+  resized.resize(F64(element.client_width), F64(element.client_height))
+  reframe(resized, (box.x, box.y))
 }
 
 fn zoom(motion: Motion) {
-  before = framing()
-  @window.follow(motion)
-  if framing() != before { cut_stroke_short() }
+  var zoomed = copy @window
+  zoomed.follow(motion)
+  reframe(zoomed, @corner)
 }
 
-// This settles which place is under each of the window's pixels. A stroke joins up places, so it
-// can't go on once this has changed, or it would take in some that the pointer never passed over.
-fn framing() -> (Lens, (F64, F64)) { (@window.lens(), @corner) }
+// These settle which place is under each of the window's pixels. A stroke joins up places, so it
+// can't go on once they've changed, or it would take in some that the pointer never passed over.
+fn reframe(new_window: Viewport, new_corner: (F64, F64)) {
+  if new_window.lens() != @window.lens() or new_corner != @corner {
+    end_stroke(leaving: :interrupted)
+  }
+
+  (@window, @corner) = (new_window, new_corner)
+}
 
 // A ring around the parcel in the close-up, and one that shows the size of the brush.
 pub fn rings(seen: World) -> List<Ring> {
@@ -63,22 +73,19 @@ pub fn rings(seen: World) -> List<Ring> {
 
 fn place_of(event: PointerEvent) -> Vec2 { @window.place_under(event.x, event.y) }
 
-// One finger or the main button alone uses the tool. Any other drag moves the picture.
 fn press(event: PointerEvent) {
-  measure()
-  end_stroke()
-  @is_cut_short = false
+  reframe_to_layout()
+  end_stroke(leaving: :panning)
   @pointers.press(event)
-  if @pointers.count() == 1 and event.button == 0 {
-    @stroke = Stroke { tool: toolbar.tool, at: place_of(event) }
-  }
+  uses_tool = @pointers.count() == 1 and event.button == 0
+  @drag = if uses_tool { :stroke(toolbar.tool, place_of(event)) } else { :panning }
 }
 
 fn move(event: PointerEvent) {
-  measure()
+  reframe_to_layout()
 
   // A browser reports a second button as a move, and not as a press.
-  if holds_other_button(event) { cut_stroke_short() }
+  if holds_other_button(event) { end_stroke(leaving: :interrupted) }
   @hover = if event.touch { none } else { place_of(event) }
   motion = @pointers.move(event) else return
   if not use_tool(place_of(event)) { @window.follow(motion) }
@@ -90,32 +97,30 @@ fn holds_other_button(event: PointerEvent) -> Bool {
 }
 
 fn lift(event: PointerEvent) {
-  measure()
-  is_tap = @pointers.lift(event) and not @is_cut_short
-  if is_tap and not use_tool(place_of(event)) { orders.give(:follow_nearest(place_of(event))) }
-  end_stroke()
+  reframe_to_layout()
+  is_click = @pointers.lift(event) and @drag is not :interrupted
+  if is_click and not use_tool(place_of(event)) { orders.give(:follow_nearest(place_of(event))) }
+  end_stroke(leaving: :panning)
 }
 
 fn cancel(event: PointerEvent) {
   @pointers.cancel(event)
-  end_stroke()
+  end_stroke(leaving: :panning)
 }
 
-// Returns whether there's a tool in use.
+// Returns false if there's no stroke, or its tool is Look.
 fn use_tool(to: Vec2) -> Bool {
-  held = @stroke else return false
-  orders.give(held.tool.order(held.at, to, @window.lens().pixel) else return false)
-  @stroke = Stroke { ..held, at: to }
+  :stroke(tool, from) = @drag else return false
+  orders.give(tool.order(from, to, @window.lens().pixel) else return false)
+  @drag = :stroke(tool, to)
   true
 }
 
-fn end_stroke() {
-  if @stroke.take() is not none { orders.give(:stop_laying) }
-}
-
-fn cut_stroke_short() {
-  if @stroke is not none { @is_cut_short = true }
-  end_stroke()
+// Every stroke ends here. `leaving` is what the rest of its drag does.
+fn end_stroke(leaving: Drag) {
+  :stroke(tool, _) = @drag else return
+  if tool.closing_order() is some(order) { orders.give(order) }
+  @drag = leaving
 }
 
 pub view Stage(children: view()) {
