@@ -1,7 +1,7 @@
 // What the pointer can do to the cell.
 import icons
 import shading { Rgb, Vec2, white }
-import ./cell/cell { finest_cut }
+import ./cell/cell { blocking_cut_radius }
 import ./picture/dyes
 import ./world { Order }
 
@@ -23,13 +23,16 @@ pub table hint(tool: Tool) -> Str {
   :wash           => "Drag over a patch to wash it away."
 }
 
+// A patch has a soft edge, so a dab that was any smaller would be too faint to work.
+const least_patch_radius: F32 = 1.8
+
 // A brush keeps its size on the screen as the picture is zoomed, until it would be too fine to
-// work.
+// work. These limits are the tools' own, and the cell itself takes a brush of any size.
 pub fn Tool.radius(self, pixel: F32) -> F32 {
   match self {
     :look | :lay => pixel * 4
-    :cut => max(pixel * 8, finest_cut)
-    :loosen_kinesin | :loosen_dynein | :wash => max(pixel * 20, 1.8)
+    :cut => max(pixel * 8, blocking_cut_radius)
+    :loosen_kinesin | :loosen_dynein | :wash => max(pixel * 20, least_patch_radius)
   }
 }
 

@@ -20,6 +20,9 @@ pub const motors_per_dose = 100
 // waited much longer, newcomers would wall a heap in faster than they left it.
 const patience_ticks = 2 * traffic.ticks_per_second
 
+// It has got nowhere if it's less than this many micrometers from where it was.
+const least_progress: F32 = 0.8
+
 // Each parcel has a journey, and a checkpoint where it was when its progress was last measured.
 // There's a `pen` while a fiber is being laid.
 pub type Cell {
@@ -181,7 +184,7 @@ fn Cell.check_progress(edit self, id: Size) {
       and not steering.is_leaving_crowd(@traffic.transport, id, errand.favored))
 
   at = @place_of(id)
-  is_stuck = (at - @checkpoints[id]).length() < 0.8
+  is_stuck = (at - @checkpoints[id]).length() < least_progress
   @journeys[id].is_stuck = is_stuck
   favored = @journeys[id].errand.favored
   if is_stuck and not steering.is_leaving_crowd(@traffic.transport, id, favored) {
@@ -195,14 +198,19 @@ fn Cell.check_progress(edit self, id: Size) {
 
 pub type Brush = cut | loosen(Team) | wash
 
-// Cut's radius is never less than this, so that its gap is wider than a parcel's reach.
-pub const finest_cut: F32 = 0.6
+// A cut of this radius leaves a gap that's a little wider than a parcel's reach.
+pub const blocking_cut_radius: F32 = 0.6
+
+// A stroke is a row of dabs, and is usually 1.4% narrower where they meet. A cut that's within 2%
+// of the blocking radius can't spare that, so its dabs are close enough to lose less than a
+// nanometer.
+fn Brush.dab_spacing(self, radius: F32) -> F32 {
+  is_fine_cut = self == :cut and radius < blocking_cut_radius * 1.02
+  if is_fine_cut { 0.04 } else { radius / 3 }
+}
 
 pub fn Cell.brush(edit self, brush: Brush, from: Vec2, to: Vec2, radius: F32) {
-  // A row of dabs is 1.4% narrower where they meet. The finest cuts can't spare that, so theirs are
-  // close enough to lose less than a nanometer.
-  spacing = if radius < finest_cut * 1.02 { 0.04 } else { radius / 3 }
-  for at in places.evenly_spaced([from, to], spacing) + [to] {
+  for at in places.evenly_spaced([from, to], brush.dab_spacing(radius)) + [to] {
     dab = Disc { at, radius }
     match brush {
       :cut => @traffic.cut(dab)

@@ -19,6 +19,10 @@ const new_tip_radius: F32 = 2.8
 // into the cell would take the loads of parcels that were only passing.
 const least_tip_distance: F32 = 3
 
+// A fiber that leaves the cell this near to a tip's edge has grown out of that tip. The cell's
+// outline can stand a little outside the tip's own disc, as where its branch widens to meet it.
+const tip_margin: F32 = 0.6
+
 // Discs are only ever added, at the end.
 pub type Membrane { pub readonly discs: List<Disc>, pub tips: List<Tip> }
 
@@ -95,7 +99,7 @@ pub fn Membrane.make_room(edit self, at: Vec2) {
 pub fn Membrane.end_branch(edit self, root: Vec2, end: Vec2, first_new_disc: Size) {
   if not @discs[..first_new_disc].all(disc => disc.depth(end) <= -least_tip_distance) { return }
   var is_axon = false
-  if @tips.find_where(tip => tip.disc.depth(root) > -0.6) is some(outgrown) {
+  if @tips.find_where(tip => tip.disc.depth(root) > -tip_margin) is some(outgrown) {
     is_axon = @tips.remove(outgrown).is_axon
   }
 

@@ -20,6 +20,13 @@ const top_pace = 0.85
 // How often a parcel changes fibers when nothing makes it, per second.
 const hop_rate = 0.35
 
+// A motor that's looking for another fiber gropes this many times in a tick, and then gives up.
+const gropes_per_search = 6
+
+// A site that's up to this many along a parcel's fiber, either way, isn't another fiber's. That's
+// 1.5 µm, so it takes in all that's within reach, unless the fiber doubles back.
+const own_fiber_sites = 15
+
 pub type Activity = hauled(Team) | deadlocked | blocked | free
 
 // `is_blocked` says of each parcel whether its last try at a step got nowhere. `fiber_edits`
@@ -152,12 +159,11 @@ fn Traffic.site_to_grip(edit self, id: Size) -> Site? {
 
 fn Traffic.site_on_other_fiber(edit self, id: Size) -> Site? {
   parcel = @transport.parcels[id]
-  for _ in 0..6 {
+  for _ in 0..gropes_per_search {
     site = @index.grope(to_place(parcel.foothold), edit @rng) else continue
     if not parcel.can_reach(site, @transport.tracks) { continue }
-    if @transport.tracks.along(parcel.site, (site - parcel.site).clamp(-15, 15)) != site {
-      return site
-    }
+    sites_away = (site - parcel.site).clamp(-own_fiber_sites, own_fiber_sites)
+    if @transport.tracks.along(parcel.site, sites_away) != site { return site }
   }
 
   none

@@ -37,9 +37,10 @@ pub fn recruit_rate(crew: Crew, is_favored: Bool, share_in_pool: F64) -> F64 {
 
 pub fn release_rate(crew: Crew) -> F64 { 0.35 * F64(crew.dangling()) }
 
-// The share of its top speed that a parcel goes at. It stalls unless one team has a clear lead.
+// The share of its top speed that a parcel goes at. It stalls unless one team leads by more than a
+// fifth.
 pub fn pace(crews: ByTeam<Crew>) -> F64 {
   (outward, inward) = (pull(crews, :kinesin), pull(crews, :dynein))
-  lead = F64((outward - inward).abs()) / F64(max(outward, max(inward, 1)))
-  if lead > 0.21 { lead } else { 0.0 }
+  (lead, strongest) = ((outward - inward).abs(), max(outward, inward))
+  if lead * 5 > strongest { F64(lead) / F64(strongest) } else { 0.0 }
 }
