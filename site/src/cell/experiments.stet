@@ -1,7 +1,8 @@
 // Ready-made experiments. Each is done to a fresh cell, with the tools that a person has, in the
-// stretch of the axon that the kymograph watches.
+// middle of the dashed box.
 import shading { vec2 }
 import ./cell { Brush, Cell }
+import ./dashed_box { middle }
 
 pub table Experiment | title: Str {
   healthy            | "A fresh, healthy cell"
@@ -18,8 +19,6 @@ pub table what_to_watch(experiment: Experiment) -> Str {
   :weak_dynein => "Parcels heading home pile up at the far edge of the patch, until few get through either way."
   :backward    => "Kinesin piles parcels up where plus ends meet, and dynein where minus ends meet. Few get through."
 }
-
-const middle: F32 = 98
 
 pub fn Experiment.perform(self, edit neuron: Cell) {
   match self {

@@ -1,11 +1,13 @@
 // Counts a cell's passes and loads, by looking at it after every tick. It only reads the cell.
 import ../cell/cell { Cell }
+import ../cell/dashed_box
+import ../cell/places { nanometers }
 import ./measures { Figures }
 
 // The dashed box's ends and its middle, in nanometers.
-const near_end = 82_000
-const middle = 98_000
-const far_end = 114_000
+const near_end = nanometers(dashed_box.near_end)
+const middle = nanometers(dashed_box.middle)
+const far_end = nanometers(dashed_box.far_end)
 
 // `is_far` and `is_loaded` say how each parcel was at `tick`. `counted` is since the last reading,
 // which had `far_before` far parcels.

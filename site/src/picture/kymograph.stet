@@ -1,19 +1,19 @@
-// A kymograph of one stretch of the axon: place runs across, and time runs down to the present. A
+// A kymograph of the dashed box: place runs across, and time runs down to the present. A
 // run shows as a slanted line, and a stall as an upright one.
 import browser
 import gpu
 import graphics { Frame }
 import shading { Camera2d, Quad, Vec2, rgb, vec2 }
+import ../cell/dashed_box
 import ../cell/places { distance_to_line }
 import ./film { Film, Streak, shots_kept }
 import ./lens { blur }
 
-pub const stretch = Camera2d { top_left: vec2(82, 53.5), size: vec2(32, 11.5) }
-
 pub fn show(canvas: HTMLCanvasElement, record: Film) {
   graphics.resize_to_display(canvas)
   size = vec2(F32(max(canvas.client_width, 1)), F32(max(canvas.client_height, 1)))
-  lines = record.latest(shots_kept, is_in_stretch)
+  lines = record
+    .latest(shots_kept, streak => dashed_box.contains(streak.to))
     .map(streak => plotted(streak, F32(record.shots_taken()), size))
   Frame.new(canvas).render_to_screen(rgb(0.0006, 0.0009, 0.0025), (edit pass) => {
     pass.camera = Camera2d { top_left: Vec2.zero(), size }
@@ -30,11 +30,6 @@ pub fn show(canvas: HTMLCanvasElement, record: Film) {
   })
 }
 
-fn is_in_stretch(streak: Streak) -> Bool {
-  0 <= streak.to.x - stretch.top_left.x <= stretch.size.x
-    and 0 <= streak.to.y - stretch.top_left.y <= stretch.size.y
-}
-
 fn plotted(streak: Streak, now: F32, size: Vec2) -> Streak {
   age = now - streak.shot
   Streak {
@@ -45,5 +40,5 @@ fn plotted(streak: Streak, now: F32, size: Vec2) -> Streak {
 }
 
 fn share_of_plot(at: Vec2, age: F32) -> Vec2 {
-  vec2((at.x - stretch.top_left.x) / stretch.size.x, 1 - age / shots_kept)
+  vec2((at.x - dashed_box.near_end) / dashed_box.size.x, 1 - age / shots_kept)
 }

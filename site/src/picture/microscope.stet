@@ -118,7 +118,7 @@ fn Microscope.draw_specimen(
     cytoplasm.light(at, cytoplasm.depth_at(@depths, at), optics)
       + @exposure.light(at, optics) * trail_gain
       + stains.light(@paint, at, optics)
-      + marks.dashed_box(kymograph.stretch, at, optics)
+      + marks.box_dashes(at, optics)
   })
 
   fibers.draw(edit pass, @pieces, optics, mix(0.24, 0.09, trail_gain))
