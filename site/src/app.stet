@@ -2,13 +2,13 @@
 import gpu
 import ./cell/traffic { ticks_per_second }
 import ./picture/microscope { Microscope, Options }
+import ./ui/census { Census }
 import ./ui/close_up { CloseUp }
 import ./ui/hints
-import ./ui/history { History }
+import ./ui/kymograph { Kymograph }
 import ./ui/orders
 import ./ui/results { Results }
 import ./ui/stage { Stage }
-import ./ui/tally { Tally }
 import ./ui/toolbar { Toolbar }
 import ./world { World }
 
@@ -61,7 +61,7 @@ fn draw(edit scope: Microscope, seen: World) {
   scope.catch_up(seen)
   stage.reframe_to_layout()
   close_up.update(seen)
-  tally.update(seen.neuron, toolbar.is_paused)
+  census.update(seen.neuron, toolbar.is_paused)
   if stage.canvas is some(canvas) {
     options = Options {
       shows_trails: toolbar.shows_trails,
@@ -78,7 +78,7 @@ fn draw(edit scope: Microscope, seen: World) {
     })
   }
 
-  if history.canvas is some(canvas) { scope.plot(canvas, seen) }
+  if kymograph.canvas is some(canvas) { scope.plot(canvas, seen) }
 }
 
 view Page() {
@@ -91,8 +91,8 @@ view Page() {
       <Results/>
       <div class="instruments">
         <CloseUp/>
-        <History/>
-        <Tally/>
+        <Kymograph/>
+        <Census/>
       </div>
     </div>
   </main>

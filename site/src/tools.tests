@@ -47,8 +47,8 @@ test "at any zoom or size, a click or a drag cuts what's under the ring, which i
 // The stroke wavers, as a hand's does. A parcel that's caught in the cut may leave by either side.
 test "however far the picture is zoomed in, no parcel gets over a cut across the whole axon" {
   set_time_limit(5m)
-  (seed, x, zoom) = each((1, 86, 1000.0), (2, 100, 4.0), (3, 110, 8.0), (4, 93, 1.0))
-  var seen = World(seed)
+  (number, x, zoom) = each((1, 86, 1000.0), (2, 100, 4.0), (3, 110, 8.0), (4, 93, 1.0))
+  var seen = World(number)
   for k in 0..16 {
     (from, to) = (vec2(F32(x), F32(52 + k)), vec2(F32(x), F32(53 + k)))
     elbow = from.mix(to, 0.5) + vec2(F32(k % 3 - 1) * 0.3, 0)

@@ -29,7 +29,6 @@ pub type Order =
 // `followed` is the parcel in the close-up, and `gaze` is where the close-up is centered.
 // `notebook` has the readings of this cell and of all that came before it, oldest first.
 pub type World {
-  pub readonly seed: Int,
   pub readonly neuron: Cell,
   pub readonly poses: List<Pose>,
   pub readonly record: Film,
@@ -47,20 +46,20 @@ pub type World {
       and identical(@notebook[..old @notebook.size], old @notebook[..])
   }
 
-// A cell's number is its seed.
+// A cell's number also seeds its luck. `trial` keeps it.
 pub fn World.new(
-  seed: Int,
+  number: Int,
   experiment: Experiment = :healthy,
   take notebook: List<Reading> = [],
 ) -> World {
-  var neuron = Cell(seed)
+  var neuron = Cell(number)
   var poses = List.filled_by(neuron.journeys.size, id => Pose(neuron.place_of(id)))
   var record = Film(poses)
   for _ in 0..warm_up_ticks { advance(edit neuron, edit poses, edit record) }
 
-  trial = Trial(seed, experiment, neuron)
+  trial = Trial(number, experiment, neuron)
   experiment.perform(edit neuron)
-  var fresh = World { seed, neuron, poses, record, trial, notebook }
+  var fresh = World { neuron, poses, record, trial, notebook }
   fresh.follow_nearest(first_look)
   fresh
 }
@@ -101,7 +100,7 @@ pub fn World.obey(edit self, order: Order) {
   }
 
   match order {
-    :begin(experiment) => self = World(@seed + 1, experiment, @notebook)
+    :begin(experiment) => self = World(@trial.number + 1, experiment, @notebook)
     :follow_nearest(at) => @follow_nearest(at)
     :lay(from, to) => {
       @trial.note(:lay)
@@ -110,7 +109,7 @@ pub fn World.obey(edit self, order: Order) {
     }
     :stop_laying => {
       // There's no fiber to end if Lay was only held still, or if this cell has only just begun.
-      if @neuron.is_laying() { @trial.note(:lay) }
+      if @neuron.has_pen_down() { @trial.note(:lay) }
       @neuron.stop_laying()
     }
     :brush(kind, from, to, radius) => {

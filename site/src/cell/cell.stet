@@ -276,7 +276,8 @@ pub fn Cell.lay_toward(edit self, goal: Vec2) {
   }
 }
 
-pub fn Cell.is_laying(self) -> Bool { @pen is not none }
+// Whether a stroke of Lay is under way, even if it's adding no sites just now.
+pub fn Cell.has_pen_down(self) -> Bool { @pen is not none }
 
 pub fn Cell.stop_laying(edit self) {
   claim identical(@discs_before_stroke(), @membrane.discs[..])

@@ -17,14 +17,15 @@ pub fn has_tubulin(moving: Traffic) -> Bool {
 
 // `first_new_disc` is the first of the membrane's discs that this stroke may have added. `root` is
 // where the fiber was last inside the older ones, and `branch_end` is its last site, if that's
-// outside them.
+// outside them. It starts adding sites inside the cell, and stops at the nucleus or when the
+// tubulin runs out.
 pub type Pen {
   at: Vec2,
   goal: Vec2,
   pub readonly first_new_disc: Size,
   root: Vec2,
   branch_end: Vec2? = none,
-  is_laying: Bool = false,
+  is_adding_sites: Bool = false,
 }
 
 pub fn Pen.new(start: Vec2, outline: Membrane) -> Pen {
@@ -45,11 +46,11 @@ pub fn Pen.lift(edit self, edit outline: Membrane, edit moving: Traffic) {
 
 fn Pen.advance(edit self, edit outline: Membrane, edit moving: Traffic) {
   @at = toward(@at, @goal, site_spacing)
-  begins_fiber = not @is_laying
-  @is_laying = has_tubulin(moving)
+  begins_fiber = not @is_adding_sites
+  @is_adding_sites = has_tubulin(moving)
     and membrane.is_clear_of_nucleus(@at)
-    and (@is_laying or outline.contains(@at))
-  if not @is_laying { return }
+    and (@is_adding_sites or outline.contains(@at))
+  if not @is_adding_sites { return }
 
   outline.make_room(@at)
   moving.lay(@at, begins_fiber)

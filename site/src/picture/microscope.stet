@@ -18,9 +18,10 @@ import ./terminals
 import ./trails { Exposure }
 import ./walkers
 
-// `seed` says which world it shows, and the counts say how many of its changes the GPU has had.
+// `cell_number` says which cell it shows, and the counts say how many of its changes the GPU has
+// had.
 pub type Microscope {
-  seed: Int,
+  cell_number: Int,
   depths: Texture,
   pieces: gpu.Buffer<Piece>,
   paint: Texture,
@@ -35,7 +36,7 @@ pub type Microscope {
 pub fn Microscope.new(seen: World) -> Microscope {
   neuron = seen.neuron
   Microscope {
-    seed: seen.seed,
+    cell_number: seen.trial.number,
     depths: cytoplasm.depth_map(neuron.membrane.discs + fringe.discs()),
     pieces: gpu.Buffer.of(fibers.pieces(neuron.traffic.transport.tracks)),
     paint: stains.texture(neuron.traffic.paint),
@@ -48,7 +49,7 @@ pub fn Microscope.new(seen: World) -> Microscope {
 }
 
 pub fn Microscope.catch_up(edit self, seen: World) {
-  if @seed != seen.seed { self = Microscope(seen) }
+  if @cell_number != seen.trial.number { self = Microscope(seen) }
 
   (discs, moving) = (seen.neuron.membrane.discs[..], seen.neuron.traffic)
   if @disc_count < discs.size {

@@ -58,7 +58,7 @@ fn motor_account(neuron: Cell, team: Team) -> Account {
   Account { title: "{team.name}s", shares }
 }
 
-pub view Tally() {
+pub view Census() {
   <section id="census" class="instrument">
     <h2>"Census " <small>"the totals never change"</small></h2>
     <div class="accounts">

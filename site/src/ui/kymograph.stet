@@ -4,7 +4,7 @@ import ../picture/film { seconds_kept }
 
 pub var canvas: HTMLCanvasElement? = none
 
-pub view History() {
+pub view Kymograph() {
   <section id="kymograph" class="instrument">
     <h2>"Kymograph " <small>"the last {seconds_kept} seconds in the dashed box"</small></h2>
     <div class="screen">
