@@ -1,5 +1,7 @@
 @import "stet/look";
 
+/* Each part's own look comes first. Where the parts go is under "Layouts", at the end. */
+
 @palette { color: #4f9dff; gray: cool }
 
 /* The first four match the dyes in src/picture/dyes.stet. */
@@ -16,13 +18,6 @@
 }
 
 html, body { margin: 0; height: 100%; background: var(--slide); }
-main {
-  display: grid;
-  grid-template: auto minmax(14rem, 1fr) auto / minmax(0, 1fr) auto;
-  height: 100dvh;
-}
-.toolbar, .instruments { grid-column: 1 / -1; }
-.panels { display: contents; }
 canvas { position: absolute; inset: 0; width: 100%; height: 100%; }
 
 .toolbar {
@@ -42,7 +37,6 @@ canvas { position: absolute; inset: 0; width: 100%; height: 100%; }
 .stage canvas.looking { cursor: grab; }
 .hint {
   position: absolute;
-  inset: auto 11rem 0.8rem;
   width: fit-content;
   margin: 0 auto;
   padding: 0.15rem 0.7rem;
@@ -66,7 +60,6 @@ canvas { position: absolute; inset: 0; width: 100%; height: 100%; }
 
 .instruments {
   display: grid;
-  grid-template-columns: 1.1fr 1.1fr 1fr;
   gap: 0.75rem 1.5rem;
   padding: 0.55rem 1rem;
   background: var(--panel);
@@ -96,6 +89,15 @@ canvas { position: absolute; inset: 0; width: 100%; height: 100%; }
 }
 .score span { flex: 1; }
 .score span:last-child { text-align: right; }
+
+/* Here the longest score may not fit on one line. Every score takes two, so that nothing jumps.
+   It's a matter of the text's size and not of the layout, so this one query is in rem. */
+@media (width < 80rem) {
+  .instrument { --caption-height: 2.15rem; }
+  .caption { flex-wrap: wrap; line-height: 1rem; }
+  .score strong { order: 1; width: 100%; text-align: center; }
+}
+
 .kinesin { color: var(--kinesin); }
 .dynein { color: var(--dynein); }
 .stalled { color: var(--stalled); }
@@ -118,16 +120,12 @@ canvas { position: absolute; inset: 0; width: 100%; height: 100%; }
 .bar div { background: currentColor; }
 .bar .faint, .bar .free { opacity: 0.35; }
 
-/* Its size never depends on the readings, so the picture stays put under a tool. */
 #results {
   display: grid;
-  grid-template: auto minmax(min-content, 1fr) auto / minmax(0, 1fr);
   gap: 0.4rem 1.5rem;
-  width: clamp(21rem, 30vw, 26rem);
   padding: 0.55rem 1rem;
   overflow-y: auto;
   background: var(--panel);
-  border-left: 1px solid var(--rule);
   font-size: 0.8rem;
   font-variant-numeric: tabular-nums;
 }
@@ -202,40 +200,72 @@ canvas { position: absolute; inset: 0; width: 100%; height: 100%; }
 .guide h2 { outline: none; }
 .guide h2 + p { color: inherit; }
 
-/* Here the longest score may not fit on one line. Every score takes two, so that nothing jumps. */
-@media (width < 80rem) {
-  .instrument { --caption-height: 2.15rem; }
-  .caption { flex-wrap: wrap; line-height: 1rem; }
-  .score strong { order: 1; width: 100%; text-align: center; }
+/* ## Layouts
+
+   The toolbar is above the picture, and the instruments are below it. The window's width picks one
+   of three layouts:
+
+   Wide     over 960px       Results is beside the picture, with its graph above its table.
+   Tablet   561 to 960px     Results is under the picture, with its graph beside its table.
+   Phone    up to 560px      Results is under the picture, with its graph above its table.
+
+   In any of them, the page scrolls if the window is short, which is under 700px high. Results' size
+   never depends on the readings, so the picture stays put under a tool. */
+
+main {
+  /* Results has to be this tall for a graph with every row of marks. A phone's is taller. */
+  --results-height: 15rem;
+
+  display: grid;
+  grid-template: auto minmax(14rem, 1fr) auto / minmax(0, 1fr) auto;
+  height: 100dvh;
+}
+.toolbar, .instruments { grid-column: 1 / -1; }
+.panels { display: contents; }
+
+/* Wide. Results is as tall as the picture. */
+@media (width > 960px) {
+  .hint { inset: auto 11rem 0.8rem; }
+  .instruments { grid-template-columns: 1.1fr 1.1fr 1fr; }
+  #results {
+    grid-template: auto minmax(min-content, 1fr) auto / minmax(0, 1fr);
+    width: clamp(21rem, 30vw, 26rem);
+    border-left: 1px solid var(--rule);
+  }
 }
 
-@media (max-width: 960px) {
+/* Wide and short. The picture's row would otherwise get too low for Results. */
+@media (width > 960px) and (height < 700px) {
+  main:has(#results) { grid-template-rows: auto minmax(var(--results-height), 1fr) auto; }
+}
+
+/* Tablet and phone. The instruments are a row that scrolls sideways, and Results shares a panel
+   with them, which scrolls up to show them. */
+@media (width <= 960px) {
   /* This keeps both menus on the tools' row. */
   .toolbar { padding-inline: 0.25rem; }
   .toolbar .row:has(.tools) { gap: 0.25rem; }
 
-  /* On a narrow screen, the instruments are a row that scrolls sideways. */
-  .instruments { grid-template-columns: repeat(3, min(85vw, 24rem)); overflow-x: auto; }
   .hint { inset: 0.6rem 0.6rem auto; }
-
-  /* The results go under the picture, and scroll up to show the instruments. */
-  main { --results-height: 15rem; }
+  .instruments { grid-template-columns: repeat(3, min(85vw, 24rem)); overflow-x: auto; }
   main:has(#results) {
     grid-template-rows: auto minmax(12rem, 1fr) minmax(8rem, var(--results-height));
   }
   .panels:has(#results) { display: block; grid-column: 1 / -1; overflow-y: auto; }
-  #results {
-    grid-template: auto 1fr / minmax(0, 1fr) minmax(0, 18rem);
-    width: auto;
-    min-height: var(--results-height);
-    border-left: 0;
-    border-top: 1px solid var(--rule);
-  }
+  #results { min-height: var(--results-height); border-top: 1px solid var(--rule); }
+}
+
+/* Tablet. */
+@media (560px < width <= 960px) {
+  #results { grid-template: auto 1fr / minmax(0, 1fr) minmax(0, 18rem); }
   #results header, .last-minute { grid-column: 2; }
   .graph { grid-area: 1 / 1 / 3; }
 }
 
-@media (max-width: 560px) {
+/* Phone. */
+@media (width <= 560px) {
+  main { --results-height: 24.25rem; }
+  #results { grid-template: auto 1fr auto / minmax(0, 1fr); padding: 0.4rem 0.6rem; }
   .toolbar { justify-content: center; }
   .toolbar h1 { width: 100%; text-align: center; }
 
@@ -249,18 +279,9 @@ canvas { position: absolute; inset: 0; width: 100%; height: 100%; }
     padding: 0 0.35rem;
     font-size: 0.8rem;
   }
-  main { --results-height: 24.25rem; }
-  #results { grid-template: auto 1fr auto / minmax(0, 1fr); padding: 0.4rem 0.6rem; }
-  #results header, .last-minute, .graph { grid-area: auto; }
 }
 
-/* A short window has no room for all of the page. What's under the picture keeps its full height,
-   and the page scrolls. */
+/* Short. What's under the picture keeps its full height, so the page scrolls. */
 @media (height < 700px) {
   .instruments, .panels { align-self: start; }
-}
-
-/* Beside the picture, Results has to be tall enough for the graph with every row of marks. */
-@media (height < 700px) and (width > 960px) {
-  main:has(#results) { grid-template-rows: auto minmax(15rem, 1fr) auto; }
 }
