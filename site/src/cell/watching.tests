@@ -7,7 +7,7 @@ import ./experiments { Experiment }
 import ./squares
 import ./traffic { ticks_per_second }
 
-// The ends of the dashed box.
+// The ends of the dashed box. They're spelled out here, so that a slip in the program's would show.
 const box_left: F32 = 82
 const box_right: F32 = 114
 
